@@ -1,0 +1,135 @@
+// Feeds an interlock one scan. `signals` has A or B for each channel that's closed, and R if reset
+// is down.
+fn Interlock.feed(edit self, ms: Int, signals: Str) -> Status {
+  @scan(Scan {
+    at: ms * 1ms,
+    channel_a: if signals.has('A') { :closed } else { :open },
+    channel_b: if signals.has('B') { :closed } else { :open },
+    reset: if signals.has('R') { :down } else { :up },
+  })
+}
+
+const stopped = Status { is_permitted: false, fault: none }
+const running = Status { is_permitted: true, fault: none }
+const discrepancy = Status { is_permitted: false, fault: :discrepancy }
+const reset_held = Status { is_permitted: false, fault: :reset_held }
+const clock_fault = Status { is_permitted: false, fault: :clock_went_back }
+
+// An interlock with a discrepancy time of 100 ms, which has permitted motion since 20 ms.
+fn started() -> Interlock {
+  var interlock = Interlock(100ms)
+  for (ms, signals) in [(0, ""), (10, "AB"), (20, "ABR")] { _ = interlock.feed(ms, signals) }
+  interlock
+}
+
+// The same, with channel A stuck closed, and a discrepancy fault since 201 ms.
+fn faulted() -> Interlock {
+  var interlock = started()
+  for ms in [100, 201] { _ = interlock.feed(ms, "A") }
+  interlock
+}
+
+expect Fault.all.map(fault => (fault.name, Int(fault.code)))
+  == [("discrepancy", 1), ("reset_held", 2), ("clock_went_back", 3)]
+
+expect DiscrepancyTime.of(-1us) is none
+
+test "opening, closing and pressing reset permits motion" {
+  var interlock = Interlock(100ms)
+  expect interlock.feed(0, "") == stopped and interlock.state() == :door_open
+  expect interlock.feed(10, each("A", "B")) == stopped and interlock.state() == :closing
+  expect interlock.feed(110, "AB") == stopped and interlock.state() == :awaiting_reset
+  expect interlock.feed(120, "ABR") == running
+  expect interlock.feed(130, "AB") == running
+}
+
+test "a door that's closed at power-up has to be opened first" {
+  var interlock = Interlock(100ms)
+  expect interlock.feed(0, "AB") == stopped
+  expect interlock.feed(10, "ABR") == stopped and interlock.state() == :awaiting_open
+}
+
+test "either channel opening withdraws the permit in that scan" {
+  var interlock = started()
+  expect interlock.feed(30, each("", "A", "B", "R", "AR", "BR")) == stopped
+}
+
+test "channels that open one at a time, and never together, don't allow a restart" {
+  var interlock = started()
+  for index, signals in ["A", "AB", "ABR", "B", "AB", "ABR", "A", "B", "AB", "ABR"] {
+    expect interlock.feed(30 + index, signals) == stopped
+  }
+}
+
+test "a disagreement is a fault once it's longer than the discrepancy time" {
+  var interlock = Interlock(100ms)
+  _ = interlock.feed(0, each("", "AB"))
+  expect interlock.feed(10, each("A", "B")) == stopped
+  expect interlock.feed(110, each("A", "B")) == stopped
+  expect interlock.feed(111, each("A", "B")) == discrepancy
+}
+
+test "channels that agree too late are a fault, though no scan fell in between" {
+  var interlock = Interlock(100ms)
+  _ = interlock.feed(0, "")
+  _ = interlock.feed(10, "A")
+  expect interlock.feed(111, each("AB", "ABR", "", "R")) == discrepancy
+}
+
+test "with no discrepancy time, the channels have to move in the same instant" {
+  var interlock = Interlock(0s)
+  for signals in ["", "A", "AB"] { expect interlock.feed(5, signals) == stopped }
+  expect interlock.feed(6, "ABR") == running
+  expect interlock.feed(7, "A") == stopped
+  expect interlock.feed(8, "") == discrepancy
+}
+
+test "a discrepancy fault stays unless reset is pressed while both channels are open" {
+  var interlock = faulted()
+  for index, signals in ["AR", "AB", "ABR", "R", "", "AB", "ABR", ""] {
+    expect interlock.feed(300 + index, signals) == discrepancy
+  }
+
+  expect interlock.feed(400, "R") == stopped
+}
+
+test "the press that clears a fault doesn't start the machine too" {
+  var interlock = faulted()
+  expect interlock.feed(300, "R") == stopped
+  expect interlock.feed(310, "ABR") == reset_held
+  expect interlock.feed(320, "AB") == stopped
+  expect interlock.feed(330, "ABR") == running
+}
+
+test "a reset that's down as the door closes is held until it's released" {
+  var interlock = Interlock(100ms)
+  _ = interlock.feed(0, each("", "R"))
+  expect interlock.feed(10, "ABR") == reset_held
+  expect interlock.feed(60_000, "ABR") == reset_held
+  expect interlock.feed(60_010, "AB") == stopped
+  expect interlock.feed(60_020, "ABR") == running
+}
+
+test "a button that sticks as it starts the machine is found when the door next closes" {
+  var interlock = started()
+  expect interlock.feed(60_000, "ABR") == running
+  expect interlock.feed(60_010, "R") == stopped
+  expect interlock.feed(60_020, "ABR") == reset_held
+}
+
+test "time that goes backward is a latched fault" {
+  var interlock = started()
+  expect interlock.feed(19, "AB") == clock_fault
+  expect interlock.feed(30, "ABR") == clock_fault
+  expect interlock.feed(40, "") == clock_fault
+  expect interlock.feed(39, "R") == clock_fault
+  expect interlock.feed(50, "") == clock_fault
+  expect interlock.feed(60, "R") == stopped
+}
+
+test "a clock fault neither hides a discrepancy nor replaces one" {
+  var interlock = started()
+  expect interlock.feed(0, "A") == clock_fault
+  expect interlock.feed(101, "A") == discrepancy
+  expect interlock.feed(0, "R") == discrepancy
+}

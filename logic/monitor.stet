@@ -1,0 +1,92 @@
+// The state machine that watches the door. It's a plain value, and each scan gives a new one.
+
+// One of the door's two switch channels. A broken wire should read as open.
+pub type Channel = open | closed
+pub type Button = up | down
+
+// What one control scan read. `at` is the time since any fixed start, such as power-up, on a clock
+// that doesn't go backward.
+pub data Scan { at: Duration, channel_a: Channel, channel_b: Channel, reset: Button }
+
+// The longest that the channels may disagree.
+pub type DiscrepancyTime = Duration where it >= 0s
+
+// The codes go to operator panels and manuals, so a fault has to keep its own.
+pub table Fault   | code: u8 | message: Str {
+  discrepancy     | 1        | "the channels disagreed for too long"
+  reset_held      | 2        | "the reset button is held down"
+  clock_went_back | 3        | "the time went backward"
+}
+
+pub table State     | fault: Fault?    | description: Str {
+  awaiting_open     | none             | "waiting for both channels to open"
+  door_open         | none             | "door open"
+  closing           | none             | "waiting for the second channel to close"
+  awaiting_reset    | none             | "waiting for reset"
+  permitted         | none             | "motion permitted"
+  reset_held        | :reset_held      | "waiting for reset to be released"
+  discrepancy_fault | :discrepancy     | "discrepancy fault"
+  clock_fault       | :clock_went_back | "clock fault"
+}
+
+pub type Monitor {
+  pub readonly discrepancy_time: DiscrepancyTime,
+  pub readonly state: State = :awaiting_open,
+  pub readonly previous: Scan? = none,
+  // When the channels began to disagree, if they did in the previous scan.
+  pub readonly split_since: Duration? = none,
+}
+
+pub fn Monitor.new(discrepancy_time: DiscrepancyTime) -> Monitor { Monitor { discrepancy_time } }
+
+pub fn Monitor.after(self, scan: Scan) -> Monitor {
+  door = door_position(scan.channel_a, scan.channel_b)
+  Monitor {
+    discrepancy_time: @discrepancy_time,
+    state: next_state(@state, door, @press(scan.reset), @timing(scan.at)),
+    previous: scan,
+    split_since: if door is :split { @split_since else scan.at } else { none },
+  }
+}
+
+type Door = open | split | closed
+
+table door_position(channel_a: Channel, channel_b: Channel) -> Door {
+  :open   | :open   => :open
+  :closed | :closed => :closed
+  _       | _       => :split
+}
+
+type Press = up | edge | held
+
+// An edge has to be seen to rise, so a button that's down in the first scan is held.
+fn Monitor.press(self, reset: Button) -> Press {
+  if reset is :up { return :up }
+  if @previous is some(previous) and previous.reset is :up { :edge } else { :held }
+}
+
+type Timing = in_time | overdue | went_back
+
+// This doesn't ask whether the channels agree by now, since they may have agreed too late.
+fn Monitor.timing(self, now: Duration) -> Timing {
+  if @previous is some(previous) and now < previous.at { return :went_back }
+  if @split_since is some(since) and now - since > @discrepancy_time { :overdue } else { :in_time }
+}
+
+// The first row that matches wins, so the latched faults have to stay on top.
+table next_state(state: State, door: Door, press: Press, timing: Timing) -> State {
+  :discrepancy_fault     | :open   | :edge          | :in_time or :overdue => :door_open
+  :discrepancy_fault     | _       | _              | _                    => :discrepancy_fault
+  _                      | _       | _              | :overdue             => :discrepancy_fault
+  _                      | _       | _              | :went_back           => :clock_fault
+  :clock_fault           | :open   | :edge          | _                    => :door_open
+  :clock_fault           | _       | _              | _                    => :clock_fault
+  _                      | :open   | _              | _                    => :door_open
+  :door_open or :closing | :split  | _              | _                    => :closing
+  _                      | :split  | _              | _                    => :awaiting_open
+  :awaiting_open         | :closed | _              | _                    => :awaiting_open
+  :permitted             | :closed | _              | _                    => :permitted
+  :awaiting_reset        | :closed | :edge          | _                    => :permitted
+  _                      | :closed | :up            | _                    => :awaiting_reset
+  _                      | :closed | :edge or :held | _                    => :reset_held
+}
