@@ -22,6 +22,12 @@ pub type State = monitor.State
 // The answer to a scan. A scan that reports a fault never permits motion.
 pub data Status { is_permitted: Bool, fault: Fault? }
 
+// Evidence that an interlock permits motion now, for a drive's functions to take as a parameter.
+// Only this module can seal one. It borrows its interlock, so it can't be kept past the next scan.
+pub type MotionPermit = Permit<read Interlock>
+pub sealed Permit
+
+// It's unique so that nobody can keep a copy that still permits motion after the door has opened.
 pub unique type Interlock { monitor: Monitor }
 
 // A new interlock permits nothing until its door has been opened, even if it's closed now.
@@ -31,6 +37,7 @@ pub fn Interlock.new(discrepancy_time: DiscrepancyTime) -> Interlock {
 
 // Takes in one control scan, and says whether motion is permitted until the next.
 pub fn Interlock.scan(edit self, scan: Scan) -> Status {
+  claim result.is_permitted == (@permit() is not none)
   claim never allocates
   claim never frees
   claim never panics
@@ -38,6 +45,15 @@ pub fn Interlock.scan(edit self, scan: Scan) -> Status {
 
   @monitor = @monitor.after(scan)
   Status { is_permitted: @state() is :permitted, fault: @state().fault }
+}
+
+// Returns a permit if the latest scan permitted motion.
+pub fn Interlock.permit(self) -> MotionPermit? {
+  claim (result is not none) == (@state() is :permitted)
+  claim never allocates
+  claim never frees
+
+  if @state() is :permitted { Permit(self) } else { none }
 }
 
 // Where the interlock is in its sequence, which tells an operator what to do next.

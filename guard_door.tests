@@ -133,3 +133,11 @@ test "a clock fault neither hides a discrepancy nor replaces one" {
   expect interlock.feed(101, "A") == discrepancy
   expect interlock.feed(0, "R") == discrepancy
 }
+
+test "there's a permit only while motion is permitted" {
+  expect Interlock(100ms).permit() is none and faulted().permit() is none
+  var interlock = started()
+  expect interlock.permit() is not none
+  _ = interlock.feed(30, each("", "A", "B"))
+  expect interlock.permit() is none
+}
