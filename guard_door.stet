@@ -10,6 +10,7 @@ must be proved
 must not panic
 must terminate
 
+import ./logic/change_log { ChangeLog }
 import ./logic/monitor { Monitor }
 
 pub type Channel = monitor.Channel
@@ -18,6 +19,9 @@ pub type Scan = monitor.Scan
 pub type DiscrepancyTime = monitor.DiscrepancyTime
 pub type Fault = monitor.Fault
 pub type State = monitor.State
+pub type Change = change_log.Change
+pub type LogEntry = change_log.LogEntry
+pub type LogCapacity = change_log.LogCapacity
 
 // The answer to a scan. A scan that reports a fault never permits motion.
 pub data Status { is_permitted: Bool, fault: Fault? }
@@ -28,11 +32,15 @@ pub type MotionPermit = Permit<read Interlock>
 pub sealed Permit
 
 // It's unique so that nobody can keep a copy that still permits motion after the door has opened.
-pub unique type Interlock { monitor: Monitor }
+pub unique type Interlock { monitor: Monitor, log: ChangeLog }
 
 // A new interlock permits nothing until its door has been opened, even if it's closed now.
-pub fn Interlock.new(discrepancy_time: DiscrepancyTime) -> Interlock {
-  Interlock { monitor: Monitor(discrepancy_time) }
+// This sets aside the log's memory, so call it before the control loop.
+pub fn Interlock.new(
+  discrepancy_time: DiscrepancyTime,
+  log_capacity: LogCapacity = 256,
+) -> Interlock {
+  Interlock { monitor: Monitor(discrepancy_time), log: ChangeLog(log_capacity) }
 }
 
 // Takes in one control scan, and says whether motion is permitted until the next.
@@ -43,8 +51,11 @@ pub fn Interlock.scan(edit self, scan: Scan) -> Status {
   claim never panics
   claim terminates
 
+  before = @state()
   @monitor = @monitor.after(scan)
-  Status { is_permitted: @state() is :permitted, fault: @state().fault }
+  after = @state()
+  if after != before { @log.record(Change { scan, before, after }) }
+  Status { is_permitted: after is :permitted, fault: after.fault }
 }
 
 // Returns a permit if the latest scan permitted motion.
@@ -58,3 +69,13 @@ pub fn Interlock.permit(self) -> MotionPermit? {
 
 // Where the interlock is in its sequence, which tells an operator what to do next.
 pub fn Interlock.state(self) -> State { @monitor.state }
+
+// Removes and returns the oldest unread entry of the log of state changes.
+pub fn Interlock.take_log_entry(edit self) -> LogEntry? {
+  // Reading the log has no effect on any later decision.
+  claim @monitor == old @monitor
+  claim never allocates
+  claim never frees
+
+  @log.take_entry()
+}

@@ -141,3 +141,33 @@ test "there's a permit only while motion is permitted" {
   _ = interlock.feed(30, each("", "A", "B"))
   expect interlock.permit() is none
 }
+
+fn Interlock.read_log(edit self) -> List<Text> {
+  var lines = List<Text>()
+  while @take_log_entry() is some(entry) { lines.push("{entry}") }
+  lines
+}
+
+test "the log gives each change of state once, with the scan that caused it" {
+  var interlock = faulted()
+  _ = interlock.feed(300, "A")
+  expect interlock.read_log() == [
+    "0s: awaiting_open -> door_open (A open, B open, reset up)",
+    "10ms: door_open -> awaiting_reset (A closed, B closed, reset up)",
+    "20ms: awaiting_reset -> permitted (A closed, B closed, reset down)",
+    "100ms: permitted -> awaiting_open (A closed, B open, reset up)",
+    "201ms: awaiting_open -> discrepancy_fault (A closed, B open, reset up)",
+  ]
+
+  expect interlock.read_log().is_empty()
+}
+
+test "a full log keeps the newest changes, says that it lost some, and stops nothing" {
+  var interlock = Interlock(100ms, log_capacity: 1)
+  for (ms, signals) in [(0, ""), (10, "AB")] { _ = interlock.feed(ms, signals) }
+  expect interlock.feed(20, "ABR") == running
+  expect interlock.read_log() == [
+    "(older changes were overwritten)",
+    "20ms: awaiting_reset -> permitted (A closed, B closed, reset down)",
+  ]
+}

@@ -1,0 +1,71 @@
+// The commissioning log: a queue of state changes whose memory is all set aside at the start.
+
+import ./monitor { Scan, State }
+
+// A change of state, with the scan that caused it.
+pub data Change { scan: Scan, before: State, after: State }
+
+// A `gap` stands where unread changes were overwritten, so that a reader can't overlook the loss.
+pub type LogEntry = change(Change) | gap
+
+LogEntry is Shown {
+  fn text(self) -> Text {
+    :change(Change { scan, before, after }) = self else return "(older changes were overwritten)"
+    inputs = "A {scan.channel_a.name}, B {scan.channel_b.name}, reset {scan.reset.name}"
+    "{scan.at}: {before.name} -> {after.name} ({inputs})"
+  }
+}
+
+// How many unread changes a log can hold.
+pub type LogCapacity = Size where it >= 1
+
+// A ring, whose unread changes are the `count` slots from `oldest` on.
+pub type ChangeLog { slots: List<Change>, oldest: Size = 0, count: Size = 0, has_gap: Bool = false }
+  where oldest < slots.size and count <= slots.size
+
+// Fills the slots that haven't been written yet, which are never read.
+const blank = Change {
+  scan: Scan { at: 0s, channel_a: :open, channel_b: :open, reset: :up },
+  before: :awaiting_open,
+  after: :awaiting_open,
+}
+
+pub fn ChangeLog.new(capacity: LogCapacity) -> ChangeLog {
+  ChangeLog { slots: List.filled(capacity, blank) }
+}
+
+// A full log gives up its oldest change, since a scan mustn't wait or fail for the log's sake.
+pub fn ChangeLog.record(edit self, change: Change) {
+  if @count == @slots.size {
+    @drop_oldest()
+    @has_gap = true
+  }
+
+  @slots[@slot_of(@count)] = change
+  @count += 1
+}
+
+// Removes and returns the oldest entry.
+pub fn ChangeLog.take_entry(edit self) -> LogEntry? {
+  if replace(edit @has_gap, false) { return :gap }
+  if @count == 0 { return none }
+  change = @slots[@oldest]
+  @drop_oldest()
+  :change(change)
+}
+
+fn ChangeLog.drop_oldest(edit self) {
+  require @count > 0
+
+  @oldest = @slot_of(1)
+  @count -= 1
+}
+
+// The slot that's `offset` places after the oldest.
+fn ChangeLog.slot_of(self, offset: Size) -> Size {
+  require offset <= @slots.size
+  claim result < @slots.size
+
+  slot = @oldest + offset
+  if slot < @slots.size { slot } else { slot - @slots.size }
+}
