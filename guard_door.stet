@@ -46,6 +46,14 @@ pub fn Interlock.new(
 // Takes in one control scan, and says whether motion is permitted until the next.
 pub fn Interlock.scan(edit self, scan: Scan) -> Status {
   claim result.is_permitted == (@permit() is not none)
+  claim if scan.channel_a is :open or scan.channel_b is :open { @permit() is none }
+  claim if result.fault is not none { @permit() is none }
+
+  // A button that was already down starts nothing.
+  claim if (old self).permit() is none and @permit() is not none {
+    scan.reset is :down and (old @monitor).previous is some(previous) and previous.reset is :up
+  }
+
   claim never allocates
   claim never frees
   claim never panics
@@ -79,3 +87,6 @@ pub fn Interlock.take_log_entry(edit self) -> LogEntry? {
 
   @log.take_entry()
 }
+
+// For the invariants in proved.stet.
+internal spec fn Interlock.memory(self) -> Monitor { @monitor }
