@@ -4,7 +4,7 @@
 // answers, in terms that are defined here and share nothing with the code. A law about a run's last
 // scan covers all of them, since each scan is the last of a shorter run.
 
-import ./guard_door { DiscrepancyTime, Interlock, LogCapacity, Scan, Status }
+import ./guard_door { DiscrepancyTime, Fault, Interlock, LogCapacity, Scan, Status }
 
 spec fn both_open(scan: Scan) -> Bool { scan.channel_a is :open and scan.channel_b is :open }
 spec fn both_closed(scan: Scan) -> Bool { scan.channel_a is :closed and scan.channel_b is :closed }
@@ -36,9 +36,14 @@ spec fn is_start(scans: [Scan], limit: Duration, opened: Int, closed: Int, press
     and is_reset_edge(scans, pressed)
 }
 
-// There's never a permit without the whole start sequence.
-pub fn permit_needs_start(limit: DiscrepancyTime, capacity: LogCapacity, scans: [Scan]) -> Bool {
-  claim if result {
+spec fn is_held(scans: [Scan], closed: Int, end: Int) -> Bool {
+  0 <= closed and end <= scans.size and every i in closed..end { scans[i].reset is :down }
+}
+
+// There's never a permit without the whole start sequence, and reset is only reported as held if it
+// has been down ever since the door closed.
+pub fn permit_needs_start(limit: DiscrepancyTime, capacity: LogCapacity, scans: [Scan]) -> Status {
+  claim if result.is_permitted {
     any opened in 0..scans.size {
       any closed in 0..scans.size {
         any pressed in 0..scans.size { is_start(scans, limit, opened, closed, pressed) }
@@ -46,16 +51,29 @@ pub fn permit_needs_start(limit: DiscrepancyTime, capacity: LogCapacity, scans: 
     }
   }
 
+  claim if result.fault == :reset_held {
+    any opened in 0..scans.size {
+      any closed in 0..scans.size {
+        closed_in_time(scans, limit, opened, closed, scans.size)
+          and is_held(scans, closed, scans.size)
+      }
+    }
+  }
+
   var interlock = Interlock(limit, capacity)
+  var answer = Status { is_permitted: false, fault: none }
   spec var last_open = 0
   spec var first_closed = 0
   spec var press = 0
   for n, scan in scans {
-    invariant remembers(interlock, limit, scans, n)
+    invariant remembers(interlock, limit, scans, n) and answer == status_of(interlock)
     invariant match interlock.state() {
       :door_open => last_open == n - 1 and is_closing(interlock, scans, last_open, n)
       :closing => last_open < n - 1 and is_closing(interlock, scans, last_open, n)
-      :awaiting_reset | :reset_held => closed_in_time(scans, limit, last_open, first_closed, n)
+      :awaiting_reset =>
+        closed_in_time(scans, limit, last_open, first_closed, n) and scans[n - 1].reset is :up
+      :reset_held =>
+        closed_in_time(scans, limit, last_open, first_closed, n) and is_held(scans, first_closed, n)
       :permitted => closed_in_time(scans, limit, last_open, first_closed, n)
         and first_closed < press < n
         and is_reset_edge(scans, press)
@@ -63,13 +81,116 @@ pub fn permit_needs_start(limit: DiscrepancyTime, capacity: LogCapacity, scans: 
     }
 
     spec before = interlock.state()
-    _ = interlock.scan(scan)
+    answer = interlock.scan(scan)
     spec last_open = if both_open(scan) { n } else { last_open }
     spec first_closed = if before is :door_open | :closing { n } else { first_closed }
     spec press = if before is :permitted { press } else { n }
   }
 
-  interlock.permit() is not none
+  answer
+}
+
+// Once both channels are open with no fault, closing them in time gives a permit if reset is then
+// pressed, and a fault if it has been down all along.
+pub fn start_gives_permit(
+  limit: DiscrepancyTime,
+  capacity: LogCapacity,
+  scans: [Scan],
+  opened: Int,
+  closed: Int,
+  pressed: Int,
+) -> List<Status> {
+  spec is_ready = closed_in_time(scans, limit, opened, closed, scans.size)
+
+  claim result.size == scans.size
+  claim if is_start(scans, limit, opened, closed, pressed) and result[opened].fault is none {
+    result[scans.size - 1].is_permitted
+  }
+
+  claim if is_ready and is_held(scans, closed, scans.size) and result[opened].fault is none {
+    result[scans.size - 1].fault == :reset_held
+  }
+
+  var interlock = Interlock(limit, capacity), answers = List<Status>()
+  for n, scan in scans {
+    invariant remembers(interlock, limit, scans, n) and answers.size == n
+    invariant if n > 0 { answers[n - 1] == status_of(interlock) }
+    invariant if is_ready and n > opened and answers[opened].fault is none {
+      if n <= closed {
+        interlock.state() is :door_open | :closing and is_closing(interlock, scans, opened, n)
+      } else if closed < pressed < n and is_reset_edge(scans, pressed) {
+        interlock.state() is :permitted
+      } else if is_held(scans, closed, n) {
+        interlock.state() is :reset_held
+      } else {
+        interlock.state() is :permitted
+          or (interlock.state() is :awaiting_reset and scans[n - 1].reset is :up)
+      }
+    }
+
+    answers.push(interlock.scan(scan))
+  }
+
+  answers
+}
+
+// The first of the unbroken run of disagreeing scans just before scan i, or i if there are none.
+spec fn disagreement_start(scans: [Scan], i: Int) -> Int {
+  claim result <= i and (result >= 0 or i < 0)
+
+  if 0 < i <= scans.size and disagree(scans[i - 1]) { disagreement_start(scans, i - 1) } else { i }
+}
+
+// Scan i comes more than the limit after the start of a disagreement that has lasted up to it.
+spec fn is_overdue(scans: [Scan], limit: Duration, i: Int) -> Bool {
+  0 <= i < scans.size and scans[i].at - scans[disagreement_start(scans, i)].at > limit
+}
+
+spec fn clears_fault(scans: [Scan], i: Int) -> Bool {
+  is_reset_edge(scans, i) and both_open(scans[i]) and not went_back(scans, i)
+}
+
+spec fn reports(answers: [Status], i: Int, fault: Fault) -> Bool {
+  0 <= i < answers.size and answers[i].fault == fault
+}
+
+spec fn discrepancy_is_right(scans: [Scan], limit: Duration, answers: [Status], i: Int) -> Bool {
+  reports(answers, i, :discrepancy)
+    == if reports(answers, i - 1, :discrepancy) {
+      not clears_fault(scans, i)
+    } else {
+      is_overdue(scans, limit, i)
+    }
+}
+
+spec fn clock_fault_is_right(scans: [Scan], answers: [Status], i: Int) -> Bool {
+  stays = reports(answers, i - 1, :clock_went_back) and not clears_fault(scans, i)
+  reports(answers, i, :discrepancy)
+    or reports(answers, i, :clock_went_back) == (went_back(scans, i) or stays)
+}
+
+// The two latched faults are raised, kept and cleared in exactly the scans where they should be.
+pub fn faults_latch(limit: DiscrepancyTime, capacity: LogCapacity, scans: [Scan]) -> List<Status> {
+  claim result.size == scans.size
+  claim discrepancy_is_right(scans, limit, result, scans.size - 1)
+  claim clock_fault_is_right(scans, result, scans.size - 1)
+
+  var interlock = Interlock(limit, capacity), answers = List<Status>()
+  for n, scan in scans {
+    invariant remembers(interlock, limit, scans, n) and answers.size == n
+    invariant if n > 0 { answers[n - 1] == status_of(interlock) }
+    invariant if interlock.memory().split_since is some(since) {
+      since == scans[disagreement_start(scans, n)].at
+        and (interlock.state() is :discrepancy_fault or scans[n - 1].at - since <= limit)
+    }
+
+    invariant discrepancy_is_right(scans, limit, answers, n - 1)
+    invariant clock_fault_is_right(scans, answers, n - 1)
+
+    answers.push(interlock.scan(scan))
+  }
+
+  answers
 }
 
 // The rest is for the invariants, and no claim uses it.
@@ -92,4 +213,8 @@ spec fn is_closing(interlock: Interlock, scans: [Scan], opened: Int, n: Int) -> 
     and both_open(scans[opened])
     and (every i in opened + 1..n { disagree(scans[i]) and not went_back(scans, i) })
     and if opened + 1 < n { interlock.memory().split_since == scans[opened + 1].at }
+}
+
+spec fn status_of(interlock: Interlock) -> Status {
+  Status { is_permitted: interlock.state() is :permitted, fault: interlock.state().fault }
 }
