@@ -171,3 +171,31 @@ test "a full log keeps the newest changes, says that it lost some, and stops not
     "20ms: awaiting_reset -> permitted (A closed, B closed, reset down)",
   ]
 }
+
+// Small steps in time, so that runs get through the sequence as well as into each fault.
+type Tick = Int where -1 <= it <= 6
+
+test "the log has every change of state" (steps: List<(Tick, Channel, Channel, Button)>) {
+  var interlock = Interlock(8ms, log_capacity: 1), at = 0s
+  for (tick, channel_a, channel_b, reset) in steps {
+    at += tick * 1ms
+    scan = Scan { at, channel_a, channel_b, reset }
+    before = interlock.state()
+    _ = interlock.scan(scan)
+    after = interlock.state()
+    if after != before {
+      expect interlock.take_log_entry() == :change(Change { scan, before, after })
+    }
+
+    expect interlock.take_log_entry() is none
+  }
+}
+
+test "the discrepancy time is exact at either end of the clock's range" {
+  start = each(-30_000 * 365 * 24h, 30_000 * 365 * 24h)
+  split = Scan { at: start, channel_a: :closed, channel_b: :open, reset: :up }
+  var interlock = Interlock(100ms)
+  expect interlock.scan(split) == stopped
+  expect interlock.scan(Scan { ..split, at: start + 100ms }) == stopped
+  expect interlock.scan(Scan { ..split, at: start + 100ms + 1us }) == discrepancy
+}
