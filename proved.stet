@@ -185,6 +185,8 @@ pub fn faults_latch(limit: DiscrepancyTime, capacity: LogCapacity, scans: [Scan]
     }
 
     invariant discrepancy_is_right(scans, limit, answers, n - 1)
+
+    // The prover finds this one by itself, but it is the other half of the argument.
     invariant clock_fault_is_right(scans, answers, n - 1)
 
     answers.push(interlock.scan(scan))
