@@ -33,6 +33,7 @@ expect Fault.all.map(fault => (fault.name, Int(fault.code)))
   == [("discrepancy", 1), ("reset_held", 2), ("clock_went_back", 3)]
 
 expect DiscrepancyTime.of(-1us) is none
+expect LogCapacity.of(0) is none
 
 test "opening, closing and pressing reset permits motion" {
   var interlock = Interlock(100ms)
@@ -170,6 +171,43 @@ test "a full log keeps the newest changes, says that it lost some, and stops not
     "(older changes were overwritten)",
     "20ms: awaiting_reset -> permitted (A closed, B closed, reset down)",
   ]
+}
+
+// Opens and closes the door once a millisecond, which changes the state in every scan.
+fn Interlock.swing_door(edit self, scans: Int) {
+  for ms in 0..scans {
+    _ = @feed(ms, if ms % 2 == 0 { "" } else { "AB" })
+  }
+}
+
+// Empties the log, and returns the time of each change in milliseconds, or none for a gap.
+fn Interlock.read_log_times(edit self) -> List<Int?> {
+  var times = List<Int?>()
+  while @take_log_entry() is some(entry) {
+    times.push(if entry is :change(change) { change.scan.at.ms() } else { none })
+  }
+
+  times
+}
+
+// Expects a new interlock's log to hold `capacity` changes, and then lose one for each extra scan.
+fn expect_capacity(edit interlock: Interlock, capacity: Int, extra_scans: Int) {
+  interlock.swing_door(capacity + extra_scans)
+  var expected = List<Int?>()
+  if extra_scans > 0 { expected.push(none) }
+  for ms in extra_scans..capacity + extra_scans { expected.push(ms) }
+  expect interlock.read_log_times() == expected
+}
+
+test "the log holds exactly as many changes as were asked for" {
+  capacity = each(1, 2, 17, 255, 257, 70_000)
+  var interlock = Interlock(100ms, log_capacity: capacity)
+  expect_capacity(edit interlock, capacity, extra_scans: each(0, 1, 2 * capacity + 1))
+}
+
+test "the log holds 256 changes by default" {
+  var interlock = Interlock(100ms)
+  expect_capacity(edit interlock, 256, extra_scans: each(0, 1))
 }
 
 // Small steps in time, so that runs get through the sequence as well as into each fault.
