@@ -10,7 +10,7 @@ must be proved
 must not panic
 must terminate
 
-import ./logic/change_log { ChangeLog }
+import ./logic/change_log { ChangeLog, Contents }
 import ./logic/monitor { Monitor }
 
 pub type Channel = monitor.Channel
@@ -40,6 +40,8 @@ pub fn Interlock.new(
   discrepancy_time: DiscrepancyTime,
   log_capacity: LogCapacity = 256,
 ) -> Interlock {
+  claim result.log.contents() == Contents { capacity: log_capacity }
+
   Interlock { monitor: Monitor(discrepancy_time), log: ChangeLog(log_capacity) }
 }
 
@@ -53,6 +55,15 @@ pub fn Interlock.scan(edit self, scan: Scan) -> Status {
   claim if (old self).permit() is none and @permit() is not none {
     scan.reset is :down and (old @monitor).previous is some(previous) and previous.reset is :up
   }
+
+  // Each change of state is logged once, with the scan that caused it, and nothing else is.
+  claim @log.contents()
+    == if @state() == (old self).state() {
+      (old @log).contents()
+    } else {
+      (old @log).contents()
+        .after_record(Change { scan, before: (old self).state(), after: @state() })
+    }
 
   claim never allocates
   claim never frees
@@ -80,6 +91,9 @@ pub fn Interlock.state(self) -> State { @monitor.state }
 
 // Removes and returns the oldest unread entry of the log of state changes.
 pub fn Interlock.take_log_entry(edit self) -> LogEntry? {
+  claim result == (old @log).contents().next_entry()
+  claim @log.contents() == (old @log).contents().after_take()
+
   // Reading the log has no effect on any later decision.
   claim @monitor == old @monitor
   claim never allocates

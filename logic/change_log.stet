@@ -19,9 +19,41 @@ LogEntry is Shown {
 // How many unread changes a log can hold.
 pub type LogCapacity = Size where it >= 1
 
+// What a log holds, without the ring. The claims say what each call does in these terms.
+pub spec data Contents { capacity: Int, unread: List<Change> = [], has_gap: Bool = false }
+
+// A new change goes last. The oldest is lost only if there's no room, and that leaves a gap.
+pub spec fn Contents.after_record(self, change: Change) -> Contents {
+  all = @unread + [change]
+  if all.size <= @capacity {
+    Contents { ..self, unread: all }
+  } else {
+    Contents { ..self, unread: all[1..], has_gap: true }
+  }
+}
+
+// A reader is told of a gap first, and then gets the changes from the oldest on.
+pub spec fn Contents.next_entry(self) -> LogEntry? {
+  if @has_gap { :gap } else { :change(try @unread.first()) }
+}
+
+// Reading an entry removes it, and nothing else.
+pub spec fn Contents.after_take(self) -> Contents {
+  if @has_gap or @unread.is_empty() {
+    Contents { ..self, has_gap: false }
+  } else {
+    Contents { ..self, unread: @unread[1..] }
+  }
+}
+
 // A ring, whose unread changes are the `count` slots from `oldest` on.
 pub type ChangeLog { slots: List<Change>, oldest: Size = 0, count: Size = 0, has_gap: Bool = false }
   where oldest < slots.size and count <= slots.size
+
+pub spec fn ChangeLog.contents(self) -> Contents {
+  in_order = @slots[@oldest..] + @slots[..@oldest]
+  Contents { capacity: @slots.size, unread: in_order[..@count], has_gap: @has_gap }
+}
 
 // Fills the slots that haven't been written yet, which are never read.
 const blank = Change {
@@ -31,11 +63,15 @@ const blank = Change {
 }
 
 pub fn ChangeLog.new(capacity: LogCapacity) -> ChangeLog {
+  claim result.contents() == Contents { capacity }
+
   ChangeLog { slots: List.filled(capacity, blank) }
 }
 
 // A full log gives up its oldest change, since a scan mustn't wait or fail for the log's sake.
 pub fn ChangeLog.record(edit self, change: Change) {
+  claim @contents() == (old self).contents().after_record(change)
+
   if @count == @slots.size {
     @drop_oldest()
     @has_gap = true
@@ -47,6 +83,9 @@ pub fn ChangeLog.record(edit self, change: Change) {
 
 // Removes and returns the oldest entry.
 pub fn ChangeLog.take_entry(edit self) -> LogEntry? {
+  claim result == (old self).contents().next_entry()
+  claim @contents() == (old self).contents().after_take()
+
   if replace(edit @has_gap, false) { return :gap }
   if @count == 0 { return none }
   change = @slots[@oldest]
