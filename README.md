@@ -63,4 +63,4 @@ For every discrepancy time and every run of scans from power-up (proved.stet, an
 
 The compiler checks that `scan`, `permit` and `take_log_entry` never allocate or free memory in a native build, and that no caller can make a permit, look inside one, keep one past the next scan or copy an interlock (test/misuse.sh tries each). A negative discrepancy time or a log capacity below 1 is a caller's mistake, which is checked at run time and panics.
 
-The log's default capacity and how it prints, the faults' code numbers, and the states that `state()` reports on the way to a permit are only tested. The wording of the states' descriptions isn't checked.
+The log's default capacity and how it prints, the faults' codes and messages, the states' descriptions, and the states that `state()` reports on the way to a permit are only tested.

@@ -29,8 +29,34 @@ fn faulted() -> Interlock {
   interlock
 }
 
-expect Fault.all.map(fault => (fault.name, Int(fault.code)))
-  == [("discrepancy", 1), ("reset_held", 2), ("clock_went_back", 3)]
+test "each fault has its own code and message" {
+  expect Fault.all.map(fault => (fault.name, Int(fault.code), fault.message)) == [
+    ("discrepancy", 1, "the channels disagreed for too long"),
+    ("reset_held", 2, "the reset button is held down"),
+    ("clock_went_back", 3, "the time went backward"),
+  ]
+}
+
+test "each state has its own description" {
+  expect State.all.map(state => (state.name, state.description)) == [
+    ("awaiting_open", "waiting for both channels to open"),
+    ("door_open", "door open"),
+    ("closing", "waiting for the second channel to close"),
+    ("awaiting_reset", "waiting for reset"),
+    ("permitted", "motion permitted"),
+    ("reset_held", "waiting for reset to be released"),
+    ("discrepancy_fault", "discrepancy fault"),
+    ("clock_fault", "clock fault"),
+  ]
+}
+
+// This has to hold however the two lists above are reworded.
+test "an operator can't take one state or fault for another" {
+  expect Set.of(Fault.all.map(fault => fault.code)).size == Fault.all.size
+  expect Set.of(Fault.all.map(fault => copy fault.message)).size == Fault.all.size
+  expect Set.of(State.all.map(state => copy state.description)).size == State.all.size
+  expect State.all.filter(state => state.description.contains("permitted")) == [State.permitted]
+}
 
 expect DiscrepancyTime.of(-1us) is none
 expect LogCapacity.of(0) is none
