@@ -19,5 +19,6 @@
 - A disagreement is timed from the first scan that shows it to the first that doesn't, whether the door is opening or closing. So channels that agree again too late are a fault, even if no scan fell in between. Exactly the discrepancy time is still in time.
 - Channels that trade places without agreeing are one disagreement, and the timer runs on.
 - A reset that's down in the very first scan is no edge. One that goes down in the scan in which the door closes is too early, and counts as held.
+- A held reset isn't latched. That fault ends when the button is released or a channel opens.
 - Two scans may have the same time.
 - One fault is reported at a time: a discrepancy before a clock fault, and either before a held reset. A scan whose time went backward clears nothing.

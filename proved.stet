@@ -4,7 +4,7 @@
 // answers, in terms that are defined here and share nothing with the code. A law about a run's last
 // scan covers all of them, since each scan is the last of a shorter run.
 
-import ./guard_door { DiscrepancyTime, Fault, Interlock, LogCapacity, Scan, Status }
+import ./guard_door { DiscrepancyTime, Fault, Interlock, LogCapacity, Scan, State, Status }
 
 spec fn both_open(scan: Scan) -> Bool { scan.channel_a is :open and scan.channel_b is :open }
 spec fn both_closed(scan: Scan) -> Bool { scan.channel_a is :closed and scan.channel_b is :closed }
@@ -193,6 +193,61 @@ pub fn faults_latch(limit: DiscrepancyTime, capacity: LogCapacity, scans: [Scan]
   }
 
   answers
+}
+
+// What an operator may believe of the door and the button, from the state that a scan left.
+spec fn describes(state: State, scan: Scan, answer: Status) -> Bool {
+  is_stopped = not answer.is_permitted and answer.fault is none
+  match state {
+    :awaiting_open => is_stopped and not both_open(scan)
+    :door_open => is_stopped and both_open(scan)
+    :closing => is_stopped and disagree(scan)
+    :awaiting_reset => is_stopped and both_closed(scan) and scan.reset is :up
+    :permitted => answer.is_permitted and both_closed(scan)
+    :reset_held => answer.fault == :reset_held and both_closed(scan) and scan.reset is :down
+    :discrepancy_fault => answer.fault == :discrepancy
+    :clock_fault => answer.fault == :clock_went_back
+  }
+}
+
+// A state that waits for something moves on when that happens. Nothing but opening the door gets
+// past `awaiting_open`.
+spec fn waits_as_it_says(before: State, scan: Scan, after: State) -> Bool {
+  match before {
+    :awaiting_open => after == if both_open(scan) { State.door_open } else { State.awaiting_open }
+    :door_open | :closing => if both_closed(scan) { after is :awaiting_reset | :reset_held }
+    :awaiting_reset => if both_closed(scan) and scan.reset is :down { after is :permitted }
+    :reset_held => if both_closed(scan) and scan.reset is :up { after is :awaiting_reset }
+    :permitted | :discrepancy_fault | :clock_fault => true
+  }
+}
+
+pub data Step { before: State, answer: Status, after: State }
+
+// After any run, the next scan leaves a state that's true to its name. Unless that's a latched
+// fault, an operator who did what the state before it asked has got further.
+pub fn states_are_true(
+  limit: DiscrepancyTime,
+  capacity: LogCapacity,
+  scans: [Scan],
+  next: Scan,
+) -> Step {
+  claim describes(result.after, next, result.answer)
+  claim result.after is :discrepancy_fault | :clock_fault
+    or waits_as_it_says(result.before, next, result.after)
+
+  var interlock = Interlock(limit, capacity)
+  for scan in scans {
+    invariant if interlock.state() is :awaiting_reset {
+      interlock.memory().previous is some(previous) and previous.reset is :up
+    }
+
+    _ = interlock.scan(scan)
+  }
+
+  before = interlock.state()
+  answer = interlock.scan(next)
+  Step { before, answer, after: interlock.state() }
 }
 
 // The rest is for the invariants, and no claim uses it.
