@@ -62,6 +62,6 @@ For every discrepancy time and every run of scans from power-up (proved.stet, an
 - The log starts empty, with room for exactly the number of changes that was asked for. It gets each change of state once, with the scan that caused it, and gives them back in order. It loses a change only when it's full, loses only the oldest, and then gives one `:gap` before the rest.
 - A scan always ends and never panics. Reading the log changes neither the state nor the timer.
 
-The compiler checks that `scan`, `permit` and `take_log_entry` never allocate or free memory in a native build, and that no caller can make a permit, look inside one, keep one past the next scan or copy an interlock (test/misuse.sh tries each). A negative discrepancy time or a log capacity below 1 is a caller's mistake, which is checked at run time and panics.
+The compiler checks that `scan`, `permit` and `take_log_entry` never allocate or free memory in a native build, and that no caller can make a permit, look inside one, get one from a port, keep one past the next scan (even in a list or a record), copy or rebuild an interlock, or decode either from JSON. test/misuse.sh tries each. A negative discrepancy time or a log capacity below 1 is a caller's mistake, which is checked at run time and panics.
 
 The log's default capacity and how it prints, the faults' codes and messages, and the states' descriptions are only tested.

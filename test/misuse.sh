@@ -5,10 +5,12 @@ mkdir -p tmp
 program=tmp/misuse.stet
 trap 'rm -f "$program" tmp/misuse' EXIT
 
-# Builds a caller whose main ends with the given lines.
+# Builds a caller that declares $top, and whose main ends with the given lines.
+top=
 build() {
   cat > "$program" <<END
 import guard_door { Interlock, MotionPermit, Scan }
+$top
 
 fn drive(_permit: MotionPermit) { Console.print("moving") }
 
@@ -20,6 +22,11 @@ $(printf '  %s\n' "$@")
 }
 END
   stet build "$program" --dev -o tmp/misuse 2>&1
+}
+
+# An honest caller beside each group shows that it's the cheat that is refused, and not a slip.
+accepted() {
+  output=$(build "$@") || { echo "This was refused: $*: $output"; exit 1; }
 }
 
 refused() {
@@ -35,9 +42,7 @@ refused() {
 get_permit='permit = interlock.permit() else return'
 scan='_ = interlock.scan(opened)'
 
-# An honest caller is accepted.
-build "$get_permit" 'drive(permit)' "$scan"
-
+accepted "$get_permit" 'drive(permit)' "$scan"
 refused not-yours 'drive(guard_door.Permit(interlock))'
 refused not-yours 'drive(MotionPermit(interlock))'
 refused type-mismatch 'drive(interlock)'
@@ -46,3 +51,37 @@ refused borrow-conflict "$get_permit" "$scan" 'drive(permit)'
 refused unmet-trait "$get_permit" 'kept = copy permit' "$scan" 'drive(kept)'
 refused unmet-trait 'snapshot = copy interlock' "$scan" 'drive(snapshot.permit() else return)'
 refused private-field 'interlock.monitor.state = :permitted'
+
+# Storing a permit doesn't make it last.
+list='var kept = List<MotionPermit>()'
+accepted "$get_permit" "$list" 'kept.push(permit)' 'drive(kept[0])' "$scan"
+refused borrow-conflict "$get_permit" "$list" 'kept.push(permit)' "$scan" 'drive(kept[0])'
+
+top='type Axis { permit: MotionPermit }'
+accepted "$get_permit" 'axis = Axis { permit }' 'drive(axis.permit)' "$scan"
+refused borrow-conflict "$get_permit" 'axis = Axis { permit }' "$scan" 'drive(axis.permit)'
+
+# Nor does scanning the interlock under another name.
+top=
+move='var moved = interlock'
+accepted "$get_permit" 'drive(permit)' "$move" '_ = moved.scan(opened)'
+refused borrow-conflict "$get_permit" "$move" '_ = moved.scan(opened)' 'drive(permit)'
+
+# An interlock can't be rebuilt from another, or taken apart.
+accepted '_ = interlock.scan(Scan { ..opened, reset: :down })'
+refused private-field 'twin = Interlock { ..interlock }' 'drive(twin.permit() else return)'
+refused private-field 'Interlock { monitor, .. } = take interlock' 'Console.print(monitor.state.name)'
+
+# Neither can be decoded, even by a caller that gives it the format.
+top='import json { Json }'
+accepted 'Console.print("{json.decode<Int>("1")}")'
+refused unmet-trait 'drive(json.decode<MotionPermit>("null"))'
+refused unmet-trait 'forged = json.decode<Interlock>("null")' 'drive(forged.permit() else return)'
+
+top="$top
+Interlock is Json"
+refused not-yours 'forged = json.decode<Interlock>("null")' 'drive(forged.permit() else return)'
+
+# A port can't hand out permits, since code in another language could answer it.
+top='port Panel { permit() -> MotionPermit }'
+refused not-yours 'drive(Panel.permit())'
