@@ -60,8 +60,10 @@ For every discrepancy time and every run of scans from power-up (proved.stet, an
 - A discrepancy fault is raised exactly when the channels have disagreed for too long. It's cleared only by a reset edge with both channels open, and always by one unless the time went backward in that scan. A clock fault is latched in the same way, and gives way to a discrepancy.
 - `state()` agrees with the latest scan and its answer. For instance, it's `door_open` exactly when both channels are open and no fault is latched. Doing what a state waits for always leads on to the next step, unless that scan raises a latched fault, and nothing but opening both channels leads on from `awaiting_open`.
 - The log starts empty, with room for exactly the number of changes that was asked for. It gets each change of state once, with the scan that caused it, and gives them back in order. It loses a change only when it's full, loses only the oldest, and then gives one `:gap` before the rest.
-- A scan always ends and never panics. Reading the log changes neither the state nor the timer.
+- A new interlock has no permit, and any function that makes a `MotionPermit` has to prove that its interlock permits motion.
+- No method but `scan` changes the state or the timer, and the log has no say in what `scan` decides. So all of this holds however the log is read.
+- A scan always ends and never panics.
 
-The compiler checks that `scan`, `permit` and `take_log_entry` never allocate or free memory in a native build, and that no caller can make a permit, look inside one, get one from a port, keep one past the next scan (even in a list or a record), copy or rebuild an interlock, or decode either from JSON. test/misuse.sh tries each. A negative discrepancy time or a log capacity below 1 is a caller's mistake, which is checked at run time and panics.
+The compiler checks that `scan`, `permit`, `state` and `take_log_entry` never allocate or free memory in a native build, and that no caller can make a permit, look inside one, get one from a port, keep one past the next scan (even in a list or a record), copy or rebuild an interlock, or decode either from JSON. test/misuse.sh tries each. A negative discrepancy time or a log capacity below 1 is a caller's mistake, which is checked at run time and panics.
 
 The log's default capacity and how it prints, the faults' codes and messages, and the states' descriptions are only tested.

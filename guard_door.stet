@@ -28,11 +28,17 @@ pub data Status { is_permitted: Bool, fault: Fault? }
 
 // Evidence that an interlock permits motion now, for a drive's functions to take as a parameter.
 // Only this module can seal one. It borrows its interlock, so it can't be kept past the next scan.
-pub type MotionPermit = Permit<read Interlock>
+pub type MotionPermit = Permit<Permitting>
 pub sealed Permit
+
+// What's inside a permit. Any function here that makes one has to prove that motion is permitted.
+unique type Permitting { interlock: read Interlock }
+  claim @interlock.state() is :permitted
 
 // It's unique so that nobody can keep a copy that still permits motion after the door has opened.
 pub unique type Interlock { monitor: Monitor, log: ChangeLog }
+  // The laws in proved.stet are about runs of scans, so no other call may affect a decision.
+  claim every pub method except [scan] { @monitor == old @monitor }
 
 // A new interlock permits nothing until its door has been opened, even if it's closed now.
 // This sets aside the log's memory, so call it before the control loop.
@@ -40,6 +46,7 @@ pub fn Interlock.new(
   discrepancy_time: DiscrepancyTime,
   log_capacity: LogCapacity = 256,
 ) -> Interlock {
+  claim result.permit() is none
   claim result.log.contents() == Contents { capacity: log_capacity }
 
   Interlock { monitor: Monitor(discrepancy_time), log: ChangeLog(log_capacity) }
@@ -55,6 +62,9 @@ pub fn Interlock.scan(edit self, scan: Scan) -> Status {
   claim if (old self).permit() is none and @permit() is not none {
     scan.reset is :down and (old @monitor).previous is some(previous) and previous.reset is :up
   }
+
+  // The log has no say in the decision, so the laws hold whenever it's read, or if it never is.
+  claim @monitor == (old @monitor).after(scan)
 
   // Each change of state is logged once, with the scan that caused it, and nothing else is.
   claim @log.contents()
@@ -83,19 +93,21 @@ pub fn Interlock.permit(self) -> MotionPermit? {
   claim never allocates
   claim never frees
 
-  if @state() is :permitted { Permit(self) } else { none }
+  if @state() is :permitted { Permit(Permitting { interlock: self }) } else { none }
 }
 
 // Where the interlock is in its sequence, which tells an operator what to do next.
-pub fn Interlock.state(self) -> State { @monitor.state }
+pub fn Interlock.state(self) -> State {
+  claim never allocates
+  claim never frees
+
+  @monitor.state
+}
 
 // Removes and returns the oldest unread entry of the log of state changes.
 pub fn Interlock.take_log_entry(edit self) -> LogEntry? {
   claim result == (old @log).contents().next_entry()
   claim @log.contents() == (old @log).contents().after_take()
-
-  // Reading the log has no effect on any later decision.
-  claim @monitor == old @monitor
   claim never allocates
   claim never frees
 

@@ -43,10 +43,12 @@ get_permit='permit = interlock.permit() else return'
 scan='_ = interlock.scan(opened)'
 
 accepted "$get_permit" 'drive(permit)' "$scan"
-refused not-yours 'drive(guard_door.Permit(interlock))'
-refused not-yours 'drive(MotionPermit(interlock))'
+refused not-yours '_ = guard_door.Permit(interlock)'
+refused not-yours "$get_permit" 'drive(MotionPermit(reveal permit))'
+refused not-public '_ = guard_door.Permitting { interlock }'
+refused type-mismatch 'drive(MotionPermit(interlock))'
 refused type-mismatch 'drive(interlock)'
-refused not-yours "$get_permit" 'Console.print((reveal permit).state().name)'
+refused not-yours "$get_permit" '_ = reveal permit'
 refused borrow-conflict "$get_permit" "$scan" 'drive(permit)'
 refused unmet-trait "$get_permit" 'kept = copy permit' "$scan" 'drive(kept)'
 refused unmet-trait 'snapshot = copy interlock' "$scan" 'drive(snapshot.permit() else return)'
