@@ -64,6 +64,6 @@ For every discrepancy time and every run of scans from power-up (proved.stet, an
 - No method but `scan` changes the state or the timer, and the log has no say in what `scan` decides. So all of this holds however the log is read.
 - A scan always ends and never panics.
 
-The compiler checks that `scan`, `permit`, `state` and `take_log_entry` never allocate or free memory in a native build, and that no caller can make a permit, look inside one, get one from a port, keep one past the next scan (even in a list or a record), copy or rebuild an interlock, or decode either from JSON. test/misuse.sh tries each. A negative discrepancy time or a log capacity below 1 is a caller's mistake, which is checked at run time and panics.
+The compiler checks that `scan`, `permit`, `state` and `take_log_entry` never allocate or free memory in a native build, and that no caller can make a permit, look inside one, get one from a port, keep one past the next scan (even in a list or a record), copy or rebuild an interlock, or decode either from JSON. test/misuse.sh tries each. A negative discrepancy time or a log capacity below 1 is a caller's mistake, which is checked at run time and panics. test/readme.sh tries both, and runs the example above, from a project of its own.
 
 The log's default capacity and how it prints, the faults' codes and messages, and the states' descriptions are only tested.
