@@ -263,3 +263,12 @@ test "the discrepancy time is exact at either end of the clock's range" {
   expect interlock.scan(Scan { ..split, at: start + 100ms }) == stopped
   expect interlock.scan(Scan { ..split, at: start + 100ms + 1us }) == discrepancy
 }
+
+// The code and the claims both subtract times, and a difference is clamped to the longest Duration.
+test "a disagreement that's too long for a Duration is still a fault" {
+  longest = Duration.from_ms(Int.max_value())
+  split = Scan { at: -longest, channel_a: :closed, channel_b: :open, reset: :up }
+  var interlock = Interlock(each(0s, longest - 1us))
+  expect interlock.scan(split) == stopped
+  expect interlock.scan(Scan { ..split, at: longest, channel_b: :closed }) == discrepancy
+}
