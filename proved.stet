@@ -237,13 +237,7 @@ pub fn states_are_true(
     or waits_as_it_says(result.before, next, result.after)
 
   var interlock = Interlock(limit, capacity)
-  for scan in scans {
-    invariant if interlock.state() is :awaiting_reset {
-      interlock.memory().previous is some(previous) and previous.reset is :up
-    }
-
-    _ = interlock.scan(scan)
-  }
+  for scan in scans { _ = interlock.scan(scan) }
 
   before = interlock.state()
   answer = interlock.scan(next)
