@@ -65,6 +65,7 @@ pub fn Interlock.scan(edit self, scan: Scan) -> Status {
 
   // The log has no say in the decision, so the laws hold whenever it's read, or if it never is.
   claim @monitor == (old @monitor).after(scan)
+  claim result.fault == @state().fault
 
   // Each change of state is logged once, with the scan that caused it, and nothing else is.
   claim @log.contents()
