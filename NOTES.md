@@ -12,6 +12,8 @@
 4. Channels that disagree for too long are reported, and that fault stays until reset is pressed with both channels open.
 5. No caller can make a permit, or keep one past the next scan.
 6. A scan never touches the heap, and never crashes or hangs.
+7. The log holds as many changes as were asked for, never loses one without saying so, and never affects a decision.
+8. What an operator reads is true of the door, and no two states or faults read alike.
 
 ## Other rules
 - "Both have opened" means that one scan saw both open. An interlock that starts with the door open has seen that. One that starts with it closed needs it opened first.

@@ -61,9 +61,15 @@ For every discrepancy time and every run of scans from power-up (proved.stet, an
 - `state()` agrees with the latest scan and its answer. For instance, it's `door_open` exactly when both channels are open and no fault is latched. Doing what a state waits for always leads on to the next step, unless that scan raises a latched fault, and nothing but opening both channels leads on from `awaiting_open`.
 - The log starts empty, with room for exactly the number of changes that was asked for. It gets each change of state once, with the scan that caused it, and gives them back in order. It loses a change only when it's full, loses only the oldest, and then gives one `:gap` before the rest.
 - A new interlock has no permit, and any function that makes a `MotionPermit` has to prove that its interlock permits motion.
-- No method but `scan` changes the state or the timer, and the log has no say in what `scan` decides. So all of this holds however the log is read.
+- No public method but `scan` changes the state or the timer, and the log has no say in what `scan` decides. So all of this holds however the log is read.
 - A scan always ends and never panics.
+
+Where the proofs stop:
+- They're about the scans that were given, from `Interlock.new` on. They can't show that your program does what "What your program has to do" asks.
+- `Status.is_permitted` is a plain Bool, which anyone can make or keep. Only a `MotionPermit` is evidence.
+- The longest Duration, about 36,000 years, stands for any longer time too. As a discrepancy time, it never runs out.
+- They assume that memory doesn't run out, which it can when `Interlock.new` sets aside a huge log.
 
 The compiler checks that `scan`, `permit`, `state` and `take_log_entry` never allocate or free memory in a native build, and that no caller can make a permit, look inside one, get one from a port, keep one past the next scan (even in a list or a record), copy or rebuild an interlock, or decode either from JSON. test/misuse.sh tries each. A negative discrepancy time or a log capacity below 1 is a caller's mistake, which is checked at run time and panics. test/readme.sh tries both, and runs the example above, from a project of its own.
 
-The log's default capacity and how it prints, the faults' codes and messages, and the states' descriptions are only tested.
+The log's default capacity of 256, how its entries print, the faults' codes and messages, and the states' descriptions are only tested, each against its exact value.
