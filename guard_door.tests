@@ -161,6 +161,24 @@ test "a clock fault neither hides a discrepancy nor replaces one" {
   expect interlock.feed(0, "R") == discrepancy
 }
 
+test "a stuck channel is reported on time, though the clock wraps while it's stuck" {
+  var interlock = started()
+  expect interlock.feed(4_294_967_200, "A") == stopped
+  expect interlock.feed(4_294_967_260, "A") == stopped
+  expect interlock.feed(4, "A") == clock_fault
+
+  // It has been stuck for 60 ms before the wrap, and 40 ms since.
+  expect interlock.feed(44, "A") == clock_fault
+  expect interlock.feed(45, "A") == discrepancy
+}
+
+test "a stuck channel is reported, however often the clock goes back" {
+  var interlock = started()
+  expect interlock.feed(100, "A") == stopped
+  for ms in [0, 50, 0, 50, 0] { expect interlock.feed(ms, "A") == clock_fault }
+  expect interlock.feed(1, "A") == discrepancy
+}
+
 test "there's a permit only while motion is permitted" {
   expect Interlock(100ms).permit() is none and faulted().permit() is none
   var interlock = started()
