@@ -134,16 +134,18 @@ pub fn start_gives_permit(
   answers
 }
 
-// The first of the unbroken run of disagreeing scans just before scan i, or i if there are none.
-spec fn disagreement_start(scans: [Scan], i: Int) -> Int {
-  claim result <= i and (result >= 0 or i < 0)
-
-  if 0 < i <= scans.size and disagree(scans[i - 1]) { disagreement_start(scans, i - 1) } else { i }
+// The time that's known to have passed between scan i and the one before.
+spec fn time_to(scans: [Scan], i: Int) -> Duration {
+  if 0 < i < scans.size { max(scans[i].at - scans[i - 1].at, 0s) } else { 0s }
 }
 
-// Scan i comes more than the limit after the start of a disagreement that has lasted up to it.
-spec fn is_overdue(scans: [Scan], limit: Duration, i: Int) -> Bool {
-  0 <= i < scans.size and scans[i].at - scans[disagreement_start(scans, i)].at > limit
+// The time that's known to have passed in a disagreement that has lasted up to scan i.
+spec fn disagreement_length(scans: [Scan], i: Int) -> Duration {
+  if 0 < i < scans.size and disagree(scans[i - 1]) {
+    disagreement_length(scans, i - 1) + time_to(scans, i)
+  } else {
+    0s
+  }
 }
 
 spec fn clears_fault(scans: [Scan], i: Int) -> Bool {
@@ -159,7 +161,7 @@ spec fn discrepancy_is_right(scans: [Scan], limit: Duration, answers: [Status], 
     == if reports(answers, i - 1, :discrepancy) {
       not clears_fault(scans, i)
     } else {
-      is_overdue(scans, limit, i)
+      disagreement_length(scans, i) > limit
     }
 }
 
@@ -179,11 +181,6 @@ pub fn faults_latch(limit: DiscrepancyTime, capacity: LogCapacity, scans: [Scan]
   for n, scan in scans {
     invariant remembers(interlock, limit, scans, n) and answers.size == n
     invariant if n > 0 { answers[n - 1] == status_of(interlock) }
-    invariant if interlock.memory().split_since is some(since) {
-      since == scans[disagreement_start(scans, n)].at
-        and (interlock.state() is :discrepancy_fault or scans[n - 1].at - since <= limit)
-    }
-
     invariant discrepancy_is_right(scans, limit, answers, n - 1)
 
     // The prover finds this one by itself, but it is the other half of the argument.
@@ -193,6 +190,34 @@ pub fn faults_latch(limit: DiscrepancyTime, capacity: LogCapacity, scans: [Scan]
   }
 
   answers
+}
+
+spec fn is_stuck(scans: [Scan], stuck: Int, end: Int) -> Bool {
+  0 <= stuck < end <= scans.size and every i in stuck..end { disagree(scans[i]) }
+}
+
+// A stuck switch never goes unreported, whatever the clock did before or does meanwhile. If the
+// channels have disagreed ever since scan `stuck`, any scan more than the limit after it says so.
+pub fn stuck_switch_is_reported(
+  limit: DiscrepancyTime,
+  capacity: LogCapacity,
+  scans: [Scan],
+  stuck: Int,
+) -> Status {
+  claim if is_stuck(scans, stuck, scans.size)
+      and scans[scans.size - 1].at - scans[stuck].at > limit {
+    result.fault == :discrepancy
+  }
+
+  var interlock = Interlock(limit, capacity)
+  var answer = Status { is_permitted: false, fault: none }
+  for n, scan in scans {
+    invariant remembers(interlock, limit, scans, n) and answer == status_of(interlock)
+
+    answer = interlock.scan(scan)
+  }
+
+  answer
 }
 
 // What an operator may believe of the door and the button, from the state that a scan left.
