@@ -3,7 +3,7 @@
 ## Open questions
 1. **When does a reset count as held?** The spec gives no longest press, so none is timed. The fault is reported when the door has closed properly and the button is down without a new edge. A button that sticks on the press that grants the permit doesn't stop that run, and is reported the next time the door closes.
 2. **Must the door still be open when the reset clears a discrepancy fault?** We take it that it must, which is the stricter reading. That press only clears the fault, and motion takes a second one after the door has closed.
-3. **What if the time goes backward?** The spec is silent. The discrepancy time can't be measured then, so it's a third fault, which withdraws the permit and is latched and cleared like a discrepancy.
+3. **What if the time goes backward?** The spec is silent. The discrepancy time can't be measured exactly then, so it's a third fault, which withdraws the permit and is latched and cleared like a discrepancy.
 
 ## Rules that must always hold
 1. The machine never starts until both channels have opened, both have closed within the discrepancy time of each other, and someone has then pressed reset.
@@ -19,6 +19,7 @@
 - "Both have opened" means that one scan saw both open. An interlock that starts with the door open has seen that. One that starts with it closed needs it opened first.
 - Once the door has closed, a channel that opens even for one scan means that the whole door has to be opened again. That alone isn't a fault.
 - A disagreement is timed from the first scan that shows it to the first that doesn't, whether the door is opening or closing. So channels that agree again too late are a fault, even if no scan fell in between. Exactly the discrepancy time is still in time.
+- A step back in time counts as no time, and a disagreement's timer runs on from there. So one wrong time in the middle of a disagreement can give a discrepancy after the clock fault.
 - Channels that trade places without agreeing are one disagreement, and the timer runs on.
 - A reset that's down in the very first scan is no edge. One that goes down in the scan in which the door closes is too early, and counts as held.
 - A held reset isn't latched. That fault ends when the button is released or a channel opens.

@@ -181,6 +181,11 @@ pub fn faults_latch(limit: DiscrepancyTime, capacity: LogCapacity, scans: [Scan]
   for n, scan in scans {
     invariant remembers(interlock, limit, scans, n) and answers.size == n
     invariant if n > 0 { answers[n - 1] == status_of(interlock) }
+    invariant if interlock.memory().split_for is some(length) {
+      length == disagreement_length(scans, n - 1)
+        and (interlock.state() is :discrepancy_fault or length <= limit)
+    }
+
     invariant discrepancy_is_right(scans, limit, answers, n - 1)
 
     // The prover finds this one by itself, but it is the other half of the argument.
@@ -213,6 +218,11 @@ pub fn stuck_switch_is_reported(
   var answer = Status { is_permitted: false, fault: none }
   for n, scan in scans {
     invariant remembers(interlock, limit, scans, n) and answer == status_of(interlock)
+    invariant if interlock.memory().split_for is some(length) {
+      length >= 0s
+        and (interlock.state() is :discrepancy_fault or length <= limit)
+        and if is_stuck(scans, stuck, n) { length >= scans[n - 1].at - scans[stuck].at }
+    }
 
     answer = interlock.scan(scan)
   }
@@ -277,9 +287,9 @@ spec fn remembers(interlock: Interlock, limit: Duration, scans: [Scan], n: Int) 
   0 <= n <= scans.size
     and memory.discrepancy_time == limit
     and if n == 0 {
-      memory.state is :awaiting_open and memory.previous is none and memory.split_since is none
+      memory.state is :awaiting_open and memory.previous is none and memory.split_for is none
     } else {
-      memory.previous == scans[n - 1] and (memory.split_since is not none) == disagree(scans[n - 1])
+      memory.previous == scans[n - 1] and (memory.split_for is not none) == disagree(scans[n - 1])
     }
 }
 
@@ -288,7 +298,9 @@ spec fn is_closing(interlock: Interlock, scans: [Scan], opened: Int, n: Int) -> 
   0 <= opened < n <= scans.size
     and both_open(scans[opened])
     and (every i in opened + 1..n { disagree(scans[i]) and not went_back(scans, i) })
-    and if opened + 1 < n { interlock.memory().split_since == scans[opened + 1].at }
+    and if opened + 1 < n {
+      interlock.memory().split_for == scans[n - 1].at - scans[opened + 1].at
+    }
 }
 
 spec fn status_of(interlock: Interlock) -> Status {

@@ -33,8 +33,8 @@ pub type Monitor {
   pub readonly discrepancy_time: DiscrepancyTime,
   pub readonly state: State = :awaiting_open,
   pub readonly previous: Scan? = none,
-  // When the channels began to disagree, if they did in the previous scan.
-  pub readonly split_since: Duration? = none,
+  // How long the channels had disagreed by the previous scan, if they did in it.
+  pub readonly split_for: Duration? = none,
 }
 
 pub fn Monitor.new(discrepancy_time: DiscrepancyTime) -> Monitor { Monitor { discrepancy_time } }
@@ -45,7 +45,7 @@ pub fn Monitor.after(self, scan: Scan) -> Monitor {
     discrepancy_time: @discrepancy_time,
     state: next_state(@state, door, @press(scan.reset), @timing(scan.at)),
     previous: scan,
-    split_since: if door is :split { @split_since else scan.at } else { none },
+    split_for: if door is :split { @split_time(scan.at) } else { none },
   }
 }
 
@@ -65,12 +65,22 @@ fn Monitor.press(self, reset: Button) -> Press {
   if @previous is some(previous) and previous.reset is :up { :edge } else { :held }
 }
 
+// How long a disagreement in the previous scan has lasted by now. It's added up scan by scan, so
+// that a clock that goes back can't take any of it away.
+fn Monitor.split_time(self, now: Duration) -> Duration {
+  if @previous is some(previous) and @split_for is some(so_far) {
+    so_far + max(now - previous.at, 0s)
+  } else {
+    0s
+  }
+}
+
 type Timing = in_time | overdue | went_back
 
 // This doesn't ask whether the channels agree by now, since they may have agreed too late.
 fn Monitor.timing(self, now: Duration) -> Timing {
   if @previous is some(previous) and now < previous.at { return :went_back }
-  if @split_since is some(since) and now - since > @discrepancy_time { :overdue } else { :in_time }
+  if @split_time(now) > @discrepancy_time { :overdue } else { :in_time }
 }
 
 // The first row that matches wins, so the latched faults have to stay on top.
