@@ -61,11 +61,12 @@ For every discrepancy time and every run of scans from power-up (proved.stet, an
 - `state()` agrees with the latest scan and its answer. For instance, it's `door_open` exactly when both channels are open and no fault is latched. Doing what a state waits for always leads on to the next step, unless that scan raises a latched fault, and nothing but opening both channels leads on from `awaiting_open`.
 - The log starts empty, with room for exactly the number of changes that was asked for. It gets each change of state once, with the scan that caused it, and gives them back in order. It loses a change only when it's full, loses only the oldest, and then gives one `:gap` before the rest.
 - A new interlock has no permit, and any function that makes a `MotionPermit` has to prove that its interlock permits motion.
-- No public method but `scan` changes the state or the timer, and the log has no say in what `scan` decides. So all of this holds however the log is read.
+- No public method but `scan` changes the state or the timer, and the log has no say in what `scan` decides. So all of this holds however the log is read. The compiler also checks that only `Interlock.new` starts the state machine, and only `scan` steps it.
 - A scan always ends and never panics.
 
 Where the proofs stop:
 - They're about the scans that were given, from `Interlock.new` on. They can't show that your program does what "What your program has to do" asks.
+- They wouldn't notice a new function in this package that copied one interlock's state into another, or one in logic/monitor.stet that made up a state. Review such a change by hand.
 - `Status.is_permitted` is a plain Bool, which anyone can make or keep. Only a `MotionPermit` is evidence.
 - The longest Duration, about 36,000 years, stands for any longer time too. As a discrepancy time, it never runs out.
 - They assume that memory doesn't run out, which it can when `Interlock.new` sets aside a huge log.

@@ -13,6 +13,11 @@ must terminate
 import ./logic/change_log { ChangeLog, Contents }
 import ./logic/monitor { Monitor }
 
+// The laws in proved.stet are about `new` and then `scan`, so nothing else may start or step a
+// monitor.
+claim never uses Monitor.new except [Interlock.new]
+claim never uses Monitor.after except [Interlock.scan]
+
 pub type Channel = monitor.Channel
 pub type Button = monitor.Button
 pub type Scan = monitor.Scan
