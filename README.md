@@ -43,21 +43,23 @@ demo/main.stet also goes through a stuck switch and a taped-down button. Build a
 | Code | Fault | Cause | To clear it |
 |-|-|-|-|
 | 1 | `discrepancy` | The channels disagreed for longer than the discrepancy time. | Open both channels and press reset. Then close the door and press it again. |
-| 2 | `reset_held` | Reset has been down ever since the door closed. | Release it, and press it again. |
+| 2 | `reset_held` | The door has closed properly, and reset has been down ever since. | Release it, and press it again. |
 | 3 | `clock_went_back` | A scan's time was earlier than the one before. | As for 1. |
 
 ## What your program has to do
 - Keep scanning, and stop the drive if scans stop. The package reads no clock and no inputs of its own.
+- Scan much more often than the discrepancy time. A disagreement is timed from scan to scan, so it can be off by a scan either way, and what happens between two scans isn't seen at all.
 - Give the time since a fixed start, such as `Clock.monotonic() - start`. A clock that stands still hides a discrepancy, and a tick counter that wraps is fault 3.
-- Debounce the inputs. A channel that bounces open after both have closed means that the door has to be opened again.
-- Give each drive the permit of its own door. A permit shows that some interlock was fed a proper sequence, and not which one.
+- Debounce the inputs. A channel that bounces open after both have closed means that the door has to be opened again. A stuck reset button that reads as up for one scan has been pressed anew, and can start the machine.
+- Keep one interlock for as long as the program runs. A new one knows nothing of a latched fault.
+- Give each drive the permit of its own door. A permit shows that some interlock was fed a proper sequence, and not which one. A port's operation can't take a permit, so take it in the function that calls the drive's port.
 
 ## What's proved
 For every discrepancy time and every run of scans from power-up (proved.stet, and the claims in guard_door.stet and logic/change_log.stet):
 - There's a permit only if both channels were open together, closed within the discrepancy time of each other and have stayed closed, and reset rose after they closed. That sequence always gives a permit, unless a fault was still latched or the time went backward.
 - A scan with either channel open, or with any fault, leaves no permit.
 - A reset button that was already down never starts the machine or clears a latched fault. It's reported as held when it has been down ever since the door closed in time with no fault latched, and never unless it has been down ever since the door closed.
-- A discrepancy fault is raised exactly when the channels have disagreed for too long. It's cleared only by a reset edge with both channels open, and always by one unless the time went backward in that scan. A clock fault is latched in the same way, and gives way to a discrepancy.
+- A discrepancy fault is raised exactly when the channels have disagreed for too long, counting all the time that went forward, even if the clock also went back. It's cleared only by a reset edge with both channels open, and always by one unless the time went backward in that scan. A clock fault is latched in the same way, and gives way to a discrepancy.
 - `state()` agrees with the latest scan and its answer. For instance, it's `door_open` exactly when both channels are open and no fault is latched. Doing what a state waits for always leads on to the next step, unless that scan raises a latched fault, and nothing but opening both channels leads on from `awaiting_open`.
 - The log starts empty, with room for exactly the number of changes that was asked for. It gets each change of state once, with the scan that caused it, and gives them back in order. It loses a change only when it's full, loses only the oldest, and then gives one `:gap` before the rest.
 - A new interlock has no permit, and any function that makes a `MotionPermit` has to prove that its interlock permits motion.
@@ -71,6 +73,6 @@ Where the proofs stop:
 - The longest Duration, about 36,000 years, stands for any longer time too. As a discrepancy time, it never runs out.
 - They assume that memory doesn't run out, which it can when `Interlock.new` sets aside a huge log.
 
-The compiler checks that `scan`, `permit`, `state` and `take_log_entry` never allocate or free memory in a native build, and that no caller can make a permit, look inside one, get one from a port, keep one past the next scan (even in a list or a record), copy or rebuild an interlock, or decode either from JSON. test/misuse.sh tries each. A negative discrepancy time or a log capacity below 1 is a caller's mistake, which is checked at run time and panics. test/readme.sh tries both, and runs the example above, from a project of its own.
+The compiler checks that `scan`, `permit`, `state` and `take_log_entry` never allocate or free memory. It checks that in this package's own native build, and not in your program's or in JavaScript. It also checks that no caller can make a permit, look inside one, get one from a port, keep one past the next scan (even in a list or a record), copy or rebuild an interlock, or decode either from JSON. test/misuse.sh tries each. A negative discrepancy time or a log capacity below 1 is a caller's mistake, which is checked at run time and panics. test/readme.sh tries both, and runs the example above, from a project of its own.
 
 The log's default capacity of 256, how its entries print, the faults' codes and messages, and the states' descriptions are only tested, each against its exact value.
