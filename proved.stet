@@ -201,8 +201,8 @@ spec fn is_stuck(scans: [Scan], stuck: Int, end: Int) -> Bool {
   0 <= stuck < end <= scans.size and every i in stuck..end { disagree(scans[i]) }
 }
 
-// A stuck switch never goes unreported, whatever the clock did before or does meanwhile. If the
-// channels have disagreed ever since scan `stuck`, any scan more than the limit after it says so.
+// A clock that goes back can't hide a stuck switch. If the channels have disagreed ever since scan
+// `stuck`, any scan whose time is more than the limit after it says so.
 pub fn stuck_switch_is_reported(
   limit: DiscrepancyTime,
   capacity: LogCapacity,
