@@ -11,7 +11,7 @@ must not panic
 must terminate
 
 import ./logic/change_log { ChangeLog, Contents }
-import ./logic/monitor { Monitor }
+import ./logic/monitor { Limits, Monitor }
 
 // The laws in proved.stet are about `new` and then `scan`, so nothing else may start or step a
 // monitor.
@@ -54,7 +54,7 @@ pub fn Interlock.new(
   claim result.permit() is none
   claim result.log.contents() == Contents { capacity: log_capacity }
 
-  Interlock { monitor: Monitor(discrepancy_time), log: ChangeLog(log_capacity) }
+  Interlock { monitor: Monitor(Limits { discrepancy_time }), log: ChangeLog(log_capacity) }
 }
 
 // Takes in one control scan, and says whether motion is permitted until the next.

@@ -4,7 +4,13 @@
 // answers, in terms that are defined here and share nothing with the code. A law about a run's last
 // scan covers all of them, since each scan is the last of a shorter run.
 
-import ./guard_door { DiscrepancyTime, Fault, Interlock, LogCapacity, Scan, State, Status }
+import ./guard_door { Fault, Interlock, LogCapacity, Scan, State, Status }
+import ./logic/monitor { Limits }
+
+// Makes an interlock as an integrator would.
+fn power_up(limits: Limits, capacity: LogCapacity) -> Interlock {
+  Interlock(discrepancy_time: limits.discrepancy_time, log_capacity: capacity)
+}
 
 spec fn both_open(scan: Scan) -> Bool { scan.channel_a is :open and scan.channel_b is :open }
 spec fn both_closed(scan: Scan) -> Bool { scan.channel_a is :closed and scan.channel_b is :closed }
@@ -20,18 +26,18 @@ spec fn went_back(scans: [Scan], i: Int) -> Bool {
 
 // Both channels were open in scan `opened`, one was closed in each scan from then until `closed`,
 // and both from there until `end`. They closed within the limit, by a clock that never went back.
-spec fn closed_in_time(scans: [Scan], limit: Duration, opened: Int, closed: Int, end: Int) -> Bool {
+spec fn closed_in_time(scans: [Scan], limits: Limits, opened: Int, closed: Int, end: Int) -> Bool {
   0 <= opened < closed < end <= scans.size
     and both_open(scans[opened])
     and (every i in opened + 1..closed { disagree(scans[i]) })
     and (every i in closed..end { both_closed(scans[i]) })
-    and scans[closed].at - scans[opened + 1].at <= limit
+    and scans[closed].at - scans[opened + 1].at <= limits.discrepancy_time
     and every i in opened + 1..end { not went_back(scans, i) }
 }
 
 // The door closed in time and has stayed closed, and reset rose in a later scan.
-spec fn is_start(scans: [Scan], limit: Duration, opened: Int, closed: Int, pressed: Int) -> Bool {
-  closed_in_time(scans, limit, opened, closed, scans.size)
+spec fn is_start(scans: [Scan], limits: Limits, opened: Int, closed: Int, pressed: Int) -> Bool {
+  closed_in_time(scans, limits, opened, closed, scans.size)
     and pressed > closed
     and is_reset_edge(scans, pressed)
 }
@@ -42,11 +48,11 @@ spec fn is_held(scans: [Scan], closed: Int, end: Int) -> Bool {
 
 // There's never a permit without the whole start sequence, and reset is only reported as held if it
 // has been down ever since the door closed.
-pub fn permit_needs_start(limit: DiscrepancyTime, capacity: LogCapacity, scans: [Scan]) -> Status {
+pub fn permit_needs_start(limits: Limits, capacity: LogCapacity, scans: [Scan]) -> Status {
   claim if result.is_permitted {
     any opened in 0..scans.size {
       any closed in 0..scans.size {
-        any pressed in 0..scans.size { is_start(scans, limit, opened, closed, pressed) }
+        any pressed in 0..scans.size { is_start(scans, limits, opened, closed, pressed) }
       }
     }
   }
@@ -54,27 +60,27 @@ pub fn permit_needs_start(limit: DiscrepancyTime, capacity: LogCapacity, scans: 
   claim if result.fault == :reset_held {
     any opened in 0..scans.size {
       any closed in 0..scans.size {
-        closed_in_time(scans, limit, opened, closed, scans.size)
+        closed_in_time(scans, limits, opened, closed, scans.size)
           and is_held(scans, closed, scans.size)
       }
     }
   }
 
-  var interlock = Interlock(limit, capacity)
+  var interlock = power_up(limits, capacity)
   var answer = Status { is_permitted: false, fault: none }
   spec var last_open = 0
   spec var first_closed = 0
   spec var press = 0
   for n, scan in scans {
-    invariant remembers(interlock, limit, scans, n) and answer == status_of(interlock)
+    invariant remembers(interlock, limits, scans, n) and answer == status_of(interlock)
     invariant match interlock.state() {
       :door_open => last_open == n - 1 and is_closing(interlock, scans, last_open, n)
       :closing => last_open < n - 1 and is_closing(interlock, scans, last_open, n)
       :awaiting_reset =>
-        closed_in_time(scans, limit, last_open, first_closed, n) and scans[n - 1].reset is :up
-      :reset_held =>
-        closed_in_time(scans, limit, last_open, first_closed, n) and is_held(scans, first_closed, n)
-      :permitted => closed_in_time(scans, limit, last_open, first_closed, n)
+        closed_in_time(scans, limits, last_open, first_closed, n) and scans[n - 1].reset is :up
+      :reset_held => closed_in_time(scans, limits, last_open, first_closed, n)
+        and is_held(scans, first_closed, n)
+      :permitted => closed_in_time(scans, limits, last_open, first_closed, n)
         and first_closed < press < n
         and is_reset_edge(scans, press)
       :awaiting_open | :discrepancy_fault | :clock_fault => true
@@ -93,17 +99,17 @@ pub fn permit_needs_start(limit: DiscrepancyTime, capacity: LogCapacity, scans: 
 // Once both channels are open with no fault, closing them in time gives a permit if reset is then
 // pressed, and a fault if it has been down all along.
 pub fn start_gives_permit(
-  limit: DiscrepancyTime,
+  limits: Limits,
   capacity: LogCapacity,
   scans: [Scan],
   opened: Int,
   closed: Int,
   pressed: Int,
 ) -> List<Status> {
-  spec is_ready = closed_in_time(scans, limit, opened, closed, scans.size)
+  spec is_ready = closed_in_time(scans, limits, opened, closed, scans.size)
 
   claim result.size == scans.size
-  claim if is_start(scans, limit, opened, closed, pressed) and result[opened].fault is none {
+  claim if is_start(scans, limits, opened, closed, pressed) and result[opened].fault is none {
     result[scans.size - 1].is_permitted
   }
 
@@ -111,9 +117,9 @@ pub fn start_gives_permit(
     result[scans.size - 1].fault == :reset_held
   }
 
-  var interlock = Interlock(limit, capacity), answers = List<Status>()
+  var interlock = power_up(limits, capacity), answers = List<Status>()
   for n, scan in scans {
-    invariant remembers(interlock, limit, scans, n) and answers.size == n
+    invariant remembers(interlock, limits, scans, n) and answers.size == n
     invariant if n > 0 { answers[n - 1] == status_of(interlock) }
     invariant if is_ready and n > opened and answers[opened].fault is none {
       if n <= closed {
@@ -156,12 +162,12 @@ spec fn reports(answers: [Status], i: Int, fault: Fault) -> Bool {
   0 <= i < answers.size and answers[i].fault == fault
 }
 
-spec fn discrepancy_is_right(scans: [Scan], limit: Duration, answers: [Status], i: Int) -> Bool {
+spec fn discrepancy_is_right(scans: [Scan], limits: Limits, answers: [Status], i: Int) -> Bool {
   reports(answers, i, :discrepancy)
     == if reports(answers, i - 1, :discrepancy) {
       not clears_fault(scans, i)
     } else {
-      disagreement_length(scans, i) > limit
+      disagreement_length(scans, i) > limits.discrepancy_time
     }
 }
 
@@ -172,21 +178,21 @@ spec fn clock_fault_is_right(scans: [Scan], answers: [Status], i: Int) -> Bool {
 }
 
 // The two latched faults are raised, kept and cleared in exactly the scans where they should be.
-pub fn faults_latch(limit: DiscrepancyTime, capacity: LogCapacity, scans: [Scan]) -> List<Status> {
+pub fn faults_latch(limits: Limits, capacity: LogCapacity, scans: [Scan]) -> List<Status> {
   claim result.size == scans.size
-  claim discrepancy_is_right(scans, limit, result, scans.size - 1)
+  claim discrepancy_is_right(scans, limits, result, scans.size - 1)
   claim clock_fault_is_right(scans, result, scans.size - 1)
 
-  var interlock = Interlock(limit, capacity), answers = List<Status>()
+  var interlock = power_up(limits, capacity), answers = List<Status>()
   for n, scan in scans {
-    invariant remembers(interlock, limit, scans, n) and answers.size == n
+    invariant remembers(interlock, limits, scans, n) and answers.size == n
     invariant if n > 0 { answers[n - 1] == status_of(interlock) }
     invariant if interlock.memory().split_for is some(length) {
       length == disagreement_length(scans, n - 1)
-        and (interlock.state() is :discrepancy_fault or length <= limit)
+        and (interlock.state() is :discrepancy_fault or length <= limits.discrepancy_time)
     }
 
-    invariant discrepancy_is_right(scans, limit, answers, n - 1)
+    invariant discrepancy_is_right(scans, limits, answers, n - 1)
 
     // The prover finds this one by itself, but it is the other half of the argument.
     invariant clock_fault_is_right(scans, answers, n - 1)
@@ -204,23 +210,23 @@ spec fn is_stuck(scans: [Scan], stuck: Int, end: Int) -> Bool {
 // A clock that goes back can't hide a stuck switch. If the channels have disagreed ever since scan
 // `stuck`, any scan whose time is more than the limit after it says so.
 pub fn stuck_switch_is_reported(
-  limit: DiscrepancyTime,
+  limits: Limits,
   capacity: LogCapacity,
   scans: [Scan],
   stuck: Int,
 ) -> Status {
   claim if is_stuck(scans, stuck, scans.size)
-      and scans[scans.size - 1].at - scans[stuck].at > limit {
+      and scans[scans.size - 1].at - scans[stuck].at > limits.discrepancy_time {
     result.fault == :discrepancy
   }
 
-  var interlock = Interlock(limit, capacity)
+  var interlock = power_up(limits, capacity)
   var answer = Status { is_permitted: false, fault: none }
   for n, scan in scans {
-    invariant remembers(interlock, limit, scans, n) and answer == status_of(interlock)
+    invariant remembers(interlock, limits, scans, n) and answer == status_of(interlock)
     invariant if interlock.memory().split_for is some(length) {
       length >= 0s
-        and (interlock.state() is :discrepancy_fault or length <= limit)
+        and (interlock.state() is :discrepancy_fault or length <= limits.discrepancy_time)
         and if is_stuck(scans, stuck, n) { length >= scans[n - 1].at - scans[stuck].at }
     }
 
@@ -261,17 +267,12 @@ pub data Step { before: State, answer: Status, after: State }
 
 // After any run, the next scan leaves a state that's true to its name. Unless that's a latched
 // fault, an operator who did what the state before it asked has got further.
-pub fn states_are_true(
-  limit: DiscrepancyTime,
-  capacity: LogCapacity,
-  scans: [Scan],
-  next: Scan,
-) -> Step {
+pub fn states_are_true(limits: Limits, capacity: LogCapacity, scans: [Scan], next: Scan) -> Step {
   claim describes(result.after, next, result.answer)
   claim result.after is :discrepancy_fault | :clock_fault
     or waits_as_it_says(result.before, next, result.after)
 
-  var interlock = Interlock(limit, capacity)
+  var interlock = power_up(limits, capacity)
   for scan in scans { _ = interlock.scan(scan) }
 
   before = interlock.state()
@@ -282,10 +283,10 @@ pub fn states_are_true(
 // The rest is for the invariants, and no claim uses it.
 
 // What an interlock knows after the first n scans, in any state.
-spec fn remembers(interlock: Interlock, limit: Duration, scans: [Scan], n: Int) -> Bool {
+spec fn remembers(interlock: Interlock, limits: Limits, scans: [Scan], n: Int) -> Bool {
   memory = interlock.memory()
   0 <= n <= scans.size
-    and memory.discrepancy_time == limit
+    and memory.limits == limits
     and if n == 0 {
       memory.state is :awaiting_open and memory.previous is none and memory.split_for is none
     } else {

@@ -11,6 +11,9 @@ pub data Scan { at: Duration, channel_a: Channel, channel_b: Channel, reset: But
 // The longest that the channels may disagree.
 pub type DiscrepancyTime = Duration where it >= 0s
 
+// What the integrator has set.
+pub data Limits { discrepancy_time: DiscrepancyTime }
+
 // The codes go to operator panels and manuals, so a fault has to keep its own.
 pub table Fault   | code: u8 | message: Str {
   discrepancy     | 1        | "the channels disagreed for too long"
@@ -30,19 +33,19 @@ pub table State     | fault: Fault?    | description: Str {
 }
 
 pub type Monitor {
-  pub readonly discrepancy_time: DiscrepancyTime,
+  pub readonly limits: Limits,
   pub readonly state: State = :awaiting_open,
   pub readonly previous: Scan? = none,
   // How long the channels had disagreed by the previous scan, if they did in it.
   pub readonly split_for: Duration? = none,
 }
 
-pub fn Monitor.new(discrepancy_time: DiscrepancyTime) -> Monitor { Monitor { discrepancy_time } }
+pub fn Monitor.new(limits: Limits) -> Monitor { Monitor { limits } }
 
 pub fn Monitor.after(self, scan: Scan) -> Monitor {
   door = door_position(scan.channel_a, scan.channel_b)
   Monitor {
-    discrepancy_time: @discrepancy_time,
+    limits: @limits,
     state: next_state(@state, door, @press(scan.reset), @timing(scan.at)),
     previous: scan,
     split_for: if door is :split { @split_time(scan.at) } else { none },
@@ -80,7 +83,7 @@ type Timing = in_time | overdue | went_back
 // This doesn't ask whether the channels agree by now, since they may have agreed too late.
 fn Monitor.timing(self, now: Duration) -> Timing {
   if @previous is some(previous) and now < previous.at { return :went_back }
-  if @split_time(now) > @discrepancy_time { :overdue } else { :in_time }
+  if @split_time(now) > @limits.discrepancy_time { :overdue } else { :in_time }
 }
 
 // The first row that matches wins, so the latched faults have to stay on top.
