@@ -179,6 +179,16 @@ test "a stuck channel is reported, however often the clock goes back" {
   expect interlock.feed(1, "A") == discrepancy
 }
 
+test "a stopped clock doesn't let the channels close any number of scans apart" {
+  var interlock = Interlock(100ms)
+  _ = interlock.feed(5000, "")
+  for _ in 0..1000 { _ = interlock.feed(5000, "A") }
+  _ = interlock.feed(5000, "AB")
+  status = interlock.feed(5000, "ABR")
+  expect not status.is_permitted
+  expect status.fault?.code == 4
+}
+
 test "there's a permit only while motion is permitted" {
   expect Interlock(100ms).permit() is none and faulted().permit() is none
   var interlock = started()
