@@ -22,6 +22,7 @@ pub type Channel = monitor.Channel
 pub type Button = monitor.Button
 pub type Scan = monitor.Scan
 pub type DiscrepancyTime = monitor.DiscrepancyTime
+pub type SameTimeScans = monitor.SameTimeScans
 pub type Fault = monitor.Fault
 pub type State = monitor.State
 pub type Change = change_log.Change
@@ -50,11 +51,13 @@ pub unique type Interlock { monitor: Monitor, log: ChangeLog }
 pub fn Interlock.new(
   discrepancy_time: DiscrepancyTime,
   log_capacity: LogCapacity = 256,
+  same_time_scans: SameTimeScans = 20,
 ) -> Interlock {
   claim result.permit() is none
   claim result.log.contents() == Contents { capacity: log_capacity }
 
-  Interlock { monitor: Monitor(Limits { discrepancy_time }), log: ChangeLog(log_capacity) }
+  limits = Limits { discrepancy_time, same_time_scans }
+  Interlock { monitor: Monitor(limits), log: ChangeLog(log_capacity) }
 }
 
 // Takes in one control scan, and says whether motion is permitted until the next.

@@ -34,6 +34,7 @@ test "each fault has its own code and message" {
     ("discrepancy", 1, "the channels disagreed for too long"),
     ("reset_held", 2, "the reset button is held down"),
     ("clock_went_back", 3, "the time went backward"),
+    ("clock_stopped", 4, "the clock has stopped"),
   ]
 }
 

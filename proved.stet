@@ -9,7 +9,11 @@ import ./logic/monitor { Limits }
 
 // Makes an interlock as an integrator would.
 fn power_up(limits: Limits, capacity: LogCapacity) -> Interlock {
-  Interlock(discrepancy_time: limits.discrepancy_time, log_capacity: capacity)
+  Interlock(
+    discrepancy_time: limits.discrepancy_time,
+    log_capacity: capacity,
+    same_time_scans: limits.same_time_scans,
+  )
 }
 
 spec fn both_open(scan: Scan) -> Bool { scan.channel_a is :open and scan.channel_b is :open }
@@ -24,15 +28,37 @@ spec fn went_back(scans: [Scan], i: Int) -> Bool {
   0 < i < scans.size and scans[i].at < scans[i - 1].at
 }
 
+// Scans `first` to `last` all have one time, and there are more of them than `most`.
+spec fn stood_still(scans: [Scan], most: Int, first: Int, last: Int) -> Bool {
+  0 <= first <= last < scans.size
+    and last - first + 1 > most
+    and every i in first..last { scans[i].at == scans[last].at }
+}
+
+// What's wrong with the time of scan i, if anything is.
+spec fn timing_fault(scans: [Scan], limits: Limits, i: Int) -> Fault? {
+  if went_back(scans, i) { return :clock_went_back }
+  if stood_still(scans, limits.same_time_scans, i - limits.same_time_scans, i) {
+    return :clock_stopped
+  }
+
+  none
+}
+
+spec fn is_well_timed(scans: [Scan], limits: Limits, i: Int) -> Bool {
+  timing_fault(scans, limits, i) is none
+}
+
 // Both channels were open in scan `opened`, one was closed in each scan from then until `closed`,
-// and both from there until `end`. They closed within the limit, by a clock that never went back.
+// and both from there until `end`. They closed within the limit, and all those scans were well
+// timed.
 spec fn closed_in_time(scans: [Scan], limits: Limits, opened: Int, closed: Int, end: Int) -> Bool {
   0 <= opened < closed < end <= scans.size
     and both_open(scans[opened])
     and (every i in opened + 1..closed { disagree(scans[i]) })
     and (every i in closed..end { both_closed(scans[i]) })
     and scans[closed].at - scans[opened + 1].at <= limits.discrepancy_time
-    and every i in opened + 1..end { not went_back(scans, i) }
+    and every i in opened..end { is_well_timed(scans, limits, i) }
 }
 
 // The door closed in time and has stayed closed, and reset rose in a later scan.
@@ -154,8 +180,8 @@ spec fn disagreement_length(scans: [Scan], i: Int) -> Duration {
   }
 }
 
-spec fn clears_fault(scans: [Scan], i: Int) -> Bool {
-  is_reset_edge(scans, i) and both_open(scans[i]) and not went_back(scans, i)
+spec fn clears_fault(scans: [Scan], limits: Limits, i: Int) -> Bool {
+  is_reset_edge(scans, i) and both_open(scans[i]) and is_well_timed(scans, limits, i)
 }
 
 spec fn reports(answers: [Status], i: Int, fault: Fault) -> Bool {
@@ -165,23 +191,30 @@ spec fn reports(answers: [Status], i: Int, fault: Fault) -> Bool {
 spec fn discrepancy_is_right(scans: [Scan], limits: Limits, answers: [Status], i: Int) -> Bool {
   reports(answers, i, :discrepancy)
     == if reports(answers, i - 1, :discrepancy) {
-      not clears_fault(scans, i)
+      not clears_fault(scans, limits, i)
     } else {
       disagreement_length(scans, i) > limits.discrepancy_time
     }
 }
 
-spec fn clock_fault_is_right(scans: [Scan], answers: [Status], i: Int) -> Bool {
-  stays = reports(answers, i - 1, :clock_went_back) and not clears_fault(scans, i)
-  reports(answers, i, :discrepancy)
-    or reports(answers, i, :clock_went_back) == (went_back(scans, i) or stays)
+spec fn timing_report(answers: [Status], i: Int) -> Fault? {
+  fault = try (try answers.get(i)).fault
+  if fault is :clock_went_back | :clock_stopped { fault } else { none }
 }
 
-// The two latched faults are raised, kept and cleared in exactly the scans where they should be.
+// The first timing fault that's raised stays until it's cleared, or a discrepancy replaces it.
+spec fn timing_fault_is_right(scans: [Scan], limits: Limits, answers: [Status], i: Int) -> Bool {
+  stays = timing_report(answers, i - 1) is not none and not clears_fault(scans, limits, i)
+  reports(answers, i, :discrepancy)
+    or timing_report(answers, i)
+      == if stays { timing_report(answers, i - 1) } else { timing_fault(scans, limits, i) }
+}
+
+// The latched faults are raised, kept and cleared in exactly the scans where they should be.
 pub fn faults_latch(limits: Limits, capacity: LogCapacity, scans: [Scan]) -> List<Status> {
   claim result.size == scans.size
   claim discrepancy_is_right(scans, limits, result, scans.size - 1)
-  claim clock_fault_is_right(scans, result, scans.size - 1)
+  claim timing_fault_is_right(scans, limits, result, scans.size - 1)
 
   var interlock = power_up(limits, capacity), answers = List<Status>()
   for n, scan in scans {
@@ -195,7 +228,7 @@ pub fn faults_latch(limits: Limits, capacity: LogCapacity, scans: [Scan]) -> Lis
     invariant discrepancy_is_right(scans, limits, answers, n - 1)
 
     // The prover finds this one by itself, but it is the other half of the argument.
-    invariant clock_fault_is_right(scans, answers, n - 1)
+    invariant timing_fault_is_right(scans, limits, answers, n - 1)
 
     answers.push(interlock.scan(scan))
   }
@@ -229,6 +262,39 @@ pub fn stuck_switch_is_reported(
         and (interlock.state() is :discrepancy_fault or length <= limits.discrepancy_time)
         and if is_stuck(scans, stuck, n) { length >= scans[n - 1].at - scans[stuck].at }
     }
+
+    answer = interlock.scan(scan)
+  }
+
+  answer
+}
+
+spec fn is_latched(answer: Status) -> Bool { answer.fault is some(fault) and fault != :reset_held }
+
+spec fn is_unacknowledged(scans: [Scan], since: Int, end: Int) -> Bool {
+  every i in since + 1..end { not (is_reset_edge(scans, i) and both_open(scans[i])) }
+}
+
+// If the interlock can't tell what the door did between scans `first` and `last`, the machine stays
+// off with a fault, until someone presses reset in a later scan with the door open.
+pub fn lost_time_stops_motion(
+  limits: Limits,
+  capacity: LogCapacity,
+  scans: [Scan],
+  first: Int,
+  last: Int,
+) -> Status {
+  spec is_lost = stood_still(scans, limits.same_time_scans, first, last)
+
+  claim if is_lost and is_unacknowledged(scans, last, scans.size) {
+    result.fault is not none and not result.is_permitted
+  }
+
+  var interlock = power_up(limits, capacity)
+  var answer = Status { is_permitted: false, fault: none }
+  for n, scan in scans {
+    invariant remembers(interlock, limits, scans, n) and answer == status_of(interlock)
+    invariant if is_lost and n > last and is_unacknowledged(scans, last, n) { is_latched(answer) }
 
     answer = interlock.scan(scan)
   }
@@ -298,7 +364,8 @@ spec fn remembers(interlock: Interlock, limits: Limits, scans: [Scan], n: Int) -
 spec fn is_closing(interlock: Interlock, scans: [Scan], opened: Int, n: Int) -> Bool {
   0 <= opened < n <= scans.size
     and both_open(scans[opened])
-    and (every i in opened + 1..n { disagree(scans[i]) and not went_back(scans, i) })
+    and (every i in opened + 1..n { disagree(scans[i]) })
+    and (every i in opened..n { is_well_timed(scans, interlock.memory().limits, i) })
     and if opened + 1 < n {
       interlock.memory().split_for == scans[n - 1].at - scans[opened + 1].at
     }

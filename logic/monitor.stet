@@ -11,14 +11,18 @@ pub data Scan { at: Duration, channel_a: Channel, channel_b: Channel, reset: But
 // The longest that the channels may disagree.
 pub type DiscrepancyTime = Duration where it >= 0s
 
+// How many scans in a row may have the same time.
+pub type SameTimeScans = Int where 1 <= it <= 1000
+
 // What the integrator has set.
-pub data Limits { discrepancy_time: DiscrepancyTime }
+pub data Limits { discrepancy_time: DiscrepancyTime, same_time_scans: SameTimeScans }
 
 // The codes go to operator panels and manuals, so a fault has to keep its own.
 pub table Fault   | code: u8 | message: Str {
   discrepancy     | 1        | "the channels disagreed for too long"
   reset_held      | 2        | "the reset button is held down"
   clock_went_back | 3        | "the time went backward"
+  clock_stopped   | 4        | "the clock has stopped"
 }
 
 pub table State     | fault: Fault?    | description: Str {
