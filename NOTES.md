@@ -27,5 +27,5 @@
 - Channels that trade places without agreeing are one disagreement, and the timer runs on.
 - A reset that's down in the very first scan is no edge. One that goes down in the scan in which the door closes is too early, and counts as held.
 - A held reset isn't latched. That fault ends when the button is released or a channel opens.
-- Two scans may have the same time.
-- One fault is reported at a time: a discrepancy before a clock fault, and either before a held reset. A scan whose time went backward clears nothing.
+- One fault is reported at a time. Of faults 3 and 4, the first raised stays until it's cleared. A discrepancy replaces either, and any latched fault comes before a held reset.
+- A scan that would raise fault 3 or 4 clears no latched fault.

@@ -34,22 +34,31 @@ demo/main.stet also goes through a stuck switch and a taped-down button. Build a
 
 | Call | What it does |
 |-|-|
-| `Interlock(discrepancy_time, log_capacity: 256)` | Makes an interlock, and sets aside its log. Check a time that comes from a setting with `DiscrepancyTime.of`, which is none if it's negative. |
+| `Interlock(discrepancy_time, …)` | Makes an interlock with the settings below, and sets aside its log. |
 | `scan(scan)` | Takes one control scan, and returns `is_permitted` and `fault`. |
 | `permit()` | Returns a `MotionPermit` if the latest scan permitted motion. |
 | `state()` | Says where the sequence stands, with a `description` for the operator. |
 | `take_log_entry()` | Removes and returns the oldest unread change of state, with the scan that caused it. A full log overwrites its oldest change, and then gives a `:gap` in its place. |
+
+| Setting | Type | Range | Default | What it limits |
+|-|-|-|-|-|
+| `discrepancy_time` | `DiscrepancyTime` | 0 or more | | How long the channels may disagree. |
+| `log_capacity` | `LogCapacity` | 1 or more | 256 | How many unread changes the log holds. |
+| `same_time_scans` | `SameTimeScans` | 1 to 1,000 | 20 | How many scans in a row may have the same time. |
+
+A setting outside its range panics. Check one that comes from outside with its type's `of`, such as `DiscrepancyTime.of(time)`, which is none if it's out of range.
 
 | Code | Fault | Cause | To clear it |
 |-|-|-|-|
 | 1 | `discrepancy` | The channels disagreed for longer than the discrepancy time. | Open both channels and press reset. Then close the door and press it again. |
 | 2 | `reset_held` | The door has closed properly, and reset has been down ever since. | Release it, and press it again. |
 | 3 | `clock_went_back` | A scan's time was earlier than the one before. | As for 1. |
+| 4 | `clock_stopped` | More than `same_time_scans` scans in a row had the same time. | As for 1. |
 
 ## What your program has to do
 - Keep scanning, and stop the drive if scans stop. The package reads no clock and no inputs of its own.
 - Scan much more often than the discrepancy time. A disagreement is timed from scan to scan, so it can be off by a scan either way, and what happens between two scans isn't seen at all.
-- Give the time since a fixed start, such as `Clock.monotonic() - start`. A clock that stands still hides a discrepancy, and a tick counter that wraps is fault 3.
+- Give the time since a fixed start, such as `Clock.monotonic() - start`. A tick counter that wraps is fault 3. If the clock stands still, a disagreement can go untimed for `same_time_scans` scans before fault 4. A slow clock goes unseen, and stretches every time limit.
 - Debounce the inputs. A channel that bounces open after both have closed means that the door has to be opened again. A stuck reset button that reads as up for one scan has been pressed anew, and can start the machine.
 - Keep one interlock for as long as the program runs. A new one knows nothing of a latched fault.
 - Give each drive the permit of its own door. A permit shows that some interlock was fed a proper sequence, and not which one. A port's operation can't take a permit, so take it in the function that calls the drive's port.

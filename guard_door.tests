@@ -14,6 +14,7 @@ const running = Status { is_permitted: true, fault: none }
 const discrepancy = Status { is_permitted: false, fault: :discrepancy }
 const reset_held = Status { is_permitted: false, fault: :reset_held }
 const clock_fault = Status { is_permitted: false, fault: :clock_went_back }
+const clock_stopped = Status { is_permitted: false, fault: :clock_stopped }
 
 // An interlock with a discrepancy time of 100 ms, which has permitted motion since 20 ms.
 fn started() -> Interlock {
@@ -48,6 +49,7 @@ test "each state has its own description" {
     ("reset_held", "waiting for reset to be released"),
     ("discrepancy_fault", "discrepancy fault"),
     ("clock_fault", "clock fault"),
+    ("clock_stopped_fault", "clock stopped fault"),
   ]
 }
 
@@ -60,6 +62,8 @@ test "an operator can't take one state or fault for another" {
 }
 
 expect DiscrepancyTime.of(-1us) is none
+expect SameTimeScans.of(1) == 1 and SameTimeScans.of(1000) == 1000
+expect SameTimeScans.of(0) is none and SameTimeScans.of(1001) is none
 expect LogCapacity.of(0) is none
 
 test "opening, closing and pressing reset permits motion" {
@@ -185,9 +189,30 @@ test "a stopped clock doesn't let the channels close any number of scans apart" 
   _ = interlock.feed(5000, "")
   for _ in 0..1000 { _ = interlock.feed(5000, "A") }
   _ = interlock.feed(5000, "AB")
-  status = interlock.feed(5000, "ABR")
-  expect not status.is_permitted
-  expect status.fault?.code == 4
+  expect interlock.feed(5000, "ABR") == clock_stopped
+}
+
+test "the 21st scan with one time is a latched fault, which a stopped clock can't clear" {
+  var interlock = Interlock(100ms)
+  _ = interlock.feed(5000, "")
+  for _ in 2..=20 {
+    expect interlock.feed(5000, "A") == stopped and interlock.state() == :closing
+  }
+
+  expect interlock.feed(5000, "A") == clock_stopped and interlock.state() == :clock_stopped_fault
+  expect interlock.feed(5000, "R") == clock_stopped
+  expect interlock.feed(5001, "") == clock_stopped
+  expect interlock.feed(5002, "R") == stopped and interlock.state() == :door_open
+}
+
+test "as many scans may have one time as were asked for, each time that the clock ticks" {
+  most = each(1, 2, 1000)
+  var interlock = Interlock(100ms, same_time_scans: most)
+  for ms in 0..3 {
+    for _ in 0..most { expect interlock.feed(ms, "") == stopped }
+  }
+
+  expect interlock.feed(2, "") == clock_stopped
 }
 
 test "there's a permit only while motion is permitted" {

@@ -28,25 +28,30 @@ spec fn went_back(scans: [Scan], i: Int) -> Bool {
   0 < i < scans.size and scans[i].at < scans[i - 1].at
 }
 
-// Scans `first` to `last` all have one time, and there are more of them than `most`.
-spec fn stood_still(scans: [Scan], most: Int, first: Int, last: Int) -> Bool {
-  0 <= first <= last < scans.size
-    and last - first + 1 > most
-    and every i in first..last { scans[i].at == scans[last].at }
+// How many scans in a row, up to scan i, have its time.
+spec fn same_time_run(scans: [Scan], i: Int) -> Int {
+  claim result >= 1
+
+  if 0 < i < scans.size and scans[i].at == scans[i - 1].at {
+    same_time_run(scans, i - 1) + 1
+  } else {
+    1
+  }
+}
+
+spec fn has_stopped(scans: [Scan], limits: Limits, i: Int) -> Bool {
+  same_time_run(scans, i) > limits.same_time_scans
 }
 
 // What's wrong with the time of scan i, if anything is.
 spec fn timing_fault(scans: [Scan], limits: Limits, i: Int) -> Fault? {
   if went_back(scans, i) { return :clock_went_back }
-  if stood_still(scans, limits.same_time_scans, i - limits.same_time_scans, i) {
-    return :clock_stopped
-  }
-
+  if has_stopped(scans, limits, i) { return :clock_stopped }
   none
 }
 
 spec fn is_well_timed(scans: [Scan], limits: Limits, i: Int) -> Bool {
-  timing_fault(scans, limits, i) is none
+  not went_back(scans, i) and not has_stopped(scans, limits, i)
 }
 
 // Both channels were open in scan `opened`, one was closed in each scan from then until `closed`,
@@ -109,7 +114,7 @@ pub fn permit_needs_start(limits: Limits, capacity: LogCapacity, scans: [Scan]) 
       :permitted => closed_in_time(scans, limits, last_open, first_closed, n)
         and first_closed < press < n
         and is_reset_edge(scans, press)
-      :awaiting_open | :discrepancy_fault | :clock_fault => true
+      :awaiting_open | :discrepancy_fault | :clock_fault | :clock_stopped_fault => true
     }
 
     spec before = interlock.state()
@@ -269,6 +274,13 @@ pub fn stuck_switch_is_reported(
   answer
 }
 
+// Scans `first` to `last` all have one time, and there are more of them than `most`.
+spec fn stood_still(scans: [Scan], most: Int, first: Int, last: Int) -> Bool {
+  0 <= first <= last < scans.size
+    and last - first + 1 > most
+    and every i in first..last { scans[i].at == scans[last].at }
+}
+
 spec fn is_latched(answer: Status) -> Bool { answer.fault is some(fault) and fault != :reset_held }
 
 spec fn is_unacknowledged(scans: [Scan], since: Int, end: Int) -> Bool {
@@ -294,6 +306,10 @@ pub fn lost_time_stops_motion(
   var answer = Status { is_permitted: false, fault: none }
   for n, scan in scans {
     invariant remembers(interlock, limits, scans, n) and answer == status_of(interlock)
+    invariant if stood_still(scans, limits.same_time_scans, first, last) and first < n <= last {
+      same_time_run(scans, n - 1) >= n - first
+    }
+
     invariant if is_lost and n > last and is_unacknowledged(scans, last, n) { is_latched(answer) }
 
     answer = interlock.scan(scan)
@@ -314,6 +330,7 @@ spec fn describes(state: State, scan: Scan, answer: Status) -> Bool {
     :reset_held => answer.fault == :reset_held and both_closed(scan) and scan.reset is :down
     :discrepancy_fault => answer.fault == :discrepancy
     :clock_fault => answer.fault == :clock_went_back
+    :clock_stopped_fault => answer.fault == :clock_stopped
   }
 }
 
@@ -325,7 +342,7 @@ spec fn waits_as_it_says(before: State, scan: Scan, after: State) -> Bool {
     :door_open | :closing => if both_closed(scan) { after is :awaiting_reset | :reset_held }
     :awaiting_reset => if both_closed(scan) and scan.reset is :down { after is :permitted }
     :reset_held => if both_closed(scan) and scan.reset is :up { after is :awaiting_reset }
-    :permitted | :discrepancy_fault | :clock_fault => true
+    :permitted | :discrepancy_fault | :clock_fault | :clock_stopped_fault => true
   }
 }
 
@@ -335,8 +352,7 @@ pub data Step { before: State, answer: Status, after: State }
 // fault, an operator who did what the state before it asked has got further.
 pub fn states_are_true(limits: Limits, capacity: LogCapacity, scans: [Scan], next: Scan) -> Step {
   claim describes(result.after, next, result.answer)
-  claim result.after is :discrepancy_fault | :clock_fault
-    or waits_as_it_says(result.before, next, result.after)
+  claim is_latched(result.answer) or waits_as_it_says(result.before, next, result.after)
 
   var interlock = power_up(limits, capacity)
   for scan in scans { _ = interlock.scan(scan) }
@@ -356,7 +372,9 @@ spec fn remembers(interlock: Interlock, limits: Limits, scans: [Scan], n: Int) -
     and if n == 0 {
       memory.state is :awaiting_open and memory.previous is none and memory.split_for is none
     } else {
-      memory.previous == scans[n - 1] and (memory.split_for is not none) == disagree(scans[n - 1])
+      memory.previous == scans[n - 1]
+        and (memory.split_for is not none) == disagree(scans[n - 1])
+        and memory.same_time_count == min(same_time_run(scans, n - 1), limits.same_time_scans + 1)
     }
 }
 

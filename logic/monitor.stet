@@ -25,16 +25,20 @@ pub table Fault   | code: u8 | message: Str {
   clock_stopped   | 4        | "the clock has stopped"
 }
 
-pub table State     | fault: Fault?    | description: Str {
-  awaiting_open     | none             | "waiting for both channels to open"
-  door_open         | none             | "door open"
-  closing           | none             | "waiting for the second channel to close"
-  awaiting_reset    | none             | "waiting for reset"
-  permitted         | none             | "motion permitted"
-  reset_held        | :reset_held      | "waiting for reset to be released"
-  discrepancy_fault | :discrepancy     | "discrepancy fault"
-  clock_fault       | :clock_went_back | "clock fault"
+pub table State       | fault: Fault?    | description: Str {
+  awaiting_open       | none             | "waiting for both channels to open"
+  door_open           | none             | "door open"
+  closing             | none             | "waiting for the second channel to close"
+  awaiting_reset      | none             | "waiting for reset"
+  permitted           | none             | "motion permitted"
+  reset_held          | :reset_held      | "waiting for reset to be released"
+  discrepancy_fault   | :discrepancy     | "discrepancy fault"
+  clock_fault         | :clock_went_back | "clock fault"
+  clock_stopped_fault | :clock_stopped   | "clock stopped fault"
 }
+
+// Every fault but a held reset stays until it's cleared.
+fn State.is_latched(self) -> Bool { @fault is some(fault) and fault is not :reset_held }
 
 pub type Monitor {
   pub readonly limits: Limits,
@@ -42,17 +46,21 @@ pub type Monitor {
   pub readonly previous: Scan? = none,
   // How long the channels had disagreed by the previous scan, if they did in it.
   pub readonly split_for: Duration? = none,
+  // How many scans in a row have had the previous scan's time.
+  pub readonly same_time_count: Size = 0,
 }
 
 pub fn Monitor.new(limits: Limits) -> Monitor { Monitor { limits } }
 
 pub fn Monitor.after(self, scan: Scan) -> Monitor {
   door = door_position(scan.channel_a, scan.channel_b)
+  press = @press(scan.reset)
   Monitor {
     limits: @limits,
-    state: next_state(@state, door, @press(scan.reset), @timing(scan.at)),
+    state: @latched_fault(scan.at, door, press) else next_state(@state, door, press),
     previous: scan,
     split_for: if door is :split { @split_time(scan.at) } else { none },
+    same_time_count: @scans_at(scan.at),
   }
 }
 
@@ -82,28 +90,44 @@ fn Monitor.split_time(self, now: Duration) -> Duration {
   }
 }
 
-type Timing = in_time | overdue | went_back
-
-// This doesn't ask whether the channels agree by now, since they may have agreed too late.
-fn Monitor.timing(self, now: Duration) -> Timing {
-  if @previous is some(previous) and now < previous.at { return :went_back }
-  if @split_time(now) > @limits.discrepancy_time { :overdue } else { :in_time }
+// How many scans in a row have had this time. The count stops at one too many, since a clock can
+// stand still forever.
+fn Monitor.scans_at(self, now: Duration) -> Size {
+  if @previous is some(previous) and previous.at == now {
+    min(@same_time_count, @limits.same_time_scans) + 1
+  } else {
+    1
+  }
 }
 
-// The first row that matches wins, so the latched faults have to stay on top.
-table next_state(state: State, door: Door, press: Press, timing: Timing) -> State {
-  :discrepancy_fault     | :open   | :edge          | :in_time or :overdue => :door_open
-  :discrepancy_fault     | _       | _              | _                    => :discrepancy_fault
-  _                      | _       | _              | :overdue             => :discrepancy_fault
-  _                      | _       | _              | :went_back           => :clock_fault
-  :clock_fault           | :open   | :edge          | _                    => :door_open
-  :clock_fault           | _       | _              | _                    => :clock_fault
-  _                      | :open   | _              | _                    => :door_open
-  :door_open or :closing | :split  | _              | _                    => :closing
-  _                      | :split  | _              | _                    => :awaiting_open
-  :awaiting_open         | :closed | _              | _                    => :awaiting_open
-  :permitted             | :closed | _              | _                    => :permitted
-  :awaiting_reset        | :closed | :edge          | _                    => :permitted
-  _                      | :closed | :up            | _                    => :awaiting_reset
-  _                      | :closed | :edge or :held | _                    => :reset_held
+// The state that a scan at this time calls for, if there's anything wrong with the time.
+fn Monitor.timing_fault(self, now: Duration) -> State? {
+  previous = try @previous
+  if now < previous.at { return :clock_fault }
+  if @scans_at(now) > @limits.same_time_scans { return :clock_stopped_fault }
+  none
+}
+
+// The latched fault that holds after this scan, if any. A discrepancy replaces a timing fault, and
+// otherwise the first fault stays until it's cleared.
+fn Monitor.latched_fault(self, now: Duration, door: Door, press: Press) -> State? {
+  // This doesn't ask whether the channels agree by now, since they may have agreed too late.
+  is_overdue = @split_time(now) > @limits.discrepancy_time
+  if is_overdue and @state is not :discrepancy_fault { return :discrepancy_fault }
+
+  timing_fault = @timing_fault(now)
+  clears = door is :open and press is :edge and timing_fault is none
+  if @state.is_latched() and not clears { @state } else { timing_fault }
+}
+
+// The start sequence, for a scan that leaves no latched fault. The first row that matches wins.
+table next_state(state: State, door: Door, press: Press) -> State {
+  _                      | :open   | _              => :door_open
+  :door_open or :closing | :split  | _              => :closing
+  _                      | :split  | _              => :awaiting_open
+  :awaiting_open         | :closed | _              => :awaiting_open
+  :permitted             | :closed | _              => :permitted
+  :awaiting_reset        | :closed | :edge          => :permitted
+  _                      | :closed | :up            => :awaiting_reset
+  _                      | :closed | :edge or :held => :reset_held
 }
