@@ -215,6 +215,14 @@ test "as many scans may have one time as were asked for, each time that the cloc
   expect interlock.feed(2, "") == clock_stopped
 }
 
+test "a permit doesn't outlast an hour without scans" {
+  var interlock = started()
+  expect interlock.feed(30, "AB") == running
+  status = interlock.feed(3_600_030, "AB")
+  expect not status.is_permitted
+  expect status.fault?.code == 5
+}
+
 test "there's a permit only while motion is permitted" {
   expect Interlock(100ms).permit() is none and faulted().permit() is none
   var interlock = started()
