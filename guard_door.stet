@@ -23,6 +23,7 @@ pub type Button = monitor.Button
 pub type Scan = monitor.Scan
 pub type DiscrepancyTime = monitor.DiscrepancyTime
 pub type SameTimeScans = monitor.SameTimeScans
+pub type LongestPause = monitor.LongestPause
 pub type Fault = monitor.Fault
 pub type State = monitor.State
 pub type Change = change_log.Change
@@ -52,11 +53,12 @@ pub fn Interlock.new(
   discrepancy_time: DiscrepancyTime,
   log_capacity: LogCapacity = 256,
   same_time_scans: SameTimeScans = 20,
+  longest_pause: LongestPause = 1s,
 ) -> Interlock {
   claim result.permit() is none
   claim result.log.contents() == Contents { capacity: log_capacity }
 
-  limits = Limits { discrepancy_time, same_time_scans }
+  limits = Limits { discrepancy_time, same_time_scans, longest_pause }
   Interlock { monitor: Monitor(limits), log: ChangeLog(log_capacity) }
 }
 

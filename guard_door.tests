@@ -36,6 +36,7 @@ test "each fault has its own code and message" {
     ("reset_held", 2, "the reset button is held down"),
     ("clock_went_back", 3, "the time went backward"),
     ("clock_stopped", 4, "the clock has stopped"),
+    ("scan_pause", 5, "the scans were too far apart"),
   ]
 }
 

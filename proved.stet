@@ -13,6 +13,7 @@ fn power_up(limits: Limits, capacity: LogCapacity) -> Interlock {
     discrepancy_time: limits.discrepancy_time,
     log_capacity: capacity,
     same_time_scans: limits.same_time_scans,
+    longest_pause: limits.longest_pause,
   )
 }
 
@@ -43,15 +44,20 @@ spec fn has_stopped(scans: [Scan], limits: Limits, i: Int) -> Bool {
   same_time_run(scans, i) > limits.same_time_scans
 }
 
+spec fn has_paused(scans: [Scan], limits: Limits, i: Int) -> Bool {
+  0 < i < scans.size and scans[i].at - scans[i - 1].at > limits.longest_pause
+}
+
 // What's wrong with the time of scan i, if anything is.
 spec fn timing_fault(scans: [Scan], limits: Limits, i: Int) -> Fault? {
   if went_back(scans, i) { return :clock_went_back }
   if has_stopped(scans, limits, i) { return :clock_stopped }
+  if has_paused(scans, limits, i) { return :scan_pause }
   none
 }
 
 spec fn is_well_timed(scans: [Scan], limits: Limits, i: Int) -> Bool {
-  not went_back(scans, i) and not has_stopped(scans, limits, i)
+  not went_back(scans, i) and not has_stopped(scans, limits, i) and not has_paused(scans, limits, i)
 }
 
 // Both channels were open in scan `opened`, one was closed in each scan from then until `closed`,
@@ -204,7 +210,7 @@ spec fn discrepancy_is_right(scans: [Scan], limits: Limits, answers: [Status], i
 
 spec fn timing_report(answers: [Status], i: Int) -> Fault? {
   fault = try (try answers.get(i)).fault
-  if fault is :clock_went_back | :clock_stopped { fault } else { none }
+  if fault is :clock_went_back | :clock_stopped | :scan_pause { fault } else { none }
 }
 
 // The first timing fault that's raised stays until it's cleared, or a discrepancy replaces it.
@@ -281,6 +287,11 @@ spec fn stood_still(scans: [Scan], most: Int, first: Int, last: Int) -> Bool {
     and every i in first..last { scans[i].at == scans[last].at }
 }
 
+// Scan `last` came more than `most` after scan `first`, with none in between.
+spec fn went_unwatched(scans: [Scan], most: Duration, first: Int, last: Int) -> Bool {
+  0 <= first and last == first + 1 and last < scans.size and scans[last].at > scans[first].at + most
+}
+
 spec fn is_latched(answer: Status) -> Bool { answer.fault is some(fault) and fault != :reset_held }
 
 spec fn is_unacknowledged(scans: [Scan], since: Int, end: Int) -> Bool {
@@ -297,6 +308,7 @@ pub fn lost_time_stops_motion(
   last: Int,
 ) -> Status {
   spec is_lost = stood_still(scans, limits.same_time_scans, first, last)
+    or went_unwatched(scans, limits.longest_pause, first, last)
 
   claim if is_lost and is_unacknowledged(scans, last, scans.size) {
     result.fault is not none and not result.is_permitted

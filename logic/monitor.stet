@@ -14,8 +14,15 @@ pub type DiscrepancyTime = Duration where it >= 0s
 // How many scans in a row may have the same time.
 pub type SameTimeScans = Int where 1 <= it <= 1000
 
+// The longest that a scan may come after the one before.
+pub type LongestPause = Duration where 0s < it <= 30s
+
 // What the integrator has set.
-pub data Limits { discrepancy_time: DiscrepancyTime, same_time_scans: SameTimeScans }
+pub data Limits {
+  discrepancy_time: DiscrepancyTime,
+  same_time_scans: SameTimeScans,
+  longest_pause: LongestPause,
+}
 
 // The codes go to operator panels and manuals, so a fault has to keep its own.
 pub table Fault   | code: u8 | message: Str {
@@ -23,6 +30,7 @@ pub table Fault   | code: u8 | message: Str {
   reset_held      | 2        | "the reset button is held down"
   clock_went_back | 3        | "the time went backward"
   clock_stopped   | 4        | "the clock has stopped"
+  scan_pause      | 5        | "the scans were too far apart"
 }
 
 pub table State       | fault: Fault?    | description: Str {
