@@ -45,6 +45,7 @@ demo/main.stet also goes through a stuck switch and a taped-down button. Build a
 | `discrepancy_time` | `DiscrepancyTime` | 0 or more | | How long the channels may disagree. |
 | `log_capacity` | `LogCapacity` | 1 or more | 256 | How many unread changes the log holds. |
 | `same_time_scans` | `SameTimeScans` | 1 to 1,000 | 20 | How many scans in a row may have the same time. |
+| `longest_pause` | `LongestPause` | Above 0, up to 30 s | 1 s | How long after the one before a scan may come. |
 
 A setting outside its range panics. Check one that comes from outside with its type's `of`, such as `DiscrepancyTime.of(time)`, which is none if it's out of range.
 
@@ -54,9 +55,10 @@ A setting outside its range panics. Check one that comes from outside with its t
 | 2 | `reset_held` | The door has closed properly, and reset has been down ever since. | Release it, and press it again. |
 | 3 | `clock_went_back` | A scan's time was earlier than the one before. | As for 1. |
 | 4 | `clock_stopped` | More than `same_time_scans` scans in a row had the same time. | As for 1. |
+| 5 | `scan_pause` | A scan came more than the longest pause after the one before. | As for 1. |
 
 ## What your program has to do
-- Keep scanning, and stop the drive if scans stop. The package reads no clock and no inputs of its own.
+- Keep scanning, and stop the drive if scans stop. The package reads no clock and no inputs of its own, so it only learns of a pause from the scan that ends it.
 - Scan much more often than the discrepancy time. A disagreement is timed from scan to scan, so it can be off by a scan either way, and what happens between two scans isn't seen at all.
 - Give the time since a fixed start, such as `Clock.monotonic() - start`. A tick counter that wraps is fault 3. If the clock stands still, a disagreement can go untimed for `same_time_scans` scans before fault 4. A slow clock goes unseen, and stretches every time limit.
 - Debounce the inputs. A channel that bounces open after both have closed means that the door has to be opened again. A stuck reset button that reads as up for one scan has been pressed anew, and can start the machine.

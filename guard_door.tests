@@ -9,17 +9,27 @@ fn Interlock.feed(edit self, ms: Int, signals: Str) -> Status {
   })
 }
 
+// Feeds the same signals every 10 ms from `first` to `last`, and expects one answer to them all.
+fn Interlock.expect_steady(edit self, first: Int, last: Int, signals: Str, answer: Status) {
+  for ms in first..=last by 10 { expect @feed(ms, signals) == answer }
+}
+
 const stopped = Status { is_permitted: false, fault: none }
 const running = Status { is_permitted: true, fault: none }
 const discrepancy = Status { is_permitted: false, fault: :discrepancy }
 const reset_held = Status { is_permitted: false, fault: :reset_held }
 const clock_fault = Status { is_permitted: false, fault: :clock_went_back }
 const clock_stopped = Status { is_permitted: false, fault: :clock_stopped }
+const scan_pause = Status { is_permitted: false, fault: :scan_pause }
 
-// An interlock with a discrepancy time of 100 ms, which has permitted motion since 20 ms.
-fn started() -> Interlock {
+// An interlock with a discrepancy time of 100 ms, which has permitted motion since 20 ms after
+// its first scan.
+fn started(first_scan: Int = 0) -> Interlock {
   var interlock = Interlock(100ms)
-  for (ms, signals) in [(0, ""), (10, "AB"), (20, "ABR")] { _ = interlock.feed(ms, signals) }
+  for (ms, signals) in [(0, ""), (10, "AB"), (20, "ABR")] {
+    _ = interlock.feed(first_scan + ms, signals)
+  }
+
   interlock
 }
 
@@ -51,6 +61,7 @@ test "each state has its own description" {
     ("discrepancy_fault", "discrepancy fault"),
     ("clock_fault", "clock fault"),
     ("clock_stopped_fault", "clock stopped fault"),
+    ("scan_pause_fault", "scan pause fault"),
   ]
 }
 
@@ -65,6 +76,8 @@ test "an operator can't take one state or fault for another" {
 expect DiscrepancyTime.of(-1us) is none
 expect SameTimeScans.of(1) == 1 and SameTimeScans.of(1000) == 1000
 expect SameTimeScans.of(0) is none and SameTimeScans.of(1001) is none
+expect LongestPause.of(1us) == 1us and LongestPause.of(30s) == 30s
+expect LongestPause.of(0s) is none and LongestPause.of(30_001ms) is none
 expect LogCapacity.of(0) is none
 
 test "opening, closing and pressing reset permits motion" {
@@ -137,15 +150,14 @@ test "the press that clears a fault doesn't start the machine too" {
 test "a reset that's down as the door closes is held until it's released" {
   var interlock = Interlock(100ms)
   _ = interlock.feed(0, each("", "R"))
-  expect interlock.feed(10, "ABR") == reset_held
-  expect interlock.feed(60_000, "ABR") == reset_held
+  interlock.expect_steady(10, 60_000, "ABR", reset_held)
   expect interlock.feed(60_010, "AB") == stopped
   expect interlock.feed(60_020, "ABR") == running
 }
 
 test "a button that sticks as it starts the machine is found when the door next closes" {
   var interlock = started()
-  expect interlock.feed(60_000, "ABR") == running
+  interlock.expect_steady(30, 60_000, "ABR", running)
   expect interlock.feed(60_010, "R") == stopped
   expect interlock.feed(60_020, "ABR") == reset_held
 }
@@ -168,7 +180,7 @@ test "a clock fault neither hides a discrepancy nor replaces one" {
 }
 
 test "a stuck channel is reported on time, though the clock wraps while it's stuck" {
-  var interlock = started()
+  var interlock = started(first_scan: 4_294_967_000)
   expect interlock.feed(4_294_967_200, "A") == stopped
   expect interlock.feed(4_294_967_260, "A") == stopped
   expect interlock.feed(4, "A") == clock_fault
@@ -219,9 +231,57 @@ test "as many scans may have one time as were asked for, each time that the cloc
 test "a permit doesn't outlast an hour without scans" {
   var interlock = started()
   expect interlock.feed(30, "AB") == running
-  status = interlock.feed(3_600_030, "AB")
-  expect not status.is_permitted
-  expect status.fault?.code == 5
+  expect interlock.feed(3_600_030, "AB") == scan_pause and interlock.permit() is none
+}
+
+test "a pause of more than a second is a latched fault, which a late scan can't clear" {
+  var interlock = started()
+  expect interlock.feed(1020, "AB") == running
+  expect interlock.feed(2021, "AB") == scan_pause and interlock.state() == :scan_pause_fault
+  for (ms, signals) in [(2030, "ABR"), (2040, ""), (3041, "R"), (3050, "")] {
+    expect interlock.feed(ms, signals) == scan_pause
+  }
+
+  expect interlock.feed(3060, "R") == stopped and interlock.state() == :door_open
+  expect interlock.feed(3070, "AB") == stopped
+  expect interlock.feed(3080, "ABR") == running
+}
+
+test "scans may be exactly the longest pause apart, and the first may come at any time" {
+  longest = each(1, 30_000)
+  var interlock = Interlock(100ms, longest_pause: longest * 1ms)
+  expect interlock.feed(3_600_000, "") == stopped
+  expect interlock.feed(3_600_000 + longest, "") == stopped
+  expect interlock.feed(3_600_001 + 2 * longest, "") == scan_pause
+}
+
+test "a discrepancy comes before a pause, and a late scan can't clear it" {
+  var interlock = Interlock(100ms)
+  for (ms, signals) in [(0, ""), (10, "A")] { _ = interlock.feed(ms, signals) }
+  for (ms, signals) in [(2000, "AB"), (2010, ""), (4000, "R")] {
+    expect interlock.feed(ms, signals) == discrepancy
+  }
+}
+
+test "a pause stays reported when the time goes backward, until a discrepancy replaces it" {
+  var interlock = Interlock(100ms)
+  _ = interlock.feed(0, "")
+  for (ms, signals) in [(2000, ""), (1990, ""), (2000, "B")] {
+    expect interlock.feed(ms, signals) == scan_pause
+  }
+
+  expect interlock.feed(2101, "B") == discrepancy
+}
+
+test "a scan with a bad time neither replaces nor clears another timing fault" {
+  // With these limits, each of the steps raises its fault.
+  steps = [(-1, clock_fault), (0, clock_stopped), (1001, scan_pause)]
+  (first, fault) = steps[each(0..3)]
+  (second, _) = steps[each(0..3)]
+  var interlock = Interlock(100ms, same_time_scans: 1)
+  _ = interlock.feed(0, "")
+  expect interlock.feed(first, "") == fault
+  expect interlock.feed(first + second, each("", "R")) == fault
 }
 
 test "there's a permit only while motion is permitted" {

@@ -120,7 +120,8 @@ pub fn permit_needs_start(limits: Limits, capacity: LogCapacity, scans: [Scan]) 
       :permitted => closed_in_time(scans, limits, last_open, first_closed, n)
         and first_closed < press < n
         and is_reset_edge(scans, press)
-      :awaiting_open | :discrepancy_fault | :clock_fault | :clock_stopped_fault => true
+      :awaiting_open | :discrepancy_fault | :clock_fault | :clock_stopped_fault
+        | :scan_pause_fault => true
     }
 
     spec before = interlock.state()
@@ -343,6 +344,7 @@ spec fn describes(state: State, scan: Scan, answer: Status) -> Bool {
     :discrepancy_fault => answer.fault == :discrepancy
     :clock_fault => answer.fault == :clock_went_back
     :clock_stopped_fault => answer.fault == :clock_stopped
+    :scan_pause_fault => answer.fault == :scan_pause
   }
 }
 
@@ -354,7 +356,8 @@ spec fn waits_as_it_says(before: State, scan: Scan, after: State) -> Bool {
     :door_open | :closing => if both_closed(scan) { after is :awaiting_reset | :reset_held }
     :awaiting_reset => if both_closed(scan) and scan.reset is :down { after is :permitted }
     :reset_held => if both_closed(scan) and scan.reset is :up { after is :awaiting_reset }
-    :permitted | :discrepancy_fault | :clock_fault | :clock_stopped_fault => true
+    :permitted | :discrepancy_fault | :clock_fault | :clock_stopped_fault | :scan_pause_fault =>
+      true
   }
 }
 

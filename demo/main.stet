@@ -28,7 +28,8 @@ const recording: List<(Str, Duration, Channel, Channel, Button)> = [
 ]
 
 fn main() {
-  var interlock = Interlock(discrepancy_time: 500ms)
+  // The recording leaves out the scans in between. A real machine would keep its pause far shorter.
+  var interlock = Interlock(discrepancy_time: 500ms, longest_pause: 3s)
   for (story, at, channel_a, channel_b, reset) in recording {
     Console.print(story)
     control_scan(edit interlock, Scan { at, channel_a, channel_b, reset })

@@ -43,6 +43,7 @@ pub table State       | fault: Fault?    | description: Str {
   discrepancy_fault   | :discrepancy     | "discrepancy fault"
   clock_fault         | :clock_went_back | "clock fault"
   clock_stopped_fault | :clock_stopped   | "clock stopped fault"
+  scan_pause_fault    | :scan_pause      | "scan pause fault"
 }
 
 // Every fault but a held reset stays until it's cleared.
@@ -113,6 +114,7 @@ fn Monitor.timing_fault(self, now: Duration) -> State? {
   previous = try @previous
   if now < previous.at { return :clock_fault }
   if @scans_at(now) > @limits.same_time_scans { return :clock_stopped_fault }
+  if now - previous.at > @limits.longest_pause { return :scan_pause_fault }
   none
 }
 
