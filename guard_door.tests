@@ -162,6 +162,12 @@ test "a button that sticks as it starts the machine is found when the door next 
   expect interlock.feed(60_020, "ABR") == reset_held
 }
 
+test "a button that sticks as it starts the machine doesn't let it run for an hour" {
+  var interlock = started()
+  for ms in 30..3_600_000 by 10 { _ = interlock.feed(ms, "ABR") }
+  expect interlock.feed(3_600_000, "ABR") == reset_held and interlock.permit() is none
+}
+
 test "time that goes backward is a latched fault" {
   var interlock = started()
   expect interlock.feed(19, "AB") == clock_fault
