@@ -24,6 +24,7 @@ pub type Scan = monitor.Scan
 pub type DiscrepancyTime = monitor.DiscrepancyTime
 pub type SameTimeScans = monitor.SameTimeScans
 pub type LongestPause = monitor.LongestPause
+pub type LongestPress = monitor.LongestPress
 pub type Fault = monitor.Fault
 pub type State = monitor.State
 pub type Change = change_log.Change
@@ -54,11 +55,12 @@ pub fn Interlock.new(
   log_capacity: LogCapacity = 256,
   same_time_scans: SameTimeScans = 20,
   longest_pause: LongestPause = 1s,
+  longest_press: LongestPress = 5s,
 ) -> Interlock {
   claim result.permit() is none
   claim result.log.contents() == Contents { capacity: log_capacity }
 
-  limits = Limits { discrepancy_time, same_time_scans, longest_pause }
+  limits = Limits { discrepancy_time, same_time_scans, longest_pause, longest_press }
   Interlock { monitor: Monitor(limits), log: ChangeLog(log_capacity) }
 }
 

@@ -14,6 +14,7 @@ fn power_up(limits: Limits, capacity: LogCapacity) -> Interlock {
     log_capacity: capacity,
     same_time_scans: limits.same_time_scans,
     longest_pause: limits.longest_pause,
+    longest_press: limits.longest_press,
   )
 }
 
@@ -60,6 +61,28 @@ spec fn is_well_timed(scans: [Scan], limits: Limits, i: Int) -> Bool {
   not went_back(scans, i) and not has_stopped(scans, limits, i) and not has_paused(scans, limits, i)
 }
 
+// The time that's known to have passed between scan i and the one before.
+spec fn time_to(scans: [Scan], i: Int) -> Duration {
+  if 0 < i < scans.size { max(scans[i].at - scans[i - 1].at, 0s) } else { 0s }
+}
+
+// The time that's known to have passed in a press that scan i still shows.
+spec fn press_length(scans: [Scan], i: Int) -> Duration {
+  claim result >= 0s
+
+  if 0 < i < scans.size and scans[i - 1].reset is :down and scans[i].reset is :down {
+    press_length(scans, i - 1) + time_to(scans, i)
+  } else {
+    0s
+  }
+}
+
+spec fn is_overlong(scans: [Scan], limits: Limits, i: Int) -> Bool {
+  press_length(scans, i) > limits.longest_press
+}
+
+spec fn is_latched(answer: Status) -> Bool { answer.fault is some(fault) and fault != :reset_held }
+
 // Both channels were open in scan `opened`, one was closed in each scan from then until `closed`,
 // and both from there until `end`. They closed within the limit, and all those scans were well
 // timed.
@@ -72,11 +95,13 @@ spec fn closed_in_time(scans: [Scan], limits: Limits, opened: Int, closed: Int, 
     and every i in opened..end { is_well_timed(scans, limits, i) }
 }
 
-// The door closed in time and has stayed closed, and reset rose in a later scan.
+// The door closed in time and has stayed closed, and reset rose in a later scan. No press since has
+// lasted too long.
 spec fn is_start(scans: [Scan], limits: Limits, opened: Int, closed: Int, pressed: Int) -> Bool {
   closed_in_time(scans, limits, opened, closed, scans.size)
     and pressed > closed
     and is_reset_edge(scans, pressed)
+    and every i in pressed..scans.size { not is_overlong(scans, limits, i) }
 }
 
 spec fn is_held(scans: [Scan], closed: Int, end: Int) -> Bool {
@@ -84,7 +109,7 @@ spec fn is_held(scans: [Scan], closed: Int, end: Int) -> Bool {
 }
 
 // There's never a permit without the whole start sequence, and reset is only reported as held if it
-// has been down ever since the door closed.
+// has been down for too long, or ever since the door closed.
 pub fn permit_needs_start(limits: Limits, capacity: LogCapacity, scans: [Scan]) -> Status {
   claim if result.is_permitted {
     any opened in 0..scans.size {
@@ -94,7 +119,7 @@ pub fn permit_needs_start(limits: Limits, capacity: LogCapacity, scans: [Scan]) 
     }
   }
 
-  claim if result.fault == :reset_held {
+  claim if result.fault == :reset_held and not is_overlong(scans, limits, scans.size - 1) {
     any opened in 0..scans.size {
       any closed in 0..scans.size {
         closed_in_time(scans, limits, opened, closed, scans.size)
@@ -134,8 +159,8 @@ pub fn permit_needs_start(limits: Limits, capacity: LogCapacity, scans: [Scan]) 
   answer
 }
 
-// Once both channels are open with no fault, closing them in time gives a permit if reset is then
-// pressed, and a fault if it has been down all along.
+// Once both channels are open with no fault latched, closing them in time gives a permit if reset
+// is then pressed, and a fault if it has been down all along.
 pub fn start_gives_permit(
   limits: Limits,
   capacity: LogCapacity,
@@ -147,11 +172,11 @@ pub fn start_gives_permit(
   spec is_ready = closed_in_time(scans, limits, opened, closed, scans.size)
 
   claim result.size == scans.size
-  claim if is_start(scans, limits, opened, closed, pressed) and result[opened].fault is none {
+  claim if is_start(scans, limits, opened, closed, pressed) and not is_latched(result[opened]) {
     result[scans.size - 1].is_permitted
   }
 
-  claim if is_ready and is_held(scans, closed, scans.size) and result[opened].fault is none {
+  claim if is_ready and is_held(scans, closed, scans.size) and not is_latched(result[opened]) {
     result[scans.size - 1].fault == :reset_held
   }
 
@@ -159,7 +184,7 @@ pub fn start_gives_permit(
   for n, scan in scans {
     invariant remembers(interlock, limits, scans, n) and answers.size == n
     invariant if n > 0 { answers[n - 1] == status_of(interlock) }
-    invariant if is_ready and n > opened and answers[opened].fault is none {
+    invariant if is_ready and n > opened and not is_latched(answers[opened]) {
       if n <= closed {
         interlock.state() is :door_open | :closing and is_closing(interlock, scans, opened, n)
       } else if closed < pressed < n and is_reset_edge(scans, pressed) {
@@ -176,11 +201,6 @@ pub fn start_gives_permit(
   }
 
   answers
-}
-
-// The time that's known to have passed between scan i and the one before.
-spec fn time_to(scans: [Scan], i: Int) -> Duration {
-  if 0 < i < scans.size { max(scans[i].at - scans[i - 1].at, 0s) } else { 0s }
 }
 
 // The time that's known to have passed in a disagreement that has lasted up to scan i.
@@ -281,6 +301,66 @@ pub fn stuck_switch_is_reported(
   answer
 }
 
+// A button that has been down for longer than the longest press leaves a fault and no permit,
+// whatever the door and the clock did meanwhile.
+pub fn stuck_reset_is_reported(
+  limits: Limits,
+  capacity: LogCapacity,
+  scans: [Scan],
+  stuck: Int,
+) -> Status {
+  claim if stuck < scans.size
+      and is_held(scans, stuck, scans.size)
+      and scans[scans.size - 1].at - scans[stuck].at > limits.longest_press {
+    result.fault is not none and not result.is_permitted
+  }
+
+  var interlock = power_up(limits, capacity)
+  var answer = Status { is_permitted: false, fault: none }
+  for n, scan in scans {
+    invariant remembers(interlock, limits, scans, n) and answer == status_of(interlock)
+    invariant if stuck < n and is_held(scans, stuck, n) {
+      press_length(scans, n - 1) >= scans[n - 1].at - scans[stuck].at
+    }
+
+    answer = interlock.scan(scan)
+  }
+
+  answer
+}
+
+// After any run, reset stays down through the scans in `held`, and then comes up. That leaves the
+// interlock where its twin is, whose button was up all that while, or else waiting for a new press
+// where the twin still runs.
+pub fn door_is_followed(
+  limits: Limits,
+  capacity: LogCapacity,
+  scans: [Scan],
+  held: [Scan],
+  release: Scan,
+) -> (State, State) {
+  claim if scans.last()?.reset == :down and release.reset is :up {
+    result.0 == result.1 or (result.0 is :awaiting_reset and result.1 is :permitted)
+  }
+
+  var interlock = power_up(limits, capacity), twin = power_up(limits, capacity)
+  for n, scan in scans {
+    invariant remembers(interlock, limits, scans, n) and interlock.memory() == twin.memory()
+
+    _ = interlock.scan(scan)
+    _ = twin.scan(scan)
+  }
+
+  for scan in held {
+    _ = interlock.scan(Scan { ..scan, reset: :down })
+    _ = twin.scan(Scan { ..scan, reset: :up })
+  }
+
+  _ = interlock.scan(release)
+  _ = twin.scan(release)
+  (interlock.state(), twin.state())
+}
+
 // Scans `first` to `last` all have one time, and there are more of them than `most`.
 spec fn stood_still(scans: [Scan], most: Int, first: Int, last: Int) -> Bool {
   0 <= first <= last < scans.size
@@ -292,8 +372,6 @@ spec fn stood_still(scans: [Scan], most: Int, first: Int, last: Int) -> Bool {
 spec fn went_unwatched(scans: [Scan], most: Duration, first: Int, last: Int) -> Bool {
   0 <= first and last == first + 1 and last < scans.size and scans[last].at > scans[first].at + most
 }
-
-spec fn is_latched(answer: Status) -> Bool { answer.fault is some(fault) and fault != :reset_held }
 
 spec fn is_unacknowledged(scans: [Scan], since: Int, end: Int) -> Bool {
   every i in since + 1..end { not (is_reset_edge(scans, i) and both_open(scans[i])) }
@@ -331,8 +409,9 @@ pub fn lost_time_stops_motion(
   answer
 }
 
-// What an operator may believe of the door and the button, from the state that a scan left.
-spec fn describes(state: State, scan: Scan, answer: Status) -> Bool {
+// What an operator may believe of the door and the button, from the state that scan i left.
+spec fn describes(state: State, scans: [Scan], limits: Limits, i: Int, answer: Status) -> Bool {
+  scan = scans.get(i) else return false
   is_stopped = not answer.is_permitted and answer.fault is none
   match state {
     :awaiting_open => is_stopped and not both_open(scan)
@@ -340,7 +419,9 @@ spec fn describes(state: State, scan: Scan, answer: Status) -> Bool {
     :closing => is_stopped and disagree(scan)
     :awaiting_reset => is_stopped and both_closed(scan) and scan.reset is :up
     :permitted => answer.is_permitted and both_closed(scan)
-    :reset_held => answer.fault == :reset_held and both_closed(scan) and scan.reset is :down
+    :reset_held => answer.fault == :reset_held
+      and scan.reset is :down
+      and (both_closed(scan) or is_overlong(scans, limits, i))
     :discrepancy_fault => answer.fault == :discrepancy
     :clock_fault => answer.fault == :clock_went_back
     :clock_stopped_fault => answer.fault == :clock_stopped
@@ -348,14 +429,21 @@ spec fn describes(state: State, scan: Scan, answer: Status) -> Bool {
   }
 }
 
-// A state that waits for something moves on when that happens. Nothing but opening the door gets
-// past `awaiting_open`.
-spec fn waits_as_it_says(before: State, scan: Scan, after: State) -> Bool {
-  match before {
-    :awaiting_open => after == if both_open(scan) { State.door_open } else { State.awaiting_open }
+// A state that waits for something moves on when that happens in scan i. Nothing but opening the
+// door gets past `awaiting_open`. For where an overlong press ends, see `door_is_followed`.
+spec fn waits_as_it_says(step: Step, scans: [Scan], limits: Limits, i: Int) -> Bool {
+  scan = scans.get(i) else return false
+  after = step.after
+  match step.before {
+    :awaiting_open => is_overlong(scans, limits, i)
+      or after == if both_open(scan) { State.door_open } else { State.awaiting_open }
     :door_open | :closing => if both_closed(scan) { after is :awaiting_reset | :reset_held }
     :awaiting_reset => if both_closed(scan) and scan.reset is :down { after is :permitted }
-    :reset_held => if both_closed(scan) and scan.reset is :up { after is :awaiting_reset }
+    :reset_held => if both_closed(scan)
+        and scan.reset is :up
+        and not is_overlong(scans, limits, i - 1) {
+      after is :awaiting_reset
+    }
     :permitted | :discrepancy_fault | :clock_fault | :clock_stopped_fault | :scan_pause_fault =>
       true
   }
@@ -363,17 +451,27 @@ spec fn waits_as_it_says(before: State, scan: Scan, after: State) -> Bool {
 
 pub data Step { before: State, answer: Status, after: State }
 
-// After any run, the next scan leaves a state that's true to its name. Unless that's a latched
-// fault, an operator who did what the state before it asked has got further.
-pub fn states_are_true(limits: Limits, capacity: LogCapacity, scans: [Scan], next: Scan) -> Step {
-  claim describes(result.after, next, result.answer)
-  claim is_latched(result.answer) or waits_as_it_says(result.before, next, result.after)
+// The last scan of any run leaves a state that's true to its name. Unless that's a latched fault,
+// an overlong press is reported, and an operator who did what the state before asked has got
+// further.
+pub fn states_are_true(limits: Limits, capacity: LogCapacity, scans: [Scan]) -> Step {
+  require not scans.is_empty()
+  spec last = scans.size - 1
+
+  claim describes(result.after, scans, limits, last, result.answer)
+  claim is_latched(result.answer) or waits_as_it_says(result, scans, limits, last)
+  claim is_latched(result.answer)
+    or if is_overlong(scans, limits, last) { result.after is :reset_held }
 
   var interlock = power_up(limits, capacity)
-  for scan in scans { _ = interlock.scan(scan) }
+  for n in 0..scans.size - 1 {
+    invariant remembers(interlock, limits, scans, n)
+
+    _ = interlock.scan(scans[n])
+  }
 
   before = interlock.state()
-  answer = interlock.scan(next)
+  answer = interlock.scan(scans[scans.size - 1])
   Step { before, answer, after: interlock.state() }
 }
 

@@ -17,11 +17,15 @@ pub type SameTimeScans = Int where 1 <= it <= 1000
 // The longest that a scan may come after the one before.
 pub type LongestPause = Duration where 0s < it <= 30s
 
+// The longest that reset may stay down.
+pub type LongestPress = Duration where 0s < it <= 30s
+
 // What the integrator has set.
 pub data Limits {
   discrepancy_time: DiscrepancyTime,
   same_time_scans: SameTimeScans,
   longest_pause: LongestPause,
+  longest_press: LongestPress,
 }
 
 // The codes go to operator panels and manuals, so a fault has to keep its own.
