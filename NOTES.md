@@ -1,12 +1,11 @@
 # Notes
 
 ## Open questions
-1. **When does a reset count as held?** The spec gives no longest press, so none is timed. The fault is reported when the door has closed properly and the button is down without a new edge. A button that sticks on the press that grants the permit doesn't stop that run, and is reported the next time the door closes. Nor is a stuck button reported while the door is open or has yet to be opened, or while a fault is latched, though it keeps that fault from being cleared. A longest press would catch all of these.
-2. **Must the door still be open when the reset clears a discrepancy fault?** We take it that it must, which is the stricter reading. That press only clears the fault, and motion takes a second one after the door has closed.
-3. **What if the time goes backward?** The spec is silent. The discrepancy time can't be measured exactly then, so it's a third fault, which withdraws the permit and is latched and cleared like a discrepancy.
-4. **Is there a longest discrepancy time?** The spec gives none, so any that isn't negative is accepted. One that's mistyped as hours turns the check off in effect.
-5. **Must a latched fault outlast a restart?** We take it that it needn't, and save nothing. After a restart the door still has to be opened, closed in time and reset.
-6. **Should a permit say which door it's for?** It doesn't. A drive accepts the permit of another door's interlock, or of a spare one that was fed made-up scans. A type for each door would stop the first, and nothing in a package that's given its inputs can stop the second.
+1. **Must the door still be open when the reset clears a discrepancy fault?** We take it that it must, which is the stricter reading. That press only clears the fault, and motion takes a second one after the door has closed.
+2. **What if the time goes backward?** The spec is silent. The discrepancy time can't be measured exactly then, so it's a third fault, which withdraws the permit and is latched and cleared like a discrepancy.
+3. **Is there a longest discrepancy time?** The spec gives none, so any that isn't negative is accepted. One that's mistyped as hours turns the check off in effect.
+4. **Must a latched fault outlast a restart?** We take it that it needn't, and save nothing. After a restart the door still has to be opened, closed in time and reset.
+5. **Should a permit say which door it's for?** It doesn't. A drive accepts the permit of another door's interlock, or of a spare one that was fed made-up scans. A type for each door would stop the first, and nothing in a package that's given its inputs can stop the second.
 
 ## Rules that must always hold
 1. The machine never starts until both channels have opened, both have closed within the discrepancy time of each other, and someone has then pressed reset.
@@ -18,7 +17,8 @@
 7. The log holds as many changes as were asked for, never loses one without saying so, and never affects a decision.
 8. What an operator reads is true of the door, and no two states or faults read alike.
 9. After a stopped clock or a pause beyond the limits, there's no permit without a whole new start sequence.
-10. A proper start within the limits always gives a permit.
+10. A reset that's down for longer than the longest press always leaves a fault and no permit.
+11. A proper start within the limits always gives a permit.
 
 ## Other rules
 - "Both have opened" means that one scan saw both open. An interlock that starts with the door open has seen that. One that starts with it closed needs it opened first.
@@ -27,7 +27,9 @@
 - A step back in time counts as no time, and a disagreement's timer runs on from there. So one wrong time in the middle of a disagreement can give a discrepancy after the clock fault.
 - Channels that trade places without agreeing are one disagreement, and the timer runs on.
 - A reset that's down in the very first scan is no edge. One that goes down in the scan in which the door closes is too early, and counts as held.
-- A held reset isn't latched. That fault ends when the button is released or a channel opens.
+- A press is timed from the first scan that shows the button down, even at power-up, and a step back counts as no time. Only a scan that shows it still down after more than the longest press makes it overlong.
+- An overlong press is fault 2 wherever the door stands, and takes a running machine's permit. The door is followed all the while, so on release the interlock stands where it would have anyway, except that a machine that was running waits for a new press. The log has none of the steps in between.
+- A held reset isn't latched. That fault ends when the button is released, or when a channel opens if the press isn't overlong yet.
 - One fault is reported at a time. Of faults 3, 4 and 5, the first raised stays until it's cleared. A discrepancy replaces any of them, and any latched fault comes before a held reset.
 - A scan that would raise fault 3, 4 or 5 clears no latched fault.
 - Exactly the longest pause is still in time, and the first scan is never late.

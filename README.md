@@ -46,13 +46,14 @@ demo/main.stet also goes through a stuck switch and a taped-down button. Build a
 | `log_capacity` | `LogCapacity` | 1 or more | 256 | How many unread changes the log holds. |
 | `same_time_scans` | `SameTimeScans` | 1 to 1,000 | 20 | How many scans in a row may have the same time. |
 | `longest_pause` | `LongestPause` | Above 0, up to 30 s | 1 s | How long after the one before a scan may come. |
+| `longest_press` | `LongestPress` | Above 0, up to 30 s | 5 s | How long reset may stay down. |
 
 A setting outside its range panics. Check one that comes from outside with its type's `of`, such as `DiscrepancyTime.of(time)`, which is none if it's out of range.
 
 | Code | Fault | Cause | To clear it |
 |-|-|-|-|
 | 1 | `discrepancy` | The channels disagreed for longer than the discrepancy time. | Open both channels and press reset. Then close the door and press it again. |
-| 2 | `reset_held` | The door has closed properly, and reset has been down ever since. | Release it, and press it again. |
+| 2 | `reset_held` | Reset has been down for longer than the longest press, or ever since the door closed properly. | Release it. The sequence goes on from where the door stands, and a machine that was running needs a new press. |
 | 3 | `clock_went_back` | A scan's time was earlier than the one before. | As for 1. |
 | 4 | `clock_stopped` | More than `same_time_scans` scans in a row had the same time. | As for 1. |
 | 5 | `scan_pause` | A scan came more than the longest pause after the one before. | As for 1. |

@@ -114,7 +114,7 @@ pub fn Interlock.state(self) -> State {
   claim never allocates
   claim never frees
 
-  @monitor.state
+  @monitor.state()
 }
 
 // Removes and returns the oldest unread entry of the log of state changes.

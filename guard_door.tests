@@ -78,6 +78,8 @@ expect SameTimeScans.of(1) == 1 and SameTimeScans.of(1000) == 1000
 expect SameTimeScans.of(0) is none and SameTimeScans.of(1001) is none
 expect LongestPause.of(1us) == 1us and LongestPause.of(30s) == 30s
 expect LongestPause.of(0s) is none and LongestPause.of(30_001ms) is none
+expect LongestPress.of(1us) == 1us and LongestPress.of(30s) == 30s
+expect LongestPress.of(0s) is none and LongestPress.of(30_001ms) is none
 expect LogCapacity.of(0) is none
 
 test "opening, closing and pressing reset permits motion" {
@@ -157,15 +159,63 @@ test "a reset that's down as the door closes is held until it's released" {
 
 test "a button that sticks as it starts the machine is found when the door next closes" {
   var interlock = started()
-  interlock.expect_steady(30, 60_000, "ABR", running)
-  expect interlock.feed(60_010, "R") == stopped
-  expect interlock.feed(60_020, "ABR") == reset_held
+  interlock.expect_steady(30, 4000, "ABR", running)
+  expect interlock.feed(4010, "R") == stopped
+  expect interlock.feed(4020, "ABR") == reset_held
 }
 
 test "a button that sticks as it starts the machine doesn't let it run for an hour" {
   var interlock = started()
   for ms in 30..3_600_000 by 10 { _ = interlock.feed(ms, "ABR") }
   expect interlock.feed(3_600_000, "ABR") == reset_held and interlock.permit() is none
+}
+
+test "a press of more than 5 s stops the machine, which then waits for a new press" {
+  var interlock = started()
+  interlock.expect_steady(30, 5020, "ABR", running)
+  expect interlock.feed(5030, "ABR") == reset_held and interlock.state() == :reset_held
+  expect interlock.permit() is none
+  expect interlock.feed(5040, "AB") == stopped and interlock.state() == :awaiting_reset
+  expect interlock.feed(5050, "ABR") == running
+}
+
+test "a press is timed from power-up, and its release doesn't stand in for opening the door" {
+  var interlock = Interlock(100ms, longest_press: 200ms)
+  for ms in [0, 200] {
+    expect interlock.feed(ms, "ABR") == stopped and interlock.state() == :awaiting_open
+  }
+
+  expect interlock.feed(201, "ABR") == reset_held
+  expect interlock.feed(210, "AB") == stopped and interlock.state() == :awaiting_open
+  expect interlock.feed(220, "ABR") == stopped
+}
+
+// An interlock whose door began to close at 310 ms, behind a press that was already too long.
+fn closing_with_stuck_reset() -> Interlock {
+  var interlock = Interlock(100ms, longest_press: 200ms)
+  expect interlock.feed(0, "R") == stopped and interlock.state() == :door_open
+  expect interlock.feed(300, "R") == reset_held
+  expect interlock.feed(310, "AR") == reset_held
+  interlock
+}
+
+test "the door is followed behind an overlong press, and the log has only what was reported" {
+  var interlock = closing_with_stuck_reset()
+  expect interlock.feed(350, "ABR") == reset_held
+  expect interlock.feed(360, "AB") == stopped and interlock.state() == :awaiting_reset
+  expect interlock.feed(370, "ABR") == running
+  expect interlock.read_log() == [
+    "0s: awaiting_open -> door_open (A open, B open, reset down)",
+    "300ms: door_open -> reset_held (A open, B open, reset down)",
+    "360ms: reset_held -> awaiting_reset (A closed, B closed, reset up)",
+    "370ms: awaiting_reset -> permitted (A closed, B closed, reset down)",
+  ]
+}
+
+test "a latched fault comes before an overlong press" {
+  var interlock = closing_with_stuck_reset()
+  (ms, fault) = each((411, discrepancy), (309, clock_fault))
+  expect interlock.feed(ms, "ABR") == fault
 }
 
 test "time that goes backward is a latched fault" {

@@ -135,21 +135,22 @@ pub fn permit_needs_start(limits: Limits, capacity: LogCapacity, scans: [Scan]) 
   spec var press = 0
   for n, scan in scans {
     invariant remembers(interlock, limits, scans, n) and answer == status_of(interlock)
-    invariant match interlock.state() {
+    invariant match interlock.memory().stage {
       :door_open => last_open == n - 1 and is_closing(interlock, scans, last_open, n)
       :closing => last_open < n - 1 and is_closing(interlock, scans, last_open, n)
       :awaiting_reset =>
         closed_in_time(scans, limits, last_open, first_closed, n) and scans[n - 1].reset is :up
       :reset_held => closed_in_time(scans, limits, last_open, first_closed, n)
-        and is_held(scans, first_closed, n)
+        and (is_held(scans, first_closed, n) or is_overlong(scans, limits, n - 1))
       :permitted => closed_in_time(scans, limits, last_open, first_closed, n)
         and first_closed < press < n
         and is_reset_edge(scans, press)
+        and every i in press..n { not is_overlong(scans, limits, i) }
       :awaiting_open | :discrepancy_fault | :clock_fault | :clock_stopped_fault
         | :scan_pause_fault => true
     }
 
-    spec before = interlock.state()
+    spec before = interlock.memory().stage
     answer = interlock.scan(scan)
     spec last_open = if both_open(scan) { n } else { last_open }
     spec first_closed = if before is :door_open | :closing { n } else { first_closed }
@@ -186,14 +187,16 @@ pub fn start_gives_permit(
     invariant if n > 0 { answers[n - 1] == status_of(interlock) }
     invariant if is_ready and n > opened and not is_latched(answers[opened]) {
       if n <= closed {
-        interlock.state() is :door_open | :closing and is_closing(interlock, scans, opened, n)
-      } else if closed < pressed < n and is_reset_edge(scans, pressed) {
-        interlock.state() is :permitted
+        interlock.memory().stage is :door_open | :closing
+          and is_closing(interlock, scans, opened, n)
+      } else if pressed < n and is_start(scans, limits, opened, closed, pressed) {
+        interlock.memory().stage is :permitted
       } else if is_held(scans, closed, n) {
-        interlock.state() is :reset_held
+        interlock.memory().stage is :reset_held
       } else {
-        interlock.state() is :permitted
-          or (interlock.state() is :awaiting_reset and scans[n - 1].reset is :up)
+        interlock.memory().stage is :permitted
+          or (interlock.memory().stage is :awaiting_reset and scans[n - 1].reset is :up)
+          or (interlock.memory().stage is :reset_held and scans[n - 1].reset is :down)
       }
     }
 
@@ -352,6 +355,8 @@ pub fn door_is_followed(
   }
 
   for scan in held {
+    invariant if scans.last()?.reset == :down { are_twins(interlock, twin) }
+
     _ = interlock.scan(Scan { ..scan, reset: :down })
     _ = twin.scan(Scan { ..scan, reset: :up })
   }
@@ -466,6 +471,7 @@ pub fn states_are_true(limits: Limits, capacity: LogCapacity, scans: [Scan]) -> 
   var interlock = power_up(limits, capacity)
   for n in 0..scans.size - 1 {
     invariant remembers(interlock, limits, scans, n)
+    invariant if interlock.memory().stage is :awaiting_reset { scans[n - 1].reset is :up }
 
     _ = interlock.scan(scans[n])
   }
@@ -483,11 +489,15 @@ spec fn remembers(interlock: Interlock, limits: Limits, scans: [Scan], n: Int) -
   0 <= n <= scans.size
     and memory.limits == limits
     and if n == 0 {
-      memory.state is :awaiting_open and memory.previous is none and memory.split_for is none
+      memory.stage is :awaiting_open
+        and memory.previous is none
+        and memory.split_for is none
+        and memory.pressed_for == 0s
     } else {
       memory.previous == scans[n - 1]
         and (memory.split_for is not none) == disagree(scans[n - 1])
         and memory.same_time_count == min(same_time_run(scans, n - 1), limits.same_time_scans + 1)
+        and memory.pressed_for == press_length(scans, n - 1)
     }
 }
 
@@ -500,6 +510,19 @@ spec fn is_closing(interlock: Interlock, scans: [Scan], opened: Int, n: Int) -> 
     and if opened + 1 < n {
       interlock.memory().split_for == scans[n - 1].at - scans[opened + 1].at
     }
+}
+
+// The two have seen the same door at the same times, and differ only by a button that's still down.
+spec fn are_twins(interlock: Interlock, twin: Interlock) -> Bool {
+  one = interlock.memory()
+  other = twin.memory()
+  one.limits == other.limits
+    and one.previous?.reset == :down
+    and one.previous?.at == other.previous?.at
+    and one.split_for == other.split_for
+    and one.same_time_count == other.same_time_count
+    and (one.stage == other.stage
+      or (one.stage is :reset_held and other.stage is :awaiting_reset | :permitted))
 }
 
 spec fn status_of(interlock: Interlock) -> Status {

@@ -55,25 +55,35 @@ fn State.is_latched(self) -> Bool { @fault is some(fault) and fault is not :rese
 
 pub type Monitor {
   pub readonly limits: Limits,
-  pub readonly state: State = :awaiting_open,
+  // Where the door's sequence stands. It goes on behind an overlong press, which `state` reports.
+  pub readonly stage: State = :awaiting_open,
   pub readonly previous: Scan? = none,
   // How long the channels had disagreed by the previous scan, if they did in it.
   pub readonly split_for: Duration? = none,
   // How many scans in a row have had the previous scan's time.
   pub readonly same_time_count: Size = 0,
+  // How long reset had been down by the previous scan.
+  pub readonly pressed_for: Duration = 0s,
 }
+  // An overlong press ends a permit for good, and doesn't just hide it until the release.
+  claim if @stage is :permitted { @pressed_for <= @limits.longest_press }
 
 pub fn Monitor.new(limits: Limits) -> Monitor { Monitor { limits } }
 
+pub fn Monitor.state(self) -> State {
+  if @is_overlong(@pressed_for) and not @stage.is_latched() { :reset_held } else { @stage }
+}
+
 pub fn Monitor.after(self, scan: Scan) -> Monitor {
   door = door_position(scan.channel_a, scan.channel_b)
-  press = @press(scan.reset)
+  press = @press(scan)
   Monitor {
     limits: @limits,
-    state: @latched_fault(scan.at, door, press) else next_state(@state, door, press),
+    stage: @latched_fault(scan.at, door, press) else next_stage(@stage, door, press),
     previous: scan,
     split_for: if door is :split { @split_time(scan.at) } else { none },
     same_time_count: @scans_at(scan.at),
+    pressed_for: @press_time(scan),
   }
 }
 
@@ -85,22 +95,35 @@ table door_position(channel_a: Channel, channel_b: Channel) -> Door {
   _       | _       => :split
 }
 
-type Press = up | edge | held
-
-// An edge has to be seen to rise, so a button that's down in the first scan is held.
-fn Monitor.press(self, reset: Button) -> Press {
-  if reset is :up { return :up }
-  if @previous is some(previous) and previous.reset is :up { :edge } else { :held }
+// The time that's known to have passed since the previous scan. The timers add this up scan by
+// scan, so that a clock that goes back can't take any time away.
+fn Monitor.elapsed(self, now: Duration) -> Duration {
+  if @previous is some(previous) { max(now - previous.at, 0s) } else { 0s }
 }
 
-// How long a disagreement in the previous scan has lasted by now. It's added up scan by scan, so
-// that a clock that goes back can't take any of it away.
-fn Monitor.split_time(self, now: Duration) -> Duration {
-  if @previous is some(previous) and @split_for is some(so_far) {
-    so_far + max(now - previous.at, 0s)
+type Press = up | edge | held | overlong
+
+// An edge has to be seen to rise, so a button that's down in the first scan is held.
+fn Monitor.press(self, scan: Scan) -> Press {
+  if scan.reset is :up { return :up }
+  if @previous is some(previous) and previous.reset is :up { return :edge }
+  if @is_overlong(@press_time(scan)) { :overlong } else { :held }
+}
+
+// How long reset has been down, counting from the first scan that showed it.
+fn Monitor.press_time(self, scan: Scan) -> Duration {
+  if scan.reset is :down and @previous is some(previous) and previous.reset is :down {
+    @pressed_for + @elapsed(scan.at)
   } else {
     0s
   }
+}
+
+fn Monitor.is_overlong(self, press_time: Duration) -> Bool { press_time > @limits.longest_press }
+
+// How long a disagreement in the previous scan has lasted by now.
+fn Monitor.split_time(self, now: Duration) -> Duration {
+  if @split_for is some(so_far) { so_far + @elapsed(now) } else { 0s }
 }
 
 // How many scans in a row have had this time. The count stops at one too many, since a clock can
@@ -127,21 +150,22 @@ fn Monitor.timing_fault(self, now: Duration) -> State? {
 fn Monitor.latched_fault(self, now: Duration, door: Door, press: Press) -> State? {
   // This doesn't ask whether the channels agree by now, since they may have agreed too late.
   is_overdue = @split_time(now) > @limits.discrepancy_time
-  if is_overdue and @state is not :discrepancy_fault { return :discrepancy_fault }
+  if is_overdue and @stage is not :discrepancy_fault { return :discrepancy_fault }
 
   timing_fault = @timing_fault(now)
   clears = door is :open and press is :edge and timing_fault is none
-  if @state.is_latched() and not clears { @state } else { timing_fault }
+  if @stage.is_latched() and not clears { @stage } else { timing_fault }
 }
 
 // The start sequence, for a scan that leaves no latched fault. The first row that matches wins.
-table next_state(state: State, door: Door, press: Press) -> State {
-  _                      | :open   | _              => :door_open
-  :door_open or :closing | :split  | _              => :closing
-  _                      | :split  | _              => :awaiting_open
-  :awaiting_open         | :closed | _              => :awaiting_open
-  :permitted             | :closed | _              => :permitted
-  :awaiting_reset        | :closed | :edge          => :permitted
-  _                      | :closed | :up            => :awaiting_reset
-  _                      | :closed | :edge or :held => :reset_held
+table next_stage(stage: State, door: Door, press: Press) -> State {
+  _                      | :open   | _         => :door_open
+  :door_open or :closing | :split  | _         => :closing
+  _                      | :split  | _         => :awaiting_open
+  :awaiting_open         | :closed | _         => :awaiting_open
+  :permitted             | :closed | :overlong => :reset_held
+  :permitted             | :closed | _         => :permitted
+  :awaiting_reset        | :closed | :edge     => :permitted
+  _                      | :closed | :up       => :awaiting_reset
+  _                      | :closed | _         => :reset_held
 }

@@ -52,7 +52,7 @@ refused not-yours "$get_permit" '_ = reveal permit'
 refused borrow-conflict "$get_permit" "$scan" 'drive(permit)'
 refused unmet-trait "$get_permit" 'kept = copy permit' "$scan" 'drive(kept)'
 refused unmet-trait 'snapshot = copy interlock' "$scan" 'drive(snapshot.permit() else return)'
-refused private-field 'interlock.monitor.state = :permitted'
+refused private-field 'interlock.monitor.stage = :permitted'
 
 # Storing a permit doesn't make it last.
 list='var kept = List<MotionPermit>()'
