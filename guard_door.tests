@@ -74,6 +74,8 @@ test "an operator can't take one state or fault for another" {
 }
 
 expect DiscrepancyTime.of(-1us) is none
+expect DiscrepancyTime.of(0s) == 0s and DiscrepancyTime.of(30s) == 30s
+expect DiscrepancyTime.of(30_001ms) is none and DiscrepancyTime.of(500s) is none
 expect SameTimeScans.of(1) == 1 and SameTimeScans.of(1000) == 1000
 expect SameTimeScans.of(0) is none and SameTimeScans.of(1001) is none
 expect LongestPause.of(1us) == 1us and LongestPause.of(30s) == 30s
