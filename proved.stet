@@ -271,6 +271,10 @@ pub fn faults_latch(limits: Limits, capacity: LogCapacity, scans: [Scan]) -> Lis
   answers
 }
 
+// No setting can turn a check off: whatever was typed, the laws about harm hold beyond these.
+const most_time = 30s
+const most_scans = 1000
+
 spec fn is_stuck(scans: [Scan], stuck: Int, end: Int) -> Bool {
   0 <= stuck < end <= scans.size and every i in stuck..end { disagree(scans[i]) }
 }
@@ -284,7 +288,7 @@ pub fn stuck_switch_is_reported(
   stuck: Int,
 ) -> Status {
   claim if is_stuck(scans, stuck, scans.size)
-      and scans[scans.size - 1].at - scans[stuck].at > limits.discrepancy_time {
+      and scans[scans.size - 1].at - scans[stuck].at > min(limits.discrepancy_time, most_time) {
     result.fault == :discrepancy
   }
 
@@ -314,7 +318,7 @@ pub fn stuck_reset_is_reported(
 ) -> Status {
   claim if stuck < scans.size
       and is_held(scans, stuck, scans.size)
-      and scans[scans.size - 1].at - scans[stuck].at > limits.longest_press {
+      and scans[scans.size - 1].at - scans[stuck].at > min(limits.longest_press, most_time) {
     result.fault is not none and not result.is_permitted
   }
 
@@ -391,8 +395,8 @@ pub fn lost_time_stops_motion(
   first: Int,
   last: Int,
 ) -> Status {
-  spec is_lost = stood_still(scans, limits.same_time_scans, first, last)
-    or went_unwatched(scans, limits.longest_pause, first, last)
+  spec is_lost = stood_still(scans, min(limits.same_time_scans, most_scans), first, last)
+    or went_unwatched(scans, min(limits.longest_pause, most_time), first, last)
 
   claim if is_lost and is_unacknowledged(scans, last, scans.size) {
     result.fault is not none and not result.is_permitted
