@@ -3,9 +3,8 @@
 ## Open questions
 1. **Must the door still be open when the reset clears a discrepancy fault?** We take it that it must, which is the stricter reading. That press only clears the fault, and motion takes a second one after the door has closed.
 2. **What if the time goes backward?** The spec is silent. The discrepancy time can't be measured exactly then, so it's a third fault, which withdraws the permit and is latched and cleared like a discrepancy.
-3. **Is there a longest discrepancy time?** The spec gives none, so any that isn't negative is accepted. One that's mistyped as hours turns the check off in effect.
-4. **Must a latched fault outlast a restart?** We take it that it needn't, and save nothing. After a restart the door still has to be opened, closed in time and reset.
-5. **Should a permit say which door it's for?** It doesn't. A drive accepts the permit of another door's interlock, or of a spare one that was fed made-up scans. A type for each door would stop the first, and nothing in a package that's given its inputs can stop the second.
+3. **Must a latched fault outlast a restart?** We take it that it needn't, and save nothing. After a restart the door still has to be opened, closed in time and reset.
+4. **Should a permit say which door it's for?** It doesn't. A drive accepts the permit of another door's interlock, or of a spare one that was fed made-up scans. A type for each door would stop the first, and nothing in a package that's given its inputs can stop the second.
 
 ## Rules that must always hold
 1. The machine never starts until both channels have opened, both have closed within the discrepancy time of each other, and someone has then pressed reset.

@@ -42,7 +42,7 @@ demo/main.stet also goes through a stuck switch and a taped-down button. Build a
 
 | Setting | Type | Range | Default | What it limits |
 |-|-|-|-|-|
-| `discrepancy_time` | `DiscrepancyTime` | 0 or more | | How long the channels may disagree. |
+| `discrepancy_time` | `DiscrepancyTime` | 0 to 30 s | | How long the channels may disagree. |
 | `log_capacity` | `LogCapacity` | 1 or more | 256 | How many unread changes the log holds. |
 | `same_time_scans` | `SameTimeScans` | 1 to 1,000 | 20 | How many scans in a row may have the same time. |
 | `longest_pause` | `LongestPause` | Above 0, up to 30 s | 1 s | How long after the one before a scan may come. |
@@ -82,9 +82,8 @@ Where the proofs stop:
 - They're about the scans that were given, from `Interlock.new` on. They can't show that your program does what "What your program has to do" asks.
 - They wouldn't notice a new function in this package that copied one interlock's state into another, or one in logic/monitor.stet that made up a state. Review such a change by hand.
 - `Status.is_permitted` is a plain Bool, which anyone can make or keep. Only a `MotionPermit` is evidence.
-- The longest Duration, about 36,000 years, stands for any longer time too. As a discrepancy time, it never runs out.
 - They assume that memory doesn't run out, which it can when `Interlock.new` sets aside a huge log.
 
-The compiler checks that `scan`, `permit`, `state` and `take_log_entry` never allocate or free memory. It checks that in this package's own native build, and not in your program's or in JavaScript. It also checks that no caller can make a permit, look inside one, get one from a port, keep one past the next scan (even in a list or a record), copy or rebuild an interlock, or decode either from JSON. test/misuse.sh tries each. A negative discrepancy time or a log capacity below 1 is a caller's mistake, which is checked at run time and panics. test/readme.sh tries both, and runs the example above, from a project of its own.
+The compiler checks that `scan`, `permit`, `state` and `take_log_entry` never allocate or free memory. It checks that in this package's own native build, and not in your program's or in JavaScript. It also checks that no caller can make a permit, look inside one, get one from a port, keep one past the next scan (even in a list or a record), copy or rebuild an interlock, or decode either from JSON. test/misuse.sh tries each. A setting outside its range is a caller's mistake, which is checked at run time and panics. test/readme.sh tries each end of each range, and runs the example above, from a project of its own.
 
 The log's default capacity of 256, how its entries print, the faults' codes and messages, and the states' descriptions are only tested, each against its exact value.

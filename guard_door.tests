@@ -449,7 +449,7 @@ test "the discrepancy time is exact at either end of the clock's range" {
 test "a disagreement that's too long for a Duration is still a fault" {
   longest = Duration.from_ms(Int.max_value())
   split = Scan { at: -longest, channel_a: :closed, channel_b: :open, reset: :up }
-  var interlock = Interlock(each(0s, longest - 1us))
+  var interlock = Interlock(each(0s, 30s))
   expect interlock.scan(split) == stopped
   expect interlock.scan(Scan { ..split, at: longest, channel_b: :closed }) == discrepancy
 }

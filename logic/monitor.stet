@@ -9,7 +9,7 @@ pub type Button = up | down
 pub data Scan { at: Duration, channel_a: Channel, channel_b: Channel, reset: Button }
 
 // The longest that the channels may disagree.
-pub type DiscrepancyTime = Duration where it >= 0s
+pub type DiscrepancyTime = Duration where 0s <= it <= 30s
 
 // How many scans in a row may have the same time.
 pub type SameTimeScans = Int where 1 <= it <= 1000

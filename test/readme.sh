@@ -28,8 +28,9 @@ cat > src/main.stet <<END
 import acme/guard_door { Interlock }
 
 fn main() {
-  [time, capacity] = Env.args() else return
-  interlock = Interlock((time.to_int() else return) * 1us, capacity.to_int() else return)
+  numbers = Env.args().filter_map(arg => arg.to_int())
+  [time, capacity, scans, pause, press] = numbers else return
+  interlock = Interlock(time * 1us, capacity, scans, pause * 1us, press * 1us)
   Console.print(interlock.state().name)
 }
 END
@@ -43,6 +44,17 @@ panics() {
   echo "$output" | grep -q "^stopped: Where " || { echo "Expected a panic, but got: $output"; exit 1; }
 }
 
-[ "$(tmp/main 0 1)" = awaiting_open ] || { echo "The smallest settings were refused"; exit 1; }
-panics -1 1
-panics 0 0
+accepts() { [ "$(tmp/main "$@")" = awaiting_open ] || { echo "This was refused: $*"; exit 1; }; }
+
+accepts 0 1 1 1 1
+panics -1 1 1 1 1
+panics 0 0 1 1 1
+panics 0 1 0 1 1
+panics 0 1 1 0 1
+panics 0 1 1 1 0
+
+accepts 30000000 1 1000 30000000 30000000
+panics 30000001 1 1 1 1
+panics 0 1 1001 1 1
+panics 0 1 1 30000001 1
+panics 0 1 1 1 30000001
