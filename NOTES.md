@@ -1,10 +1,7 @@
 # Notes
 
 ## Open questions
-1. **Must the door still be open when the reset clears a discrepancy fault?** We take it that it must, which is the stricter reading. That press only clears the fault, and motion takes a second one after the door has closed.
-2. **What if the time goes backward?** The spec is silent. The discrepancy time can't be measured exactly then, so it's a third fault, which withdraws the permit and is latched and cleared like a discrepancy.
-3. **Must a latched fault outlast a restart?** We take it that it needn't, and save nothing. After a restart the door still has to be opened, closed in time and reset.
-4. **Should a permit say which door it's for?** It doesn't. A drive accepts the permit of another door's interlock, or of a spare one that was fed made-up scans. A type for each door would stop the first, and nothing in a package that's given its inputs can stop the second.
+None.
 
 ## Rules that must always hold
 1. The machine never starts until both channels have opened, both have closed within the discrepancy time of each other, and someone has then pressed reset.
@@ -18,6 +15,7 @@
 9. After a stopped clock or a pause beyond the limits, there's no permit without a whole new start sequence.
 10. A reset that's down for longer than the longest press always leaves a fault and no permit.
 11. A proper start within the limits always gives a permit.
+12. No setting can turn a check off: no time limit is more than 30 s, and at most 1,000 scans in a row may have one time.
 
 ## Other rules
 - "Both have opened" means that one scan saw both open. An interlock that starts with the door open has seen that. One that starts with it closed needs it opened first.
@@ -32,3 +30,7 @@
 - One fault is reported at a time. Of faults 3, 4 and 5, the first raised stays until it's cleared. A discrepancy replaces any of them, and any latched fault comes before a held reset.
 - A scan that would raise fault 3, 4 or 5 clears no latched fault.
 - Exactly the longest pause is still in time, and the first scan is never late.
+- The press that clears a latched fault has to come while both channels are still open. It only clears the fault, and motion takes a second one after the door has closed.
+- Time that goes backward withdraws the permit, since the discrepancy time can't be measured exactly then.
+- Nothing is saved, so a restart forgets a latched fault. The door still has to be opened, closed in time and reset.
+- A permit doesn't say which door it's for. A drive accepts the permit of another door's interlock, or of a spare one that was fed made-up scans.
