@@ -60,19 +60,22 @@ A setting outside its range panics. Check one that comes from outside with its t
 
 ## What your program has to do
 - Keep scanning, and stop the drive if scans stop. The package reads no clock and no inputs of its own, so it only learns of a pause from the scan that ends it.
-- Scan much more often than the discrepancy time. A disagreement is timed from scan to scan, so it can be off by a scan either way, and what happens between two scans isn't seen at all.
+- Scan much more often than the discrepancy time and the longest pause. A disagreement is timed from scan to scan, as is a press, so either can be off by a scan either way, and what happens between two scans isn't seen at all. Keep the longest pause shorter than it takes to open the door and shut it again.
 - Give the time since a fixed start, such as `Clock.monotonic() - start`. A tick counter that wraps is fault 3. If the clock stands still, a disagreement can go untimed for `same_time_scans` scans before fault 4. A slow clock goes unseen, and stretches every time limit.
 - Debounce the inputs. A channel that bounces open after both have closed means that the door has to be opened again. A stuck reset button that reads as up for one scan has been pressed anew, and can start the machine.
 - Keep one interlock for as long as the program runs. A new one knows nothing of a latched fault.
 - Give each drive the permit of its own door. A permit shows that some interlock was fed a proper sequence, and not which one. A port's operation can't take a permit, so take it in the function that calls the drive's port.
 
 ## What's proved
-For every discrepancy time and every run of scans from power-up (proved.stet, and the claims in guard_door.stet and logic/change_log.stet):
-- There's a permit only if both channels were open together, closed within the discrepancy time of each other and have stayed closed, and reset rose after they closed. That sequence always gives a permit, unless a fault was still latched or the time went backward.
+For all settings and every run of scans from power-up (proved.stet, and the claims in guard_door.stet and logic/). A *timing fault* is fault 3, 4 or 5, and an *overlong press* is one that a scan shows still down after more than the longest press.
+- There's a permit only if both channels were open together, closed within the discrepancy time of each other and have stayed closed, and reset rose after they closed. From the open door on, the time never went backward, stood still for too many scans or jumped by more than the longest pause, and no press has been overlong since that rise. Such a start always gives a permit, unless a fault was still latched when the door began to close.
 - A scan with either channel open, or with any fault, leaves no permit.
-- A reset button that was already down never starts the machine or clears a latched fault. It's reported as held when it has been down ever since the door closed in time with no fault latched, and never unless it has been down ever since the door closed.
-- A discrepancy fault is raised exactly when the channels have disagreed for too long, counting all the time that went forward, even if the clock also went back. It's cleared only by a reset edge with both channels open, and always by one unless the time went backward in that scan. A clock fault is latched in the same way, and gives way to a discrepancy.
-- `state()` agrees with the latest scan and its answer. For instance, it's `door_open` exactly when both channels are open and no fault is latched. Doing what a state waits for always leads on to the next step, unless that scan raises a latched fault, and nothing but opening both channels leads on from `awaiting_open`.
+- A reset button that was already down never starts the machine or clears a latched fault. Unless a fault is latched, it's reported as held when the press is overlong, or when it has been down ever since the door closed in time, and never otherwise.
+- An overlong press leaves a fault and no permit, whatever the door and the clock do. On release the interlock stands where it would have if the button had come up at once, except that a running machine waits for a new press.
+- A discrepancy fault is raised exactly when the channels have disagreed for too long, counting all the time that went forward, even if the clock also went back. Each timing fault is raised exactly as its row above says, unless a fault is already latched, and only a discrepancy replaces it.
+- A latched fault is cleared only by a reset edge with both channels open, and always by one unless that scan's own time is at fault. If that scan ends too long a disagreement, a timing fault becomes a discrepancy instead.
+- No setting can hide a disagreement, a pause or a press of more than 30 s, or more than 1,000 scans with one time.
+- `state()` agrees with the latest scan and its answer. For instance, it's `door_open` exactly when both channels are open, no fault is latched and no press is overlong. Doing what a state waits for always leads on to the next step, unless that scan raises a fault, and nothing but opening both channels leads on from `awaiting_open`.
 - The log starts empty, with room for exactly the number of changes that was asked for. It gets each change of state once, with the scan that caused it, and gives them back in order. It loses a change only when it's full, loses only the oldest, and then gives one `:gap` before the rest.
 - A new interlock has no permit, and any function that makes a `MotionPermit` has to prove that its interlock permits motion.
 - No public method but `scan` changes the state or the timer, and the log has no say in what `scan` decides. So all of this holds however the log is read. The compiler also checks that only `Interlock.new` starts the state machine, and only `scan` steps it.
@@ -86,4 +89,4 @@ Where the proofs stop:
 
 The compiler checks that `scan`, `permit`, `state` and `take_log_entry` never allocate or free memory. It checks that in this package's own native build, and not in your program's or in JavaScript. It also checks that no caller can make a permit, look inside one, get one from a port, keep one past the next scan (even in a list or a record), copy or rebuild an interlock, or decode either from JSON. test/misuse.sh tries each. A setting outside its range is a caller's mistake, which is checked at run time and panics. test/readme.sh tries each end of each range, and runs the example above, from a project of its own.
 
-The log's default capacity of 256, how its entries print, the faults' codes and messages, and the states' descriptions are only tested, each against its exact value.
+The settings' defaults and the ends of their ranges, how the log's entries print, the faults' codes and messages, and the states' descriptions are only tested, each against its exact value.
