@@ -60,7 +60,7 @@ A setting outside its range panics. Check one that comes from outside with its t
 
 ## What your program has to do
 - Keep scanning, and stop the drive if scans stop. The package reads no clock and no inputs of its own, so it only learns of a pause from the scan that ends it.
-- Scan much more often than the discrepancy time and the longest pause. A disagreement is timed from scan to scan, as is a press, so either can be off by a scan either way, and what happens between two scans isn't seen at all. Keep the longest pause shorter than it takes to open the door and shut it again.
+- Scan much more often than the discrepancy time and the longest pause. A disagreement or a press is timed from scan to scan, so it can be off by a scan either way, and what happens between two scans isn't seen at all. Keep the longest pause shorter than it takes to open the door and shut it again.
 - Give the time since a fixed start, such as `Clock.monotonic() - start`. A tick counter that wraps is fault 3. If the clock stands still, a disagreement can go untimed for `same_time_scans` scans before fault 4. A slow clock goes unseen, and stretches every time limit.
 - Debounce the inputs. A channel that bounces open after both have closed means that the door has to be opened again. A stuck reset button that reads as up for one scan has been pressed anew, and can start the machine.
 - Keep one interlock for as long as the program runs. A new one knows nothing of a latched fault.
@@ -72,7 +72,7 @@ For all settings and every run of scans from power-up (proved.stet, and the clai
 - A scan with either channel open, or with any fault, leaves no permit.
 - A reset button that was already down never starts the machine or clears a latched fault. Unless a fault is latched, it's reported as held when the press is overlong, or when it has been down ever since the door closed in time, and never otherwise.
 - An overlong press leaves a fault and no permit, whatever the door and the clock do. On release the interlock stands where it would have if the button had come up at once, except that a running machine waits for a new press.
-- A discrepancy fault is raised exactly when the channels have disagreed for too long, counting all the time that went forward, even if the clock also went back. Each timing fault is raised exactly as its row above says, unless a fault is already latched, and only a discrepancy replaces it.
+- A discrepancy fault is raised exactly when the channels have disagreed for too long, counting all the time that went forward, even if the clock also went back. Each timing fault is raised exactly as its row above says, unless a discrepancy or an earlier timing fault is reported, and only a discrepancy replaces it.
 - A latched fault is cleared only by a reset edge with both channels open, and always by one unless that scan's own time is at fault. If that scan ends too long a disagreement, a timing fault becomes a discrepancy instead.
 - No setting can hide a disagreement, a pause or a press of more than 30 s, or more than 1,000 scans with one time.
 - `state()` agrees with the latest scan and its answer. For instance, it's `door_open` exactly when both channels are open, no fault is latched and no press is overlong. Doing what a state waits for always leads on to the next step, unless that scan raises a fault, and nothing but opening both channels leads on from `awaiting_open`.
