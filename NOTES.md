@@ -4,6 +4,8 @@
 None.
 
 ## Rules that must always hold
+Rules 1 to 12 hold for an interlock, and for each zone of a cell, with all its doors and its own button.
+
 1. The machine never starts until both channels have opened, both have closed within the discrepancy time of each other, and someone has then pressed reset.
 2. The machine loses its permit in the very scan in which either channel opens.
 3. A stuck or held reset button never starts the machine or clears a fault.
@@ -16,6 +18,9 @@ None.
 10. A reset that's down for longer than the longest press always leaves a fault and no permit.
 11. A proper start within the limits always gives a permit.
 12. No setting can turn a check off: no time limit is more than 30 s, and at most 1,000 scans in a row may have one time.
+13. A zone has a permit only while all its doors are closed, each opened and closed in time, with its own reset pressed since.
+14. A zone's permit says which zone it's for. No caller can change that, or pass an interlock's permit as a zone's.
+15. One door in one zone permits and faults exactly as an interlock does.
 
 ## Other rules
 - "Both have opened" means that one scan saw both open. An interlock that starts with the door open has seen that. One that starts with it closed needs it opened first.
@@ -33,4 +38,15 @@ None.
 - The press that clears a latched fault has to come while both channels are still open. It only clears the fault, and motion takes a second one after the door has closed.
 - Time that goes backward withdraws the permit, since the discrepancy time can't be measured exactly then.
 - Nothing is saved, so a restart forgets a latched fault. The door still has to be opened, closed in time and reset.
-- A permit doesn't say which door it's for. A drive accepts the permit of another door's interlock, or of a spare one that was fed made-up scans.
+- An interlock's permit doesn't say which door it's for. A drive accepts the permit of another door's interlock, or of a spare one that was fed made-up scans.
+
+A cell follows those too, except as README.md or these lines say:
+- A zone may list its doors in any order. The door that it names is still the lowest-numbered.
+- A door that a zone shares stops that zone too, but a button starts, and fault 2 stops, only its own zone. A stuck button doesn't keep another zone's from clearing a fault.
+- A discrepancy hides the cell's fault only at its own door and that door's zones, and doesn't replace it. Disagreements and presses are still timed behind the cell's fault.
+- A door that's only half closed at the press that clears the cell's fault has to be opened again, like one that's closed.
+- A press in the scan that ends too long a disagreement clears the cell's fault, and leaves that door's new discrepancy for a second press.
+- After a scan that doesn't fit, the next is compared with the last that did, for its time and for whether a button rose. So one that comes more than the longest pause after that clears nothing.
+- The log's entries for a scan that doesn't fit have that scan's own time, whatever it is.
+- Each door's or zone's entry counts as one change toward the log's capacity, so a gap can fall within a scan's entries.
+- A zone's permit doesn't say which cell it's for.
