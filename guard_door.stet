@@ -72,7 +72,7 @@ pub fn Interlock.scan(edit self, scan: Scan) -> Status {
 
   // A button that was already down starts nothing.
   claim if (old self).permit() is none and @permit() is not none {
-    scan.reset is :down and (old @monitor).previous is some(previous) and previous.reset is :up
+    scan.reset is :down and (old @monitor).reset.previous is :up
   }
 
   // The log has no say in the decision, so the laws hold whenever it's read, or if it never is.

@@ -6,6 +6,7 @@
 
 import ./guard_door { Fault, Interlock, LogCapacity, Scan, State, Status }
 import ./logic/monitor { Limits }
+import ./logic/timers { PressTimer, ScanTimer, SplitTimer }
 
 // Makes an interlock as an integrator would.
 fn power_up(limits: Limits, capacity: LogCapacity) -> Interlock {
@@ -136,8 +137,10 @@ pub fn permit_needs_start(limits: Limits, capacity: LogCapacity, scans: [Scan]) 
   for n, scan in scans {
     invariant remembers(interlock, limits, scans, n) and answer == status_of(interlock)
     invariant match interlock.memory().stage {
-      :door_open => last_open == n - 1 and is_closing(interlock, scans, last_open, n)
-      :closing => last_open < n - 1 and is_closing(interlock, scans, last_open, n)
+      :door_open =>
+        last_open == n - 1 and is_closing(interlock.memory().channels, scans, limits, last_open, n)
+      :closing =>
+        last_open < n - 1 and is_closing(interlock.memory().channels, scans, limits, last_open, n)
       :awaiting_reset =>
         closed_in_time(scans, limits, last_open, first_closed, n) and scans[n - 1].reset is :up
       :reset_held => closed_in_time(scans, limits, last_open, first_closed, n)
@@ -188,7 +191,7 @@ pub fn start_gives_permit(
     invariant if is_ready and n > opened and not is_latched(answers[opened]) {
       if n <= closed {
         interlock.memory().stage is :door_open | :closing
-          and is_closing(interlock, scans, opened, n)
+          and is_closing(interlock.memory().channels, scans, limits, opened, n)
       } else if pressed < n and is_start(scans, limits, opened, closed, pressed) {
         interlock.memory().stage is :permitted
       } else if is_held(scans, closed, n) {
@@ -255,7 +258,7 @@ pub fn faults_latch(limits: Limits, capacity: LogCapacity, scans: [Scan]) -> Lis
   for n, scan in scans {
     invariant remembers(interlock, limits, scans, n) and answers.size == n
     invariant if n > 0 { answers[n - 1] == status_of(interlock) }
-    invariant if interlock.memory().split_for is some(length) {
+    invariant if interlock.memory().channels.split_for is some(length) {
       length == disagreement_length(scans, n - 1)
         and (interlock.state() is :discrepancy_fault or length <= limits.discrepancy_time)
     }
@@ -296,7 +299,7 @@ pub fn stuck_switch_is_reported(
   var answer = Status { is_permitted: false, fault: none }
   for n, scan in scans {
     invariant remembers(interlock, limits, scans, n) and answer == status_of(interlock)
-    invariant if interlock.memory().split_for is some(length) {
+    invariant if interlock.memory().channels.split_for is some(length) {
       length >= 0s
         and (interlock.state() is :discrepancy_fault or length <= limits.discrepancy_time)
         and if is_stuck(scans, stuck, n) { length >= scans[n - 1].at - scans[stuck].at }
@@ -490,41 +493,60 @@ pub fn states_are_true(limits: Limits, capacity: LogCapacity, scans: [Scan]) -> 
 // What an interlock knows after the first n scans, in any state.
 spec fn remembers(interlock: Interlock, limits: Limits, scans: [Scan], n: Int) -> Bool {
   memory = interlock.memory()
+  remembers_time(memory.clock, limits, scans, n)
+    and remembers_channels(memory.channels, limits, scans, n)
+    and remembers_reset(memory.reset, limits, scans, n)
+    and if n == 0 { memory.stage is :awaiting_open }
+}
+
+spec fn remembers_time(clock: ScanTimer, limits: Limits, scans: [Scan], n: Int) -> Bool {
   0 <= n <= scans.size
-    and memory.limits == limits
+    and clock.same_time_scans == limits.same_time_scans
+    and clock.longest_pause == limits.longest_pause
     and if n == 0 {
-      memory.stage is :awaiting_open
-        and memory.previous is none
-        and memory.split_for is none
-        and memory.pressed_for == 0s
+      clock.previous is none
     } else {
-      memory.previous == scans[n - 1]
-        and (memory.split_for is not none) == disagree(scans[n - 1])
-        and memory.same_time_count == min(same_time_run(scans, n - 1), limits.same_time_scans + 1)
-        and memory.pressed_for == press_length(scans, n - 1)
+      clock.previous == scans[n - 1].at
+        and clock.same_time_count == min(same_time_run(scans, n - 1), limits.same_time_scans + 1)
     }
 }
 
+spec fn remembers_channels(channels: SplitTimer, limits: Limits, scans: [Scan], n: Int) -> Bool {
+  0 <= n <= scans.size
+    and channels.discrepancy_time == limits.discrepancy_time
+    and (channels.split_for is not none) == (n > 0 and disagree(scans[n - 1]))
+}
+
+spec fn remembers_reset(reset: PressTimer, limits: Limits, scans: [Scan], n: Int) -> Bool {
+  0 <= n <= scans.size
+    and reset.longest_press == limits.longest_press
+    and reset.pressed_for == press_length(scans, n - 1)
+    and if n == 0 { reset.previous is :down } else { reset.previous == scans[n - 1].reset }
+}
+
 // Both channels were open in scan `opened`, and the timer has run for any scans since.
-spec fn is_closing(interlock: Interlock, scans: [Scan], opened: Int, n: Int) -> Bool {
+spec fn is_closing(
+  channels: SplitTimer,
+  scans: [Scan],
+  limits: Limits,
+  opened: Int,
+  n: Int,
+) -> Bool {
   0 <= opened < n <= scans.size
     and both_open(scans[opened])
     and (every i in opened + 1..n { disagree(scans[i]) })
-    and (every i in opened..n { is_well_timed(scans, interlock.memory().limits, i) })
-    and if opened + 1 < n {
-      interlock.memory().split_for == scans[n - 1].at - scans[opened + 1].at
-    }
+    and (every i in opened..n { is_well_timed(scans, limits, i) })
+    and if opened + 1 < n { channels.split_for == scans[n - 1].at - scans[opened + 1].at }
 }
 
 // The two have seen the same door at the same times, and differ only by a button that's still down.
 spec fn are_twins(interlock: Interlock, twin: Interlock) -> Bool {
   one = interlock.memory()
   other = twin.memory()
-  one.limits == other.limits
-    and one.previous?.reset == :down
-    and one.previous?.at == other.previous?.at
-    and one.split_for == other.split_for
-    and one.same_time_count == other.same_time_count
+  one.clock == other.clock
+    and one.channels == other.channels
+    and one.reset.longest_press == other.reset.longest_press
+    and one.reset.previous is :down
     and (one.stage == other.stage
       or (one.stage is :reset_held and other.stage is :awaiting_reset | :permitted))
 }

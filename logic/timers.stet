@@ -1,0 +1,95 @@
+// What's timed from scan to scan: the scans themselves, a reset button, and a door's two channels.
+// Each is a plain value, and each scan gives a new one.
+
+import ./monitor { Button, DiscrepancyTime, Door, LongestPause, LongestPress, SameTimeScans, State }
+
+pub type ScanTimer {
+  pub readonly same_time_scans: SameTimeScans,
+  pub readonly longest_pause: LongestPause,
+  // The previous scan's time.
+  pub readonly previous: Duration? = none,
+  // How many scans in a row have had that time.
+  pub readonly same_time_count: Size = 0,
+}
+
+pub fn ScanTimer.new(same_time_scans: SameTimeScans, longest_pause: LongestPause) -> ScanTimer {
+  ScanTimer { same_time_scans, longest_pause }
+}
+
+pub fn ScanTimer.after(self, now: Duration) -> ScanTimer {
+  ScanTimer { ..self, previous: now, same_time_count: @scans_at(now) }
+}
+
+// The time that's known to have passed since the previous scan. The other timers add this up scan
+// by scan, so that a clock that goes back can't take any time away.
+pub fn ScanTimer.elapsed(self, now: Duration) -> Duration {
+  if @previous is some(previous) { max(now - previous, 0s) } else { 0s }
+}
+
+// The state that a scan at this time calls for, if there's anything wrong with the time.
+pub fn ScanTimer.fault(self, now: Duration) -> State? {
+  previous = try @previous
+  if now < previous { return :clock_fault }
+  if @scans_at(now) > @same_time_scans { return :clock_stopped_fault }
+  if now - previous > @longest_pause { return :scan_pause_fault }
+  none
+}
+
+// How many scans in a row have had this time. The count stops at one too many, since a clock can
+// stand still forever.
+fn ScanTimer.scans_at(self, now: Duration) -> Size {
+  if @previous is some(previous) and previous == now {
+    min(@same_time_count, @same_time_scans) + 1
+  } else {
+    1
+  }
+}
+
+pub type Press = up | edge | held | overlong
+
+pub type PressTimer {
+  pub readonly longest_press: LongestPress,
+  // The button in the previous scan. An edge has to be seen to rise, so it starts as down.
+  pub readonly previous: Button = :down,
+  // How long it had been down by then, counting from the first scan that showed it.
+  pub readonly pressed_for: Duration = 0s,
+}
+
+pub fn PressTimer.new(longest_press: LongestPress) -> PressTimer { PressTimer { longest_press } }
+
+pub fn PressTimer.after(self, button: Button, elapsed: Duration) -> PressTimer {
+  pressed_for = if button is :down and @previous is :down { @pressed_for + elapsed } else { 0s }
+  PressTimer { ..self, previous: button, pressed_for }
+}
+
+pub fn PressTimer.press(self, button: Button, elapsed: Duration) -> Press {
+  if button is :up { return :up }
+  if @previous is :up { return :edge }
+  if @after(button, elapsed).is_overlong() { :overlong } else { :held }
+}
+
+pub fn PressTimer.is_overlong(self) -> Bool { @pressed_for > @longest_press }
+
+pub type SplitTimer {
+  pub readonly discrepancy_time: DiscrepancyTime,
+  // How long the channels had disagreed by the previous scan, if they did in it.
+  pub readonly split_for: Duration? = none,
+}
+
+pub fn SplitTimer.new(discrepancy_time: DiscrepancyTime) -> SplitTimer {
+  SplitTimer { discrepancy_time }
+}
+
+pub fn SplitTimer.after(self, door: Door, elapsed: Duration) -> SplitTimer {
+  SplitTimer { ..self, split_for: if door is :split { @split_time(elapsed) } else { none } }
+}
+
+// This doesn't ask whether the channels agree by now, since they may have agreed too late.
+pub fn SplitTimer.is_overdue(self, elapsed: Duration) -> Bool {
+  @split_time(elapsed) > @discrepancy_time
+}
+
+// How long a disagreement in the previous scan has lasted by now.
+fn SplitTimer.split_time(self, elapsed: Duration) -> Duration {
+  if @split_for is some(so_far) { so_far + elapsed } else { 0s }
+}
