@@ -11,6 +11,7 @@ must not panic
 must terminate
 
 import ./logic/change_log { ChangeLog, Contents }
+import ./logic/layout
 import ./logic/monitor { Limits, Monitor }
 
 // The laws in proved.stet are about `new` and then `scan`, so nothing else may start or step a
@@ -30,6 +31,8 @@ pub type State = monitor.State
 pub type Change = change_log.Change
 pub type LogEntry = change_log.LogEntry
 pub type LogCapacity = change_log.LogCapacity
+pub type Layout = layout.Layout
+pub type ValidLayout = layout.ValidLayout
 
 // The answer to a scan. A scan that reports a fault never permits motion.
 pub data Status { is_permitted: Bool, fault: Fault? }
