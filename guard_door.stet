@@ -2,7 +2,7 @@
 //
 // Call `Interlock.scan` once in every control scan. Motion is permitted only after both channels
 // have opened, both have closed within the discrepancy time of each other, and reset has then been
-// pressed.
+// pressed. For several doors and zones, use a `Cell`.
 
 pub module
 
@@ -10,6 +10,8 @@ must be proved
 must not panic
 must terminate
 
+import ./cell
+import ./logic/cell_monitor
 import ./logic/change_log { ChangeLog, Contents }
 import ./logic/layout
 import ./logic/monitor { Limits, Monitor }
@@ -31,8 +33,13 @@ pub type State = monitor.State
 pub type Change = change_log.Change
 pub type LogEntry = change_log.LogEntry
 pub type LogCapacity = change_log.LogCapacity
+
+pub type Cell = cell.Cell
 pub type Layout = layout.Layout
 pub type ValidLayout = layout.ValidLayout
+pub type Channels = cell_monitor.Channels
+pub type CellScan = cell_monitor.CellScan
+pub type ZoneState = cell_monitor.ZoneState
 
 // The answer to a scan. A scan that reports a fault never permits motion.
 pub data Status { is_permitted: Bool, fault: Fault? }

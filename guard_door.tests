@@ -47,6 +47,7 @@ test "each fault has its own code and message" {
     ("clock_went_back", 3, "the time went backward"),
     ("clock_stopped", 4, "the clock has stopped"),
     ("scan_pause", 5, "the scans were too far apart"),
+    ("scan_mismatch", 6, "the scan doesn't fit the cell"),
   ]
 }
 
@@ -62,6 +63,8 @@ test "each state has its own description" {
     ("clock_fault", "clock fault"),
     ("clock_stopped_fault", "clock stopped fault"),
     ("scan_pause_fault", "scan pause fault"),
+    ("door_closed", "door closed"),
+    ("scan_mismatch_fault", "scan mismatch fault"),
   ]
 }
 

@@ -151,6 +151,7 @@ pub fn permit_needs_start(limits: Limits, capacity: LogCapacity, scans: [Scan]) 
         and every i in press..n { not is_overlong(scans, limits, i) }
       :awaiting_open | :discrepancy_fault | :clock_fault | :clock_stopped_fault
         | :scan_pause_fault => true
+      :door_closed | :scan_mismatch_fault => false
     }
 
     spec before = interlock.memory().stage
@@ -438,6 +439,7 @@ spec fn describes(state: State, scans: [Scan], limits: Limits, i: Int, answer: S
     :clock_fault => answer.fault == :clock_went_back
     :clock_stopped_fault => answer.fault == :clock_stopped
     :scan_pause_fault => answer.fault == :scan_pause
+    :door_closed | :scan_mismatch_fault => false
   }
 }
 
@@ -458,6 +460,7 @@ spec fn waits_as_it_says(step: Step, scans: [Scan], limits: Limits, i: Int) -> B
     }
     :permitted | :discrepancy_fault | :clock_fault | :clock_stopped_fault | :scan_pause_fault =>
       true
+    :door_closed | :scan_mismatch_fault => false
   }
 }
 

@@ -37,6 +37,7 @@ pub table Fault   | code: u8 | message: Str {
   clock_went_back | 3        | "the time went backward"
   clock_stopped   | 4        | "the clock has stopped"
   scan_pause      | 5        | "the scans were too far apart"
+  scan_mismatch   | 6        | "the scan doesn't fit the cell"
 }
 
 pub table State       | fault: Fault?    | description: Str {
@@ -50,6 +51,9 @@ pub table State       | fault: Fault?    | description: Str {
   clock_fault         | :clock_went_back | "clock fault"
   clock_stopped_fault | :clock_stopped   | "clock stopped fault"
   scan_pause_fault    | :scan_pause      | "scan pause fault"
+  // Only a cell shows these two.
+  door_closed         | none             | "door closed"
+  scan_mismatch_fault | :scan_mismatch   | "scan mismatch fault"
 }
 
 // Every fault but a held reset stays until it's cleared.
@@ -64,6 +68,7 @@ pub type Monitor {
 }
   // An overlong press ends a permit for good, and doesn't just hide it until the release.
   claim if @stage is :permitted { @reset.pressed_for <= @reset.longest_press }
+  claim @stage is not :door_closed | :scan_mismatch_fault
 
 pub fn Monitor.new(limits: Limits) -> Monitor {
   Monitor {
@@ -91,7 +96,7 @@ pub fn Monitor.after(self, scan: Scan) -> Monitor {
 
 pub type Door = open | split | closed
 
-table door_position(channel_a: Channel, channel_b: Channel) -> Door {
+pub table door_position(channel_a: Channel, channel_b: Channel) -> Door {
   :open   | :open   => :open
   :closed | :closed => :closed
   _       | _       => :split
@@ -115,7 +120,7 @@ fn Monitor.latched_fault(
 }
 
 // The start sequence, for a scan that leaves no latched fault. The first row that matches wins.
-table next_stage(stage: State, door: Door, press: Press) -> State {
+pub table next_stage(stage: State, door: Door, press: Press) -> State {
   _                      | :open   | _         => :door_open
   :door_open or :closing | :split  | _         => :closing
   _                      | :split  | _         => :awaiting_open

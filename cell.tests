@@ -1,0 +1,174 @@
+import ./logic/cell_monitor { Channels }
+import ./logic/layout { Layout }
+import ./logic/monitor { Button }
+
+// Doors 1 and 2 guard zone 1, and doors 2 and 3 guard zone 2.
+const three_doors = Layout { discrepancy_times: [100ms, 100ms, 300ms], zones: [[1, 2], [2, 3]] }
+
+// Feeds a cell one scan. `doors` has a letter for each door: o if it's open, c if it's closed, and
+// a or b if only that channel is closed. `resets` has R for a button that's down, and - if it's up.
+fn Cell.feed(edit self, ms: Int, doors: Str, resets: Str = "--") {
+  channels = doors.bytes.map(letter => Channels {
+    channel_a: if letter is 'a' | 'c' { :closed } else { :open },
+    channel_b: if letter is 'b' | 'c' { :closed } else { :open },
+  })
+
+  buttons = resets.bytes.map(letter => if letter == 'R' { Button.down } else { Button.up })
+  @scan(CellScan { at: ms * 1ms, doors: channels, resets: buttons })
+}
+
+// Every door's state, in number order.
+fn Cell.doors(self) -> Text {
+  var names = List<Text>()
+  while @door_state(names.size + 1) is some(state) { names.push(state.name) }
+  names.join(", ")
+}
+
+// Every zone's state in number order, with any door that it names.
+fn Cell.zones(self) -> Text {
+  var names = List<Text>()
+  while @zone_state(names.size + 1) is some(ZoneState { state, door }) {
+    names.push(if door is some(number) { "{state.name} at {number}" } else { state.name })
+  }
+
+  names.join(", ")
+}
+
+// Has both zones of a new cell permitted, with its latest scan at 30 ms.
+fn running(take cell: Cell = Cell(three_doors)) -> Cell {
+  var started = cell
+  for (ms, doors, resets) in [(0, "ooo", "--"), (10, "ccc", "--"), (20, "ccc", "RR")] {
+    started.feed(ms, doors, resets)
+  }
+
+  started.feed(30, "ccc")
+  expect started.zones() == "permitted, permitted"
+  started
+}
+
+test "a zone starts once each of its doors has opened and closed, and its button is pressed" {
+  var cell = Cell(three_doors)
+  cell.feed(0, "coc")
+  expect cell.zones() == "awaiting_open at 1, awaiting_open at 3"
+  cell.feed(10, "ooc")
+  expect cell.zones() == "door_open at 1, awaiting_open at 3"
+  cell.feed(20, "acc")
+  expect cell.zones() == "closing at 1, awaiting_open at 3"
+  expect cell.doors() == "closing, door_closed, awaiting_open"
+  cell.feed(30, "ccc")
+  expect cell.zones() == "awaiting_reset, awaiting_open at 3"
+  cell.feed(40, "ccc", "RR")
+  expect cell.zones() == "permitted, awaiting_open at 3"
+  cell.feed(50, "cco")
+  expect cell.zones() == "permitted, door_open at 3"
+  cell.feed(60, "ccc")
+  expect cell.zones() == "permitted, awaiting_reset"
+  cell.feed(70, "ccc", "-R")
+  expect cell.zones() == "permitted, permitted"
+}
+
+test "an unknown door or zone has no state" {
+  cell = running()
+  expect cell.zone_state(each(Int.min_value(), 0, 3, 9, Int.max_value())) is none
+  expect cell.door_state(each(Int.min_value(), 0, 4, 17, Int.max_value())) is none
+}
+
+test "a door stops only the zones that it guards, and only a zone's own button starts it" {
+  var cell = running()
+  cell.feed(40, "occ")
+  expect cell.zones() == "door_open at 1, permitted"
+  cell.feed(50, "ccc")
+  expect cell.zones() == "awaiting_reset, permitted"
+  cell.feed(60, "ccc", "-R")
+  expect cell.zones() == "awaiting_reset, permitted"
+  cell.feed(70, "ccc", "R-")
+  expect cell.zones() == "permitted, permitted"
+}
+
+test "a button that's down as the last of its zone's doors closes is held" {
+  var cell = running()
+  cell.feed(40, "coo")
+  expect cell.zones() == "door_open at 2, door_open at 2"
+  cell.feed(50, "cco")
+  expect cell.zones() == "awaiting_reset, door_open at 3"
+  cell.feed(60, "cco", each("RR", "R-"))
+  expect cell.zones() == "permitted, door_open at 3"
+  cell.feed(70, "ccc", "-R")
+  expect cell.zones() == "permitted, reset_held"
+  cell.feed(80, "ccc")
+  expect cell.zones() == "permitted, awaiting_reset"
+  cell.feed(90, "ccc", "-R")
+  expect cell.zones() == "permitted, permitted"
+}
+
+test "a zone names its lowest-numbered door, in whatever order they were listed" {
+  var cell = Cell(Layout { ..three_doors, zones: [[3, 2, 1]] })
+  expect cell.zones() == "awaiting_open at 1"
+  cell.feed(0, "ooo", "-")
+  cell.feed(10, "aoo", "-")
+  expect cell.zones() == "door_open at 2"
+}
+
+test "an overlong press stops only its own zone, which then waits for a new press" {
+  var cell = running(Cell(three_doors, longest_press: 200ms))
+  for ms in [40, 240] { cell.feed(ms, "ccc", "-R") }
+  expect cell.zones() == "permitted, permitted"
+  cell.feed(241, "ccc", "-R")
+  expect cell.zones() == "permitted, reset_held"
+  cell.feed(250, "ccc")
+  expect cell.zones() == "permitted, awaiting_reset"
+}
+
+fn Cell.expect_everywhere(self, fault: State) {
+  expect @doors() == "{fault.name}, {fault.name}, {fault.name}"
+  expect @zones() == "{fault.name}, {fault.name}"
+}
+
+test "a pause stops every zone, and every door has to be opened again once it's cleared" {
+  var cell = running()
+  cell.feed(1031, "ccc")
+  cell.expect_everywhere(:scan_pause_fault)
+  cell.feed(1040, "occ", "-R")
+  cell.expect_everywhere(:scan_pause_fault)
+  cell.feed(1050, "occ", "R-")
+  expect cell.doors() == "door_open, awaiting_open, awaiting_open"
+  expect cell.zones() == "awaiting_open at 2, awaiting_open at 2"
+  cell.feed(1060, "coc")
+  cell.feed(1070, "ccc")
+  cell.feed(1080, "ccc", "RR")
+  expect cell.zones() == "permitted, awaiting_open at 3"
+}
+
+test "a cell has an interlock's default limits" {
+  var cell = running()
+  for _ in 2..=20 { cell.feed(30, "ccc") }
+  for ms in 1030..=6030 by 1000 { cell.feed(ms, "ccc", "R-") }
+  expect cell.zones() == "permitted, permitted"
+  cell.feed(6031, "ccc", "R-")
+  expect cell.zones() == "reset_held, permitted"
+  for _ in 2..=21 { cell.feed(6031, "ccc") }
+  cell.expect_everywhere(:clock_stopped_fault)
+}
+
+test "a scan that doesn't fit is a latched fault, and its time is ignored" {
+  var cell = running()
+  (doors, resets) = each(("cc", "--"), ("cccc", "--"), ("ccc", "-"), ("ccc", "---"), ("", ""))
+  cell.feed(9000, doors, resets)
+  cell.expect_everywhere(:scan_mismatch_fault)
+  cell.feed(50, "ccc", "R-")
+  cell.expect_everywhere(:scan_mismatch_fault)
+  cell.feed(60, "ooo")
+  cell.feed(70, "ooo", "-R")
+  expect cell.zones() == "door_open at 1, door_open at 2"
+}
+
+test "a scan that doesn't fit neither replaces a fault, clears it, nor releases a button" {
+  var cell = running()
+  cell.feed(29, "ooo", "R-")
+  cell.feed(40, "oooo", "-R")
+  cell.feed(50, "ooo", "R-")
+  cell.expect_everywhere(:clock_fault)
+  cell.feed(60, "oooo", "RR")
+  cell.feed(70, "ooo", "RR")
+  expect cell.doors() == "door_open, door_open, door_open"
+}

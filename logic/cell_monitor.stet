@@ -1,0 +1,159 @@
+// The state machine that watches a cell. It's a plain value, and each scan gives a new one.
+// Its arrays count from 0, so door 1 is at index 0. The slots past the counts are never used.
+
+import arrays
+import ./layout { ValidLayout, most_doors, most_zones }
+import ./monitor { Button, Channel, Door, LongestPress, State, door_position, next_stage }
+import ./timers { PressTimer, ScanTimer }
+
+pub data Channels { channel_a: Channel, channel_b: Channel }
+
+// What one control scan read of a cell: every door, and every zone's button, in number order.
+pub data CellScan { at: Duration, doors: [Channels], resets: [Button] }
+
+// What a zone shows. `door` is the number of the door that the state is about, if there is one.
+pub data ZoneState { state: State, door: Int? = none }
+
+pub type DoorMonitor { pub readonly stage: State = :awaiting_open }
+
+pub type ZoneMonitor {
+  pub readonly is_guarded_by: [Bool; most_doors] = [false; most_doors],
+  // A zone follows an interlock's sequence, as if it had one door that's open until all its doors
+  // are `door_closed`.
+  pub readonly stage: State = :door_open,
+  pub readonly reset: PressTimer,
+}
+
+pub type CellMonitor {
+  pub readonly door_count: Size,
+  pub readonly zone_count: Size,
+  pub readonly doors: [DoorMonitor; most_doors],
+  pub readonly zones: [ZoneMonitor; most_zones],
+  pub readonly clock: ScanTimer,
+  // The cell's latched fault. While there is one, it's shown in place of the sequences.
+  pub readonly fault: State? = none,
+} where door_count <= most_doors and zone_count <= most_zones
+
+pub fn CellMonitor.new(
+  layout: ValidLayout,
+  clock: ScanTimer,
+  longest_press: LongestPress,
+) -> CellMonitor {
+  var zones = [ZoneMonitor { reset: PressTimer(longest_press) }; most_zones]
+  for zone, numbers in layout.zones {
+    zones[zone].is_guarded_by = arrays.filled_by(door => numbers.has(door + 1))
+  }
+
+  CellMonitor {
+    door_count: layout.discrepancy_times.size,
+    zone_count: layout.zones.size,
+    doors: [DoorMonitor {}; most_doors],
+    zones,
+    clock,
+  }
+}
+
+pub fn CellMonitor.door_state(self, door: Size) -> State {
+  require door < @door_count
+
+  @fault else @doors[door].stage
+}
+
+pub fn CellMonitor.zone_state(self, zone: Size) -> ZoneState {
+  require zone < @zone_count
+
+  if @fault is some(fault) { return ZoneState { state: fault } }
+  if @zones[zone].reset.is_overlong() { return ZoneState { state: :reset_held } }
+  @first_door(zone, :awaiting_open)
+    else @first_door(zone, :door_open)
+    else @first_door(zone, :closing)
+    else ZoneState { state: @zones[zone].stage }
+}
+
+// Names the lowest-numbered of a zone's doors that's at this stage.
+fn CellMonitor.first_door(self, zone: Size, stage: State) -> ZoneState? {
+  require zone < @zone_count
+
+  for door in 0..@door_count {
+    if @zones[zone].is_guarded_by[door] and @doors[door].stage == stage {
+      return ZoneState { state: stage, door: door + 1 }
+    }
+  }
+
+  none
+}
+
+pub fn CellMonitor.fits(self, scan: CellScan) -> Bool {
+  scan.doors.size == @door_count and scan.resets.size == @zone_count
+}
+
+pub fn CellMonitor.after(self, scan: CellScan) -> CellMonitor {
+  if not @fits(scan) {
+    return CellMonitor { ..self, fault: @fault else :scan_mismatch_fault }
+  }
+
+  var doors = @doors, zones = @zones
+  for door in 0..@door_count { doors[door] = @door_after(door, scan) }
+  for zone in 0..@zone_count { zones[zone] = @zone_after(zone, doors, scan) }
+  CellMonitor { ..self, doors, zones, clock: @clock.after(scan.at), fault: @fault_after(scan) }
+}
+
+// The cell's first fault stays until it's cleared.
+fn CellMonitor.fault_after(self, scan: CellScan) -> State? {
+  require @fits(scan)
+
+  if @fault is none { return @clock.fault(scan.at) }
+  if any door in 0..@door_count { @is_acknowledged(door, scan) } { none } else { @fault }
+}
+
+// Whether a well-timed scan shows a press, with this door open, in a zone that it guards.
+fn CellMonitor.is_acknowledged(self, door: Size, scan: CellScan) -> Bool {
+  require @fits(scan), door < @door_count
+
+  elapsed = @clock.elapsed(scan.at)
+  @clock.fault(scan.at) is none
+    and scan.doors[door].position() is :open
+    and any zone in 0..@zone_count {
+      @zones[zone].is_guarded_by[door]
+        and @zones[zone].reset.press(scan.resets[zone], elapsed) is :edge
+    }
+}
+
+fn Channels.position(self) -> Door { door_position(@channel_a, @channel_b) }
+
+fn CellMonitor.door_after(self, door: Size, scan: CellScan) -> DoorMonitor {
+  require @fits(scan), door < @door_count
+
+  // Nothing that a door did before the cell's fault is cleared counts toward a start.
+  stage = if @fault is none { @doors[door].stage } else { State.awaiting_open }
+  DoorMonitor { stage: next_door_stage(stage, scan.doors[door].position()) }
+}
+
+// A door follows an interlock's sequence, up to where that waits for reset.
+fn next_door_stage(stage: State, position: Door) -> State {
+  next = next_stage(stage, position, :up)
+  if next is :awaiting_reset { :door_closed } else { next }
+}
+
+// `doors` have already taken this scan, so that a zone stops in the one in which a door opens.
+fn CellMonitor.zone_after(
+  self,
+  zone: Size,
+  doors: [DoorMonitor; most_doors],
+  scan: CellScan,
+) -> ZoneMonitor {
+  require @fits(scan), zone < @zone_count
+
+  ZoneMonitor { is_guarded_by, stage, reset } = @zones[zone]
+  is_closed = every door in 0..@door_count {
+    not is_guarded_by[door] or doors[door].stage is :door_closed
+  }
+
+  elapsed = @clock.elapsed(scan.at)
+  press = reset.press(scan.resets[zone], elapsed)
+  ZoneMonitor {
+    is_guarded_by,
+    stage: next_stage(stage, if is_closed { :closed } else { :open }, press),
+    reset: reset.after(scan.resets[zone], elapsed),
+  }
+}
