@@ -172,3 +172,56 @@ test "a scan that doesn't fit neither replaces a fault, clears it, nor releases 
   cell.feed(70, "ooo", "RR")
   expect cell.doors() == "door_open, door_open, door_open"
 }
+
+test "a discrepancy stops every zone that its door guards, and any of their buttons clears it" {
+  var cell = running()
+  for ms in [40, 141] { cell.feed(ms, "caa") }
+  expect cell.zones() == "discrepancy_fault at 2, discrepancy_fault at 2"
+  expect cell.doors() == "door_closed, discrepancy_fault, awaiting_open"
+  cell.feed(150, "coo")
+  expect cell.zones() == "discrepancy_fault at 2, discrepancy_fault at 2"
+  cell.feed(160, "coo", each("R-", "-R"))
+  expect cell.zones() == "door_open at 2, door_open at 2"
+  cell.feed(170, "ccc")
+  cell.feed(180, "ccc", "-R")
+  expect cell.zones() == "awaiting_reset, permitted"
+}
+
+test "each door has its own discrepancy time, and another zone's button doesn't clear its fault" {
+  var cell = running()
+  for ms in [40, 340] { cell.feed(ms, "cca") }
+  expect cell.zones() == "permitted, awaiting_open at 3"
+  cell.feed(341, "cca")
+  expect cell.zones() == "permitted, discrepancy_fault at 3"
+  cell.feed(350, "cco", "R-")
+  expect cell.zones() == "permitted, discrepancy_fault at 3"
+  cell.feed(360, "cco", "-R")
+  expect cell.zones() == "permitted, door_open at 3"
+}
+
+test "the cell's fault stays behind a discrepancy, and one press clears all that it can" {
+  var cell = running()
+  cell.feed(40, "aaa")
+  cell.feed(2000, "ooo")
+  expect cell.doors() == "discrepancy_fault, discrepancy_fault, discrepancy_fault"
+  cell.feed(2010, "ooo", "R-")
+  expect cell.doors() == "door_open, door_open, discrepancy_fault"
+  expect cell.zones() == "door_open at 1, discrepancy_fault at 3"
+}
+
+test "a discrepancy hides the cell's fault only at its own door and zones" {
+  var cell = running()
+  for ms in [40, 141] { cell.feed(ms, "acc") }
+  cell.feed(150, "")
+  expect cell.doors() == "discrepancy_fault, scan_mismatch_fault, scan_mismatch_fault"
+  expect cell.zones() == "discrepancy_fault at 1, scan_mismatch_fault"
+  cell.feed(160, "oao", "-R")
+  expect cell.doors() == "discrepancy_fault, awaiting_open, door_open"
+}
+
+test "a press that ends too long a disagreement clears only the cell's fault" {
+  var cell = running()
+  cell.feed(0, "acc")
+  cell.feed(101, "occ", "R-")
+  expect cell.doors() == "discrepancy_fault, awaiting_open, awaiting_open"
+}

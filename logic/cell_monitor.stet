@@ -4,7 +4,7 @@
 import arrays
 import ./layout { ValidLayout, most_doors, most_zones }
 import ./monitor { Button, Channel, Door, LongestPress, State, door_position, next_stage }
-import ./timers { PressTimer, ScanTimer }
+import ./timers { PressTimer, ScanTimer, SplitTimer }
 
 pub data Channels { channel_a: Channel, channel_b: Channel }
 
@@ -14,7 +14,10 @@ pub data CellScan { at: Duration, doors: [Channels], resets: [Button] }
 // What a zone shows. `door` is the number of the door that the state is about, if there is one.
 pub data ZoneState { state: State, door: Int? = none }
 
-pub type DoorMonitor { pub readonly stage: State = :awaiting_open }
+pub type DoorMonitor {
+  pub readonly stage: State = :awaiting_open,
+  pub readonly channels: SplitTimer,
+}
 
 pub type ZoneMonitor {
   pub readonly is_guarded_by: [Bool; most_doors] = [false; most_doors],
@@ -39,6 +42,9 @@ pub fn CellMonitor.new(
   clock: ScanTimer,
   longest_press: LongestPress,
 ) -> CellMonitor {
+  var doors = [DoorMonitor { channels: SplitTimer(0s) }; most_doors]
+  for door, time in layout.discrepancy_times { doors[door].channels = SplitTimer(time) }
+
   var zones = [ZoneMonitor { reset: PressTimer(longest_press) }; most_zones]
   for zone, numbers in layout.zones {
     zones[zone].is_guarded_by = arrays.filled_by(door => numbers.has(door + 1))
@@ -47,7 +53,7 @@ pub fn CellMonitor.new(
   CellMonitor {
     door_count: layout.discrepancy_times.size,
     zone_count: layout.zones.size,
-    doors: [DoorMonitor {}; most_doors],
+    doors,
     zones,
     clock,
   }
@@ -56,12 +62,14 @@ pub fn CellMonitor.new(
 pub fn CellMonitor.door_state(self, door: Size) -> State {
   require door < @door_count
 
-  @fault else @doors[door].stage
+  stage = @doors[door].stage
+  if stage is :discrepancy_fault { stage } else { @fault else stage }
 }
 
 pub fn CellMonitor.zone_state(self, zone: Size) -> ZoneState {
   require zone < @zone_count
 
+  if @first_door(zone, :discrepancy_fault) is some(discrepancy) { return discrepancy }
   if @fault is some(fault) { return ZoneState { state: fault } }
   if @zones[zone].reset.is_overlong() { return ZoneState { state: :reset_held } }
   @first_door(zone, :awaiting_open)
@@ -98,7 +106,7 @@ pub fn CellMonitor.after(self, scan: CellScan) -> CellMonitor {
   CellMonitor { ..self, doors, zones, clock: @clock.after(scan.at), fault: @fault_after(scan) }
 }
 
-// The cell's first fault stays until it's cleared.
+// The cell's first fault stays until it's cleared, even behind a discrepancy.
 fn CellMonitor.fault_after(self, scan: CellScan) -> State? {
   require @fits(scan)
 
@@ -124,9 +132,21 @@ fn Channels.position(self) -> Door { door_position(@channel_a, @channel_b) }
 fn CellMonitor.door_after(self, door: Size, scan: CellScan) -> DoorMonitor {
   require @fits(scan), door < @door_count
 
+  DoorMonitor { stage, channels } = @doors[door]
+  elapsed = @clock.elapsed(scan.at)
+  position = scan.doors[door].position()
+  has_discrepancy = if stage is :discrepancy_fault {
+    not @is_acknowledged(door, scan)
+  } else {
+    channels.is_overdue(elapsed)
+  }
+
   // Nothing that a door did before the cell's fault is cleared counts toward a start.
-  stage = if @fault is none { @doors[door].stage } else { State.awaiting_open }
-  DoorMonitor { stage: next_door_stage(stage, scan.doors[door].position()) }
+  so_far = if @fault is none { stage } else { State.awaiting_open }
+  DoorMonitor {
+    stage: if has_discrepancy { :discrepancy_fault } else { next_door_stage(so_far, position) },
+    channels: channels.after(position, elapsed),
+  }
 }
 
 // A door follows an interlock's sequence, up to where that waits for reset.
