@@ -8,6 +8,24 @@ import ./logic/layout { ValidLayout }
 import ./logic/monitor { LongestPause, LongestPress, SameTimeScans, State }
 import ./logic/timers { ScanTimer }
 
+// Evidence that a cell permits motion in one zone now, for a drive's functions to take as a
+// parameter. Only this module can seal one. It borrows its cell, so it can't be kept past the next
+// scan.
+pub unique type ZonePermit { seal: Seal<Permitting> }
+sealed Seal
+
+// What's inside a permit. Any function here that makes one has to prove that its zone is permitted.
+unique type Permitting { cell: read Cell, zone: Int }
+  claim @cell.zone_state(@zone)?.state == :permitted
+
+// The number of the zone that a permit is for, so that a drive can refuse another's.
+pub fn ZonePermit.zone(self) -> Int {
+  claim never allocates
+  claim never frees
+
+  reveal @seal.zone
+}
+
 // It's unique so that nobody can keep a copy that still permits motion after a door has opened.
 pub unique type Cell { monitor: CellMonitor }
 
@@ -29,6 +47,17 @@ pub fn Cell.scan(edit self, scan: CellScan) {
   claim terminates
 
   @monitor = @monitor.after(scan)
+}
+
+// Returns a permit if the latest scan permitted motion in this zone.
+pub fn Cell.permit(self, zone: Int) -> ZonePermit? {
+  claim (result is not none) == (@zone_state(zone)?.state == :permitted)
+  claim if result is some(permit) { permit.zone() == zone }
+  claim never allocates
+  claim never frees
+
+  is_permitted = @zone_state(zone)?.state == :permitted
+  if is_permitted { ZonePermit { seal: Seal(Permitting { cell: self, zone }) } } else { none }
 }
 
 // Where a door is in its sequence, or its fault. It's none if the cell has no such door.

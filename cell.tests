@@ -24,10 +24,13 @@ fn Cell.doors(self) -> Text {
   names.join(", ")
 }
 
-// Every zone's state in number order, with any door that it names.
+// Every zone's state in number order, with any door that it names. This also expects a permit, with
+// the zone's own number, for just the zones that are permitted.
 fn Cell.zones(self) -> Text {
   var names = List<Text>()
   while @zone_state(names.size + 1) is some(ZoneState { state, door }) {
+    zone = names.size + 1
+    expect @permit(zone)?.zone() == if state is :permitted { zone } else { none }
     names.push(if door is some(number) { "{state.name} at {number}" } else { state.name })
   }
 
@@ -67,9 +70,10 @@ test "a zone starts once each of its doors has opened and closed, and its button
   expect cell.zones() == "permitted, permitted"
 }
 
-test "an unknown door or zone has no state" {
+test "an unknown door or zone has no state or permit" {
   cell = running()
-  expect cell.zone_state(each(Int.min_value(), 0, 3, 9, Int.max_value())) is none
+  zone = each(Int.min_value(), 0, 3, 9, Int.max_value())
+  expect cell.zone_state(zone) is none and cell.permit(zone) is none
   expect cell.door_state(each(Int.min_value(), 0, 4, 17, Int.max_value())) is none
 }
 

@@ -35,6 +35,7 @@ pub type LogEntry = change_log.LogEntry
 pub type LogCapacity = change_log.LogCapacity
 
 pub type Cell = cell.Cell
+pub type ZonePermit = cell.ZonePermit
 pub type Layout = layout.Layout
 pub type ValidLayout = layout.ValidLayout
 pub type Channels = cell_monitor.Channels

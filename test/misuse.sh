@@ -87,3 +87,30 @@ refused not-yours 'forged = json.decode<Interlock>("null")' 'drive(forged.permit
 # A port can't hand out permits, since code in another language could answer it.
 top='port Panel { permit() -> MotionPermit }'
 refused not-yours 'drive(Panel.permit())'
+
+# A zone's permit is as hard to come by, and nobody can change which zone it's for.
+cell_top='import guard_door { Cell, CellScan, Layout, ZonePermit }
+fn drive_zone(permit: ZonePermit) { Console.print("zone {permit.zone()} is moving") }'
+top=$cell_top
+cell='var cell = Cell(Layout { discrepancy_times: [100ms], zones: [[1], [1]] })'
+get_zone='zoned = cell.permit(1) else return'
+scan_cell='cell.scan(CellScan { at: 0s, doors: [], resets: [] })'
+
+accepted "$cell" "$get_zone" 'drive_zone(zoned)' "$scan_cell"
+refused type-mismatch "$get_permit" 'drive_zone(permit)'
+refused type-mismatch "$cell" "$get_zone" 'drive(zoned)'
+refused private-field "$get_permit" 'drive_zone(ZonePermit { seal: permit })'
+refused private-field "$cell" 'var zoned = cell.permit(1) else return' 'zoned.seal.zone = 2'
+refused borrow-conflict "$cell" "$get_zone" "$scan_cell" 'drive_zone(zoned)'
+refused unmet-trait "$cell" "$get_zone" 'kept = copy zoned' "$scan_cell" 'drive_zone(kept)'
+refused unmet-trait "$cell" 'snapshot = copy cell' "$scan_cell" '_ = snapshot.permit(1)'
+refused private-field "$cell" 'twin = Cell { ..cell }' '_ = twin.permit(1)'
+
+top="import json { Json }
+$cell_top"
+refused unmet-trait 'drive_zone(json.decode<ZonePermit>("null"))'
+refused unmet-trait '_ = json.decode<Cell>("null").permit(1)'
+
+top="$cell_top
+port Panel { permit() -> ZonePermit }"
+refused not-yours 'drive_zone(Panel.permit())'
