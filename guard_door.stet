@@ -12,7 +12,7 @@ must terminate
 
 import ./cell
 import ./logic/cell_monitor
-import ./logic/change_log { ChangeLog, Contents }
+import ./logic/change_log { ChangeLog, Contents, blank_change }
 import ./logic/layout
 import ./logic/monitor { Limits, Monitor }
 
@@ -31,7 +31,7 @@ pub type LongestPress = monitor.LongestPress
 pub type Fault = monitor.Fault
 pub type State = monitor.State
 pub type Change = change_log.Change
-pub type LogEntry = change_log.LogEntry
+pub type LogEntry = change_log.Entry<Change>
 pub type LogCapacity = change_log.LogCapacity
 
 pub type Cell = cell.Cell
@@ -55,7 +55,7 @@ unique type Permitting { interlock: read Interlock }
   claim @interlock.state() is :permitted
 
 // It's unique so that nobody can keep a copy that still permits motion after the door has opened.
-pub unique type Interlock { monitor: Monitor, log: ChangeLog }
+pub unique type Interlock { monitor: Monitor, log: ChangeLog<Change> }
   // The laws in proved.stet are about runs of scans, so no other call may affect a decision.
   claim every pub method except [scan] { @monitor == old @monitor }
 
@@ -69,10 +69,10 @@ pub fn Interlock.new(
   longest_press: LongestPress = 5s,
 ) -> Interlock {
   claim result.permit() is none
-  claim result.log.contents() == Contents { capacity: log_capacity }
+  claim result.log.contents() == Contents<Change> { capacity: log_capacity }
 
   limits = Limits { discrepancy_time, same_time_scans, longest_pause, longest_press }
-  Interlock { monitor: Monitor(limits), log: ChangeLog(log_capacity) }
+  Interlock { monitor: Monitor(limits), log: ChangeLog(log_capacity, blank_change) }
 }
 
 // Takes in one control scan, and says whether motion is permitted until the next.

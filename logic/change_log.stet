@@ -2,17 +2,31 @@
 
 import ./monitor { Scan, State }
 
-// A change of state, with the scan that caused it.
+// A kind of change that a log can hold, and how it's printed there.
+pub trait Logged: Plain { line(self) -> Text uses nothing }
+
+// A change of an interlock's state, with the scan that caused it.
 pub data Change { scan: Scan, before: State, after: State }
 
-// A `gap` stands where unread changes were overwritten, so that a reader can't overlook the loss.
-pub type LogEntry = change(Change) | gap
+pub const blank_change = Change {
+  scan: Scan { at: 0s, channel_a: :open, channel_b: :open, reset: :up },
+  before: :awaiting_open,
+  after: :awaiting_open,
+}
 
-LogEntry is Shown {
+pub Change is Logged {
+  fn line(self) -> Text {
+    inputs = "A {@scan.channel_a.name}, B {@scan.channel_b.name}, reset {@scan.reset.name}"
+    "{@scan.at}: {@before.name} -> {@after.name} ({inputs})"
+  }
+}
+
+// A `gap` stands where unread changes were overwritten, so that a reader can't overlook the loss.
+pub type Entry<C> = change(C) | gap
+
+Entry<C: Logged> is Shown {
   fn text(self) -> Text {
-    :change(Change { scan, before, after }) = self else return "(older changes were overwritten)"
-    inputs = "A {scan.channel_a.name}, B {scan.channel_b.name}, reset {scan.reset.name}"
-    "{scan.at}: {before.name} -> {after.name} ({inputs})"
+    if self is :change(change) { change.line() } else { "(older changes were overwritten)" }
   }
 }
 
@@ -20,10 +34,10 @@ LogEntry is Shown {
 pub type LogCapacity = Size where it >= 1
 
 // What a log holds, without the ring. The claims say what each call does in these terms.
-pub spec data Contents { capacity: Int, unread: List<Change> = [], has_gap: Bool = false }
+pub spec data Contents<C: Plain> { capacity: Int, unread: List<C> = [], has_gap: Bool = false }
 
 // A new change goes last. The oldest is lost only if there's no room, and that leaves a gap.
-pub spec fn Contents.after_record(self, change: Change) -> Contents {
+pub spec fn Contents.after_record(self, change: C) -> Contents<C> {
   all = @unread + [change]
   if all.size <= @capacity {
     Contents { ..self, unread: all }
@@ -33,12 +47,12 @@ pub spec fn Contents.after_record(self, change: Change) -> Contents {
 }
 
 // A reader is told of a gap first, and then gets the changes from the oldest on.
-pub spec fn Contents.next_entry(self) -> LogEntry? {
+pub spec fn Contents.next_entry(self) -> Entry<C>? {
   if @has_gap { :gap } else { :change(try @unread.first()) }
 }
 
 // Reading an entry removes it, and nothing else.
-pub spec fn Contents.after_take(self) -> Contents {
+pub spec fn Contents.after_take(self) -> Contents<C> {
   if @has_gap or @unread.is_empty() {
     Contents { ..self, has_gap: false }
   } else {
@@ -47,29 +61,27 @@ pub spec fn Contents.after_take(self) -> Contents {
 }
 
 // A ring, whose unread changes are the `count` slots from `oldest` on.
-pub type ChangeLog { slots: List<Change>, oldest: Size = 0, count: Size = 0, has_gap: Bool = false }
-  where oldest < slots.size and count <= slots.size
+pub type ChangeLog<C: Plain> {
+  slots: List<C>,
+  oldest: Size = 0,
+  count: Size = 0,
+  has_gap: Bool = false,
+} where oldest < slots.size and count <= slots.size
 
-pub spec fn ChangeLog.contents(self) -> Contents {
+pub spec fn ChangeLog.contents(self) -> Contents<C> {
   in_order = @slots[@oldest..] + @slots[..@oldest]
   Contents { capacity: @slots.size, unread: in_order[..@count], has_gap: @has_gap }
 }
 
-// Fills the slots that haven't been written yet, which are never read.
-const blank = Change {
-  scan: Scan { at: 0s, channel_a: :open, channel_b: :open, reset: :up },
-  before: :awaiting_open,
-  after: :awaiting_open,
-}
-
-pub fn ChangeLog.new(capacity: LogCapacity) -> ChangeLog {
-  claim result.contents() == Contents { capacity }
+// `blank` fills the slots that haven't been written yet, which are never read.
+pub fn ChangeLog.new(capacity: LogCapacity, blank: C) -> ChangeLog<C> {
+  claim result.contents() == Contents<C> { capacity }
 
   ChangeLog { slots: List.filled(capacity, blank) }
 }
 
 // A full log gives up its oldest change, since a scan mustn't wait or fail for the log's sake.
-pub fn ChangeLog.record(edit self, change: Change) {
+pub fn ChangeLog.record(edit self, change: C) {
   claim @contents() == (old self).contents().after_record(change)
 
   if @count == @slots.size {
@@ -82,7 +94,7 @@ pub fn ChangeLog.record(edit self, change: Change) {
 }
 
 // Removes and returns the oldest entry.
-pub fn ChangeLog.take_entry(edit self) -> LogEntry? {
+pub fn ChangeLog.take_entry(edit self) -> Entry<C>? {
   claim result == (old self).contents().next_entry()
   claim @contents() == (old self).contents().after_take()
 
