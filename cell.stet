@@ -3,7 +3,9 @@
 // Call `Cell.scan` once in every control scan. A zone is permitted only after each of its doors has
 // opened and closed in time, and its own reset has then been pressed.
 
+import ./logic/cell_change { CellChange, Transition, blank_change }
 import ./logic/cell_monitor { CellMonitor, CellScan, ZoneState }
+import ./logic/change_log { ChangeLog, Entry, LogCapacity }
 import ./logic/layout { ValidLayout }
 import ./logic/monitor { LongestPause, LongestPress, SameTimeScans, State }
 import ./logic/timers { ScanTimer }
@@ -27,16 +29,21 @@ pub fn ZonePermit.zone(self) -> Int {
 }
 
 // It's unique so that nobody can keep a copy that still permits motion after a door has opened.
-pub unique type Cell { monitor: CellMonitor }
+pub unique type Cell { monitor: CellMonitor, log: ChangeLog<CellChange> }
 
 // A new cell permits nothing until its doors have been opened, even if they're closed now.
+// This sets aside the log's memory, so call it before the control loop.
 pub fn Cell.new(
   layout: ValidLayout,
+  log_capacity: LogCapacity = 256,
   same_time_scans: SameTimeScans = 20,
   longest_pause: LongestPause = 1s,
   longest_press: LongestPress = 5s,
 ) -> Cell {
-  Cell { monitor: CellMonitor(layout, ScanTimer(same_time_scans, longest_pause), longest_press) }
+  Cell {
+    monitor: CellMonitor(layout, ScanTimer(same_time_scans, longest_pause), longest_press),
+    log: ChangeLog(log_capacity, blank_change),
+  }
 }
 
 // Takes in one control scan, which decides each zone's permit until the next.
@@ -46,7 +53,15 @@ pub fn Cell.scan(edit self, scan: CellScan) {
   claim never panics
   claim terminates
 
-  @monitor = @monitor.after(scan)
+  step = Transition { before: @monitor, scan, after: @monitor.after(scan) }
+  @monitor = step.after
+  for door in 0..step.before.door_count {
+    if step.door_change(door) is some(change) { @log.record(change) }
+  }
+
+  for zone in 0..step.before.zone_count {
+    if step.zone_change(zone) is some(change) { @log.record(change) }
+  }
 }
 
 // Returns a permit if the latest scan permitted motion in this zone.
@@ -74,4 +89,14 @@ pub fn Cell.zone_state(self, zone: Int) -> ZoneState? {
   claim never frees
 
   if 1 <= zone <= @monitor.zone_count { @monitor.zone_state(zone - 1) } else { none }
+}
+
+// Removes and returns the oldest unread entry of the log of state changes.
+pub fn Cell.take_log_entry(edit self) -> Entry<CellChange>? {
+  claim result == (old @log).contents().next_entry()
+  claim @log.contents() == (old @log).contents().after_take()
+  claim never allocates
+  claim never frees
+
+  @log.take_entry()
 }

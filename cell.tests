@@ -37,7 +37,13 @@ fn Cell.zones(self) -> Text {
   names.join(", ")
 }
 
-// Has both zones of a new cell permitted, with its latest scan at 30 ms.
+fn Cell.read_log(edit self) -> List<Text> {
+  var lines = List<Text>()
+  while @take_log_entry() is some(entry) { lines.push("{entry}") }
+  lines
+}
+
+// Has both zones of a new cell permitted, with its latest scan at 30 ms and its log read.
 fn running(take cell: Cell = Cell(three_doors)) -> Cell {
   var started = cell
   for (ms, doors, resets) in [(0, "ooo", "--"), (10, "ccc", "--"), (20, "ccc", "RR")] {
@@ -46,6 +52,7 @@ fn running(take cell: Cell = Cell(three_doors)) -> Cell {
 
   started.feed(30, "ccc")
   expect started.zones() == "permitted, permitted"
+  _ = started.read_log()
   started
 }
 
@@ -228,4 +235,67 @@ test "a press that ends too long a disagreement clears only the cell's fault" {
   cell.feed(0, "acc")
   cell.feed(101, "occ", "R-")
   expect cell.doors() == "discrepancy_fault, awaiting_open, awaiting_open"
+}
+
+test "the log gives each scan's doors and then its zones, and says when it has lost some" {
+  capacity = each(5, 2)
+  var cell = running(Cell(three_doors, log_capacity: capacity))
+  for (ms, doors, resets) in [
+    (40, "occ", "--"),
+    (50, "ccc", "--"),
+    (60, "ccc", "-R"),
+    (70, "ccc", "R-"),
+  ] {
+    cell.feed(ms, doors, resets)
+  }
+
+  all: List<Text> = [
+    "40ms: door 1: door_closed -> door_open (A open, B open)",
+    "40ms: zone 1: permitted -> door_open at door 1 (reset up)",
+    "50ms: door 1: door_open -> door_closed (A closed, B closed)",
+    "50ms: zone 1: door_open -> awaiting_reset (reset up)",
+    "70ms: zone 1: awaiting_reset -> permitted (reset down)",
+  ]
+
+  newest: List<Text> = ["(older changes were overwritten)", all[3], all[4]]
+  expect cell.read_log() == if capacity == 5 { all } else { newest }
+}
+
+test "a zone that only names another door is logged" {
+  var cell = running()
+  cell.feed(40, "coo")
+  _ = cell.read_log()
+  cell.feed(50, "cco")
+  expect cell.read_log() == [
+    "50ms: door 2: door_open -> door_closed (A closed, B closed)",
+    "50ms: zone 1: door_open -> awaiting_reset (reset up)",
+    "50ms: zone 2: door_open -> door_open at door 3 (reset up)",
+  ]
+}
+
+test "the log has no channels or buttons from a scan that doesn't fit" {
+  var cell = running()
+  cell.feed(40, "acc")
+  expect cell.read_log()[0] == "40ms: door 1: door_closed -> awaiting_open (A closed, B open)"
+  cell.feed(9000, "cc")
+  expect cell.read_log() == [
+    "9s: door 1: awaiting_open -> scan_mismatch_fault",
+    "9s: door 2: door_closed -> scan_mismatch_fault",
+    "9s: door 3: door_closed -> scan_mismatch_fault",
+    "9s: zone 1: awaiting_open -> scan_mismatch_fault",
+    "9s: zone 2: permitted -> scan_mismatch_fault",
+  ]
+}
+
+test "a cell's log holds 256 changes by default" {
+  var cell = running()
+  for ms in 40..168 {
+    cell.feed(ms, if ms % 2 == 0 { "occ" } else { "ccc" })
+  }
+
+  is_overfull = each(false, true)
+  if is_overfull { cell.feed(170, "ccc", "R-") }
+  lines = cell.read_log()
+  expect lines.size == if is_overfull { 257 } else { 256 }
+  expect lines.has("(older changes were overwritten)") == is_overfull
 }

@@ -11,6 +11,7 @@ must not panic
 must terminate
 
 import ./cell
+import ./logic/cell_change
 import ./logic/cell_monitor
 import ./logic/change_log { ChangeLog, Contents, blank_change }
 import ./logic/layout
@@ -41,6 +42,10 @@ pub type ValidLayout = layout.ValidLayout
 pub type Channels = cell_monitor.Channels
 pub type CellScan = cell_monitor.CellScan
 pub type ZoneState = cell_monitor.ZoneState
+pub type CellChange = cell_change.CellChange
+pub type DoorChange = cell_change.DoorChange
+pub type ZoneChange = cell_change.ZoneChange
+pub type CellLogEntry = change_log.Entry<CellChange>
 
 // The answer to a scan. A scan that reports a fault never permits motion.
 pub data Status { is_permitted: Bool, fault: Fault? }

@@ -1,0 +1,78 @@
+// What a cell's log says of a scan.
+
+import ./cell_monitor { CellMonitor, CellScan, Channels }
+import ./change_log { Logged }
+import ./monitor { Button, State }
+
+pub type CellChange = door(DoorChange) | zone(ZoneChange)
+
+// `channels` is none if the scan didn't fit the cell.
+pub data DoorChange { at: Duration, door: Int, before: State, after: State, channels: Channels? }
+
+// `door` is the one that the zone names now, if any. `reset` is none if the scan didn't fit.
+pub data ZoneChange {
+  at: Duration,
+  zone: Int,
+  before: State,
+  after: State,
+  door: Int?,
+  reset: Button?,
+}
+
+pub const blank_change = CellChange.door(DoorChange {
+  at: 0s,
+  door: 1,
+  before: :awaiting_open,
+  after: :awaiting_open,
+  channels: none,
+})
+
+pub CellChange is Logged {
+  fn line(self) -> Text {
+    match self {
+      :door(DoorChange { at, door, before, after, channels }) => {
+        inputs = channels.map(read => " (A {read.channel_a.name}, B {read.channel_b.name})") else ""
+        "{at}: door {door}: {before.name} -> {after.name}{inputs}"
+      }
+      :zone(ZoneChange { at, zone, before, after, door, reset }) => {
+        place = door.map(number => " at door {number}") else ""
+        inputs = reset.map(button => " (reset {button.name})") else ""
+        "{at}: zone {zone}: {before.name} -> {after.name}{place}{inputs}"
+      }
+    }
+  }
+}
+
+// One scan, with the cell on either side of it.
+pub data Transition { before: CellMonitor, scan: CellScan, after: CellMonitor }
+  where before.door_count == after.door_count and before.zone_count == after.zone_count
+
+// The entry for the door at this index, if its state changed.
+pub fn Transition.door_change(self, door: Size) -> CellChange? {
+  require door < @before.door_count
+  claim (result is none) == (@before.door_state(door) == @after.door_state(door))
+
+  before = @before.door_state(door)
+  after = @after.door_state(door)
+  if after == before { return none }
+  channels = if @before.fits(@scan) { @scan.doors[door] } else { none }
+  :door(DoorChange { at: @scan.at, door: door + 1, before, after, channels })
+}
+
+// The entry for the zone at this index, if its state or the door that it names changed.
+pub fn Transition.zone_change(self, zone: Size) -> CellChange? {
+  require zone < @before.zone_count
+  claim (result is none) == (@before.zone_state(zone) == @after.zone_state(zone))
+
+  before = @before.zone_state(zone)
+  after = @after.zone_state(zone)
+  if after == before { return none }
+  :zone(ZoneChange {
+    at: @scan.at,
+    zone: zone + 1,
+    before: before.state,
+    after: after.state,
+    door: after.door,
+    reset: if @before.fits(@scan) { @scan.resets[zone] } else { none },
+  })
+}
