@@ -5,7 +5,7 @@
 
 import ./logic/cell_change { CellChange, Transition, blank_change }
 import ./logic/cell_monitor { CellMonitor, CellScan, ZoneState }
-import ./logic/change_log { ChangeLog, Entry, LogCapacity }
+import ./logic/change_log { ChangeLog, Contents, Entry, LogCapacity }
 import ./logic/layout { ValidLayout }
 import ./logic/monitor { LongestPause, LongestPress, SameTimeScans, State }
 import ./logic/timers { ScanTimer }
@@ -30,6 +30,8 @@ pub fn ZonePermit.zone(self) -> Int {
 
 // It's unique so that nobody can keep a copy that still permits motion after a door has opened.
 pub unique type Cell { monitor: CellMonitor, log: ChangeLog<CellChange> }
+  // The laws in proved.stet are about runs of scans, so no other call may affect a decision.
+  claim every pub method except [scan] { @monitor == old @monitor }
 
 // A new cell permits nothing until its doors have been opened, even if they're closed now.
 // This sets aside the log's memory, so call it before the control loop.
@@ -40,6 +42,9 @@ pub fn Cell.new(
   longest_pause: LongestPause = 1s,
   longest_press: LongestPress = 5s,
 ) -> Cell {
+  claim every zone: Int { result.permit(zone) is none }
+  claim result.log.contents() == Contents<CellChange> { capacity: log_capacity }
+
   Cell {
     monitor: CellMonitor(layout, ScanTimer(same_time_scans, longest_pause), longest_press),
     log: ChangeLog(log_capacity, blank_change),
@@ -48,6 +53,27 @@ pub fn Cell.new(
 
 // Takes in one control scan, which decides each zone's permit until the next.
 pub fn Cell.scan(edit self, scan: CellScan) {
+  // A permit needs a scan that fits, with both channels closed at every door of its zone.
+  claim every zone in 0..@monitor.zone_count {
+    if @permit(zone + 1) is not none { @monitor.shows_closed(scan, zone) }
+  }
+
+  // A zone is started only by its own button, and never by one that was already down.
+  claim every zone in 0..@monitor.zone_count {
+    if (old self).permit(zone + 1) is none and @permit(zone + 1) is not none {
+      scan.resets.get(zone) == :down and (old @monitor).zones[zone].reset.previous is :up
+    }
+  }
+
+  // The log has no say in the decision, so the laws hold whenever it's read, or if it never is.
+  claim @monitor == (old @monitor).after(scan)
+
+  // Each change is logged once, the doors' and then the zones', and nothing else is.
+  claim @log.contents() == Transition { before: old @monitor, scan, after: @monitor }.logged(
+    (old @log).contents(),
+    @monitor.door_count + @monitor.zone_count,
+  )
+
   claim never allocates
   claim never frees
   claim never panics
@@ -56,10 +82,14 @@ pub fn Cell.scan(edit self, scan: CellScan) {
   step = Transition { before: @monitor, scan, after: @monitor.after(scan) }
   @monitor = step.after
   for door in 0..step.before.door_count {
+    invariant @log.contents() == step.logged((old @log).contents(), door)
+
     if step.door_change(door) is some(change) { @log.record(change) }
   }
 
   for zone in 0..step.before.zone_count {
+    invariant @log.contents() == step.logged((old @log).contents(), step.before.door_count + zone)
+
     if step.zone_change(zone) is some(change) { @log.record(change) }
   }
 }
@@ -100,3 +130,6 @@ pub fn Cell.take_log_entry(edit self) -> Entry<CellChange>? {
 
   @log.take_entry()
 }
+
+// For the invariants in proved.stet.
+internal spec fn Cell.memory(self) -> CellMonitor { @monitor }

@@ -12,7 +12,7 @@ must terminate
 
 import ./cell
 import ./logic/cell_change
-import ./logic/cell_monitor
+import ./logic/cell_monitor { CellMonitor }
 import ./logic/change_log { ChangeLog, Contents, blank_change }
 import ./logic/layout
 import ./logic/monitor { Limits, Monitor }
@@ -21,6 +21,8 @@ import ./logic/monitor { Limits, Monitor }
 // monitor.
 claim never uses Monitor.new except [Interlock.new]
 claim never uses Monitor.after except [Interlock.scan]
+claim never uses CellMonitor.new except [Cell.new]
+claim never uses CellMonitor.after except [Cell.scan]
 
 pub type Channel = monitor.Channel
 pub type Button = monitor.Button

@@ -1,7 +1,7 @@
 // What a cell's log says of a scan.
 
 import ./cell_monitor { CellMonitor, CellScan, Channels }
-import ./change_log { Logged }
+import ./change_log { Contents, Logged }
 import ./monitor { Button, State }
 
 pub type CellChange = door(DoorChange) | zone(ZoneChange)
@@ -75,4 +75,13 @@ pub fn Transition.zone_change(self, zone: Size) -> CellChange? {
     door: after.door,
     reset: if @before.fits(@scan) { @scan.resets[zone] } else { none },
   })
+}
+
+// A log after the first `count` doors and zones have been looked at, with the doors first.
+pub spec fn Transition.logged(self, log: Contents<CellChange>, count: Int) -> Contents<CellChange> {
+  doors = @before.door_count
+  if not (0 < count <= doors + @before.zone_count) { return log }
+  so_far = @logged(log, count - 1)
+  change = if count <= doors { @door_change(count - 1) } else { @zone_change(count - 1 - doors) }
+  if change is some(found) { so_far.after_record(found) } else { so_far }
 }

@@ -18,6 +18,7 @@ pub type DoorMonitor {
   pub readonly stage: State = :awaiting_open,
   pub readonly channels: SplitTimer,
 }
+  claim @stage is :awaiting_open | :door_open | :closing | :door_closed | :discrepancy_fault
 
 pub type ZoneMonitor {
   pub readonly is_guarded_by: [Bool; most_doors] = [false; most_doors],
@@ -26,6 +27,9 @@ pub type ZoneMonitor {
   pub readonly stage: State = :door_open,
   pub readonly reset: PressTimer,
 }
+  claim @stage is :door_open | :awaiting_reset | :reset_held | :permitted
+  // An overlong press ends a permit for good, and doesn't just hide it until the release.
+  claim if @stage is :permitted { @reset.pressed_for <= @reset.longest_press }
 
 pub type CellMonitor {
   pub readonly door_count: Size,
@@ -36,12 +40,40 @@ pub type CellMonitor {
   // The cell's latched fault. While there is one, it's shown in place of the sequences.
   pub readonly fault: State? = none,
 } where door_count <= most_doors and zone_count <= most_zones
+  claim @fault is none
+    or @fault
+      is some(:clock_fault | :clock_stopped_fault | :scan_pause_fault | :scan_mismatch_fault)
+  // A zone with no door would count as closed, and keep its permit through the cell's fault.
+  claim every zone in 0..@zone_count {
+    any door in 0..@door_count { @zones[zone].is_guarded_by[door] }
+  }
+
+  claim every zone in 0..@zone_count {
+    (@zones[zone].stage is :door_open) == any door in 0..@door_count {
+      @zones[zone].is_guarded_by[door] and @doors[door].stage is not :door_closed
+    }
+  }
 
 pub fn CellMonitor.new(
   layout: ValidLayout,
   clock: ScanTimer,
   longest_press: LongestPress,
 ) -> CellMonitor {
+  claim result.door_count == layout.discrepancy_times.size
+    and result.zone_count == layout.zones.size
+  claim result.clock == clock and result.fault is none
+  claim every door, time in layout.discrepancy_times {
+    result.doors[door].stage is :awaiting_open and result.doors[door].channels == SplitTimer(time)
+  }
+
+  claim every zone, numbers in layout.zones {
+    result.zones[zone].stage is :door_open
+      and result.zones[zone].reset == PressTimer(longest_press)
+      and every door in 0..most_doors {
+        result.zones[zone].is_guarded_by[door] == numbers.has(door + 1)
+      }
+  }
+
   var doors = [DoorMonitor { channels: SplitTimer(0s) }; most_doors]
   for door, time in layout.discrepancy_times { doors[door].channels = SplitTimer(time) }
 
@@ -69,6 +101,25 @@ pub fn CellMonitor.door_state(self, door: Size) -> State {
 pub fn CellMonitor.zone_state(self, zone: Size) -> ZoneState {
   require zone < @zone_count
 
+  // A door is named for just the states that are a door's. It's one of the zone's, and in that
+  // state.
+  claim if result.door is some(number) {
+    @guards(number - 1, zone) and @door_state(number - 1) == result.state
+  }
+
+  claim (result.door is not none)
+    == (result.state is :discrepancy_fault | :awaiting_open | :door_open | :closing)
+
+  // Nothing at one of its doors is more urgent than what's shown, or as urgent at a lower number.
+  claim every door in 0..@door_count {
+    if @guards(door, zone) {
+      urgency(@door_state(door)) <= urgency(result.state)
+        and if @door_state(door) == result.state and result.door is some(number) {
+          number <= door + 1
+        }
+    }
+  }
+
   if @first_door(zone, :discrepancy_fault) is some(discrepancy) { return discrepancy }
   if @fault is some(fault) { return ZoneState { state: fault } }
   if @zones[zone].reset.is_overlong() { return ZoneState { state: :reset_held } }
@@ -78,9 +129,37 @@ pub fn CellMonitor.zone_state(self, zone: Size) -> ZoneState {
     else ZoneState { state: @zones[zone].stage }
 }
 
+pub spec fn CellMonitor.guards(self, door: Int, zone: Int) -> Bool {
+  0 <= door < @door_count and 0 <= zone < @zone_count and @zones[zone].is_guarded_by[door]
+}
+
+spec fn urgency(state: State) -> Int {
+  match state {
+    :discrepancy_fault => 5
+    :clock_fault | :clock_stopped_fault | :scan_pause_fault | :scan_mismatch_fault => 4
+    :reset_held | :awaiting_open => 3
+    :door_open => 2
+    :closing => 1
+    :door_closed | :awaiting_reset | :permitted => 0
+  }
+}
+
 // Names the lowest-numbered of a zone's doors that's at this stage.
 fn CellMonitor.first_door(self, zone: Size, stage: State) -> ZoneState? {
   require zone < @zone_count
+  claim if result is some(found) {
+    found.state == stage
+      and found.door is some(number)
+      and 1 <= number <= @door_count
+      and @zones[zone].is_guarded_by[number - 1]
+      and @doors[number - 1].stage == stage
+  }
+
+  claim every door in 0..@door_count {
+    if @zones[zone].is_guarded_by[door] and @doors[door].stage == stage {
+      result?.door is some(number) and number <= door + 1
+    }
+  }
 
   for door in 0..@door_count {
     if @zones[zone].is_guarded_by[door] and @doors[door].stage == stage {
@@ -95,7 +174,26 @@ pub fn CellMonitor.fits(self, scan: CellScan) -> Bool {
   scan.doors.size == @door_count and scan.resets.size == @zone_count
 }
 
+// Whether a scan fits, and has both channels closed at every door of this zone.
+pub spec fn CellMonitor.shows_closed(self, scan: CellScan, zone: Int) -> Bool {
+  0 <= zone < @zone_count and @fits(scan) and every door, channels in scan.doors {
+    if @zones[zone].is_guarded_by[door] {
+      channels.channel_a is :closed and channels.channel_b is :closed
+    }
+  }
+}
+
 pub fn CellMonitor.after(self, scan: CellScan) -> CellMonitor {
+  claim result.door_count == @door_count and result.zone_count == @zone_count
+  claim if @fits(scan) {
+    result.clock == @clock.after(scan.at)
+      and result.fault == @fault_after(scan)
+      and (every door in 0..@door_count { result.doors[door] == @door_after(door, scan) })
+      and every zone in 0..@zone_count {
+        result.zones[zone] == @zone_after(zone, result.doors, scan)
+      }
+  }
+
   if not @fits(scan) {
     return CellMonitor { ..self, fault: @fault else :scan_mismatch_fault }
   }
