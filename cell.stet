@@ -44,6 +44,8 @@ pub fn Cell.new(
 ) -> Cell {
   claim every zone: Int { result.permit(zone) is none }
   claim result.log.contents() == Contents<CellChange> { capacity: log_capacity }
+  claim result.monitor
+    == CellMonitor(layout, ScanTimer(same_time_scans, longest_pause), longest_press)
 
   Cell {
     monitor: CellMonitor(layout, ScanTimer(same_time_scans, longest_pause), longest_press),

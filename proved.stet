@@ -4,7 +4,12 @@
 // answers, in terms that are defined here and share nothing with the code. A law about a run's last
 // scan covers all of them, since each scan is the last of a shorter run.
 
-import ./guard_door { Fault, Interlock, LogCapacity, Scan, State, Status }
+part proved_cell
+
+import ./guard_door {
+  Cell, CellScan, Fault, Interlock, Layout, LogCapacity, Scan, State, Status, ValidLayout,
+}
+import ./logic/cell_monitor { CellMonitor }
 import ./logic/monitor { Limits }
 import ./logic/timers { PressTimer, ScanTimer, SplitTimer }
 

@@ -185,6 +185,7 @@ pub spec fn CellMonitor.shows_closed(self, scan: CellScan, zone: Int) -> Bool {
 
 pub fn CellMonitor.after(self, scan: CellScan) -> CellMonitor {
   claim result.door_count == @door_count and result.zone_count == @zone_count
+  claim if not @fits(scan) { result == @after_misfit() }
   claim if @fits(scan) {
     result.clock == @clock.after(scan.at)
       and result.fault == @fault_after(scan)
@@ -202,6 +203,11 @@ pub fn CellMonitor.after(self, scan: CellScan) -> CellMonitor {
   for door in 0..@door_count { doors[door] = @door_after(door, scan) }
   for zone in 0..@zone_count { zones[zone] = @zone_after(zone, doors, scan) }
   CellMonitor { ..self, doors, zones, clock: @clock.after(scan.at), fault: @fault_after(scan) }
+}
+
+// Nothing is read from a scan that doesn't fit, not even its time.
+pub fn CellMonitor.after_misfit(self) -> CellMonitor {
+  CellMonitor { ..self, fault: @fault else :scan_mismatch_fault }
 }
 
 // The cell's first fault stays until it's cleared, even behind a discrepancy.

@@ -1,0 +1,168 @@
+// The cell's laws, for any layout and any run of scans from power-up.
+//
+// Most are about one door and one zone that it guards, and are worded in the interlock's own terms,
+// on the scans that an interlock wired to that door and that zone's button would have seen.
+
+part of proved
+
+// A scan that fits the cell, with any that came just before it and didn't.
+pub data Turn { misfits: [CellScan], scan: CellScan }
+
+pub data Run {
+  layout: ValidLayout,
+  capacity: LogCapacity,
+  turns: [Turn],
+  // The numbers of the door and the zone in question, with their limits and their part of each
+  // scan.
+  door: Int,
+  zone: Int,
+  limits: Limits,
+  scans: [Scan],
+}
+
+spec fn fits(layout: Layout, scan: CellScan) -> Bool {
+  scan.doors.size == layout.discrepancy_times.size and scan.resets.size == layout.zones.size
+}
+
+spec fn guards(layout: Layout, door: Int, zone: Int) -> Bool {
+  1 <= door <= layout.discrepancy_times.size
+    and 1 <= zone <= layout.zones.size
+    and layout.zones[zone - 1].has(door)
+}
+
+spec fn is_part_of(part: Scan, scan: CellScan, door: Int, zone: Int) -> Bool {
+  1 <= door <= scan.doors.size
+    and 1 <= zone <= scan.resets.size
+    and part.at == scan.at
+    and part.channel_a == scan.doors[door - 1].channel_a
+    and part.channel_b == scan.doors[door - 1].channel_b
+    and part.reset == scan.resets[zone - 1]
+}
+
+// A run's fields are what their comments say. This rules out no cell, and no series of scans that
+// ends with one that fits. `Cell.scan` has claims of its own for one that doesn't.
+spec fn Run.is_consistent(self) -> Bool {
+  guards(@layout, @door, @zone)
+    and @limits.discrepancy_time == @layout.discrepancy_times[@door - 1]
+    and @scans.size == @turns.size
+    and every i, turn in @turns {
+      fits(@layout, turn.scan)
+        and (every misfit in turn.misfits { not fits(@layout, misfit) })
+        and is_part_of(@scans[i], turn.scan, @door, @zone)
+    }
+}
+
+// Every scan after turn `since` and before turn `end` fit the cell.
+spec fn Run.all_fit(self, since: Int, end: Int) -> Bool {
+  0 <= since and end <= @turns.size and every i in since + 1..end { @turns[i].misfits.is_empty() }
+}
+
+// Makes a cell as an integrator would.
+fn Run.power_up(self) -> Cell {
+  proved require @is_consistent()
+  claim cell_remembers(result.memory(), self, 0)
+
+  Cell(
+    layout: @layout,
+    log_capacity: @capacity,
+    same_time_scans: @limits.same_time_scans,
+    longest_pause: @limits.longest_pause,
+    longest_press: @limits.longest_press,
+  )
+}
+
+// Gives a cell the scans of turn n.
+fn Run.play(self, edit cell: Cell, n: Int) {
+  proved require @is_consistent() and n < @turns.size and cell_remembers(cell.memory(), self, n)
+  spec start = (old cell).memory()
+  claim cell.memory() == after_misfits(start, @turns[n].misfits.size).after(@turns[n].scan)
+  claim cell_remembers(cell.memory(), self, n + 1)
+
+  for count, misfit in @turns[n].misfits {
+    invariant cell.memory() == after_misfits(start, count)
+
+    cell.scan(misfit)
+  }
+
+  cell.scan(@turns[n].scan)
+}
+
+// A zone never has a permit unless each of its doors went through the whole start sequence, ending
+// with a press of that zone's button, and every scan since that door was open has fit.
+pub fn zone_permit_needs_start(run: Run) -> Bool {
+  proved require run.is_consistent()
+  spec scans = run.scans
+  spec limits = run.limits
+
+  claim if result {
+    any opened in 0..scans.size {
+      any closed in 0..scans.size {
+        any pressed in 0..scans.size {
+          is_start(scans, limits, opened, closed, pressed) and run.all_fit(opened, scans.size)
+        }
+      }
+    }
+  }
+
+  var cell = run.power_up()
+  spec var last_open = 0
+  spec var first_closed = 0
+  spec var press = 0
+  for n in 0..run.turns.size {
+    invariant cell_remembers(cell.memory(), run, n)
+    invariant if cell.memory().fault is none {
+      door = cell.memory().doors[run.door - 1]
+      match door.stage {
+        :door_open => last_open == n - 1 and is_closing(door.channels, scans, limits, last_open, n)
+        :closing => last_open < n - 1
+          and is_closing(door.channels, scans, limits, last_open, n)
+          and run.all_fit(last_open, n)
+        :door_closed =>
+          closed_in_time(scans, limits, last_open, first_closed, n) and run.all_fit(last_open, n)
+        else => true
+      }
+    }
+
+    invariant if cell.memory().fault is none
+        and cell.memory().zones[run.zone - 1].stage is :permitted {
+      first_closed < press < n
+        and is_reset_edge(scans, press)
+        and every i in press..n { not is_overlong(scans, limits, i) }
+    }
+
+    spec before = cell.memory()
+    run.play(edit cell, n)
+    spec last_open = if both_open(scans[n]) { n } else { last_open }
+    spec first_closed = if before.doors[run.door - 1].stage is :door_closed {
+      first_closed
+    } else {
+      n
+    }
+
+    spec press = if before.zones[run.zone - 1].stage is :permitted { press } else { n }
+  }
+
+  cell.permit(run.zone) is not none
+}
+
+// The rest is for the invariants, and no law's claim uses it.
+
+// The first scan that doesn't fit does all that any number of them do.
+spec fn after_misfits(memory: CellMonitor, count: Int) -> CellMonitor {
+  if count > 0 { memory.after_misfit() } else { memory }
+}
+
+// What a cell knows after the first n turns, in any state.
+spec fn cell_remembers(memory: CellMonitor, run: Run, n: Int) -> Bool {
+  guards(run.layout, run.door, run.zone)
+    and 0 <= n <= run.turns.size
+    and memory.door_count == run.layout.discrepancy_times.size
+    and memory.zone_count == run.layout.zones.size
+    and memory.zones[run.zone - 1].is_guarded_by[run.door - 1]
+    and remembers_time(memory.clock, run.limits, run.scans, n)
+    and remembers_channels(memory.doors[run.door - 1].channels, run.limits, run.scans, n)
+    and remembers_reset(memory.zones[run.zone - 1].reset, run.limits, run.scans, n)
+    and if n == 0 {
+      memory.fault is none and memory.doors[run.door - 1].stage is :awaiting_open
+    }
+}
