@@ -145,6 +145,103 @@ pub fn zone_permit_needs_start(run: Run) -> Bool {
   cell.permit(run.zone) is not none
 }
 
+// Once a door shows `door_open`, closing it in time makes it `door_closed`, whatever the other
+// doors and the buttons do. This returns its state after each turn.
+pub fn closing_in_time_closes(run: Run, opened: Int, closed: Int) -> List<State?> {
+  proved require run.is_consistent()
+  spec scans = run.scans
+  spec is_ready = closed_in_time(scans, run.limits, opened, closed, scans.size)
+    and run.all_fit(opened, scans.size)
+
+  claim result.size == scans.size
+  claim if is_ready and result[opened] == :door_open { result[scans.size - 1] == :door_closed }
+
+  var cell = run.power_up(), states = List<State?>()
+  for n in 0..run.turns.size {
+    invariant cell_remembers(cell.memory(), run, n) and states.size == n
+    invariant if n > 0 { states[n - 1] == cell.door_state(run.door) }
+    invariant if is_ready and n > opened and states[opened] == :door_open {
+      door = cell.memory().doors[run.door - 1]
+      cell.memory().fault is none
+        and if n <= closed {
+          door.stage is :door_open | :closing
+            and is_closing(door.channels, scans, run.limits, opened, n)
+        } else {
+          door.stage is :door_closed
+        }
+    }
+
+    run.play(edit cell, n)
+    states.push(cell.door_state(run.door))
+  }
+
+  states
+}
+
+// A zone has a permit if its doors have all been `door_closed` since before its button rose, and no
+// press has been overlong since.
+pub fn zone_start_gives_permit(run: Run, pressed: Int) -> ZoneStart {
+  proved require run.is_consistent()
+
+  claim if result.stayed_closed and run.is_pressed(pressed, run.scans.size) { result.has_permit }
+
+  var cell = run.power_up(), stayed_closed = true
+  for n in 0..run.turns.size {
+    invariant cell_remembers(cell.memory(), run, n)
+    invariant if stayed_closed and n >= pressed and n > 0 {
+      stage = cell.memory().zones[run.zone - 1].stage
+      cell.memory().fault is none
+        and (if n == pressed and run.scans[n - 1].reset is :up {
+          stage is :awaiting_reset | :permitted
+        })
+        and if run.is_pressed(pressed, n) { stage is :permitted }
+    }
+
+    run.play(edit cell, n)
+    is_closed = run.layout.zones[run.zone - 1].all(door => cell.door_state(door) == :door_closed)
+    if n + 1 >= pressed and not is_closed { stayed_closed = false }
+  }
+
+  ZoneStart { stayed_closed, has_permit: cell.permit(run.zone) is not none }
+}
+
+pub data ZoneStart { stayed_closed: Bool, has_permit: Bool }
+
+spec fn Run.is_pressed(self, pressed: Int, end: Int) -> Bool {
+  pressed < end
+    and is_reset_edge(@scans, pressed)
+    and every i in pressed..end { not is_overlong(@scans, @limits, i) }
+}
+
+// A button that has been down for longer than the longest press leaves its zone with a fault and no
+// permit, whatever the doors and the clock did meanwhile.
+pub fn stuck_zone_reset_is_reported(run: Run, stuck: Int) -> Status {
+  proved require run.is_consistent()
+  spec scans = run.scans
+
+  claim if stuck < scans.size
+      and is_held(scans, stuck, scans.size)
+      and scans[scans.size - 1].at - scans[stuck].at > min(run.limits.longest_press, most_time) {
+    result.fault is not none and not result.is_permitted
+  }
+
+  var cell = run.power_up()
+  for n in 0..run.turns.size {
+    invariant cell_remembers(cell.memory(), run, n)
+    invariant if stuck < n and is_held(scans, stuck, n) {
+      press_length(scans, n - 1) >= scans[n - 1].at - scans[stuck].at
+    }
+
+    run.play(edit cell, n)
+  }
+
+  zone_status(cell, run.zone)
+}
+
+fn zone_status(cell: Cell, zone: Int) -> Status {
+  Status { is_permitted: cell.permit(zone) is not none, fault: cell.zone_state(zone)?.state.fault }
+}
+
 // The rest is for the invariants, and no law's claim uses it.
 
 // The first scan that doesn't fit does all that any number of them do.
@@ -158,7 +255,11 @@ spec fn cell_remembers(memory: CellMonitor, run: Run, n: Int) -> Bool {
     and 0 <= n <= run.turns.size
     and memory.door_count == run.layout.discrepancy_times.size
     and memory.zone_count == run.layout.zones.size
-    and memory.zones[run.zone - 1].is_guarded_by[run.door - 1]
+    and (every zone in 0..memory.zone_count {
+      every door in 0..memory.door_count {
+        memory.zones[zone].is_guarded_by[door] == run.layout.zones[zone].has(door + 1)
+      }
+    })
     and remembers_time(memory.clock, run.limits, run.scans, n)
     and remembers_channels(memory.doors[run.door - 1].channels, run.limits, run.scans, n)
     and remembers_reset(memory.zones[run.zone - 1].reset, run.limits, run.scans, n)
