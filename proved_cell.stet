@@ -242,6 +242,70 @@ fn zone_status(cell: Cell, zone: Int) -> Status {
   Status { is_permitted: cell.permit(zone) is not none, fault: cell.zone_state(zone)?.state.fault }
 }
 
+// Turn i is well timed, and shows this door open while the button of a zone that it guards rises.
+spec fn Run.is_pressed_at(self, door: Int, i: Int) -> Bool {
+  previous = @turns.get(i - 1)?.scan else return false
+  scan = @turns.get(i)?.scan else return false
+  channels = scan.doors.get(door - 1) else return false
+  is_well_timed(@scans, @limits, i)
+    and channels.channel_a is :open
+    and channels.channel_b is :open
+    and any zone in 0..@layout.zones.size {
+      guards(@layout, door, zone + 1)
+        and previous.resets.get(zone) == :up
+        and scan.resets.get(zone) == :down
+    }
+}
+
+// Whether the door should have a discrepancy after n turns.
+spec fn Run.has_discrepancy(self, n: Int) -> Bool {
+  if n <= 0 { return false }
+  if @has_discrepancy(n - 1) { return not @is_pressed_at(@door, n - 1) }
+  disagreement_length(@scans, n - 1) > @limits.discrepancy_time
+}
+
+// The fault that the cell should have after n turns. The first stays until it's cleared.
+spec fn Run.cell_fault(self, n: Int) -> Fault? {
+  turn = try @turns.get(n - 1)
+  mismatch = if turn.misfits.is_empty() { none } else { Fault.scan_mismatch }
+  latched = @cell_fault(n - 1) else mismatch
+  if latched is none { return timing_fault(@scans, @limits, n - 1) }
+  is_cleared = any door in 0..@layout.discrepancy_times.size { @is_pressed_at(door + 1, n - 1) }
+  if is_cleared { none } else { latched }
+}
+
+pub data Faults { door: Fault?, zone: Status }
+
+// A door's discrepancy and the cell's fault are raised, kept and cleared in exactly the scans where
+// they should be. While there's either, every zone that the door guards is stopped, and shows one.
+pub fn cell_faults_latch(run: Run) -> Faults {
+  proved require run.is_consistent()
+  spec end = run.turns.size
+
+  claim result.door
+    == if run.has_discrepancy(end) { Fault.discrepancy } else { run.cell_fault(end) }
+  claim if result.door is not none {
+    not result.zone.is_permitted
+      and (result.zone.fault == result.door or result.zone.fault == :discrepancy)
+  }
+
+  var cell = run.power_up()
+  for n in 0..run.turns.size {
+    invariant cell_remembers(cell.memory(), run, n)
+    invariant if cell.memory().doors[run.door - 1].channels.split_for is some(length) {
+      length == disagreement_length(run.scans, n - 1)
+    }
+
+    invariant (cell.memory().doors[run.door - 1].stage is :discrepancy_fault)
+      == run.has_discrepancy(n)
+    invariant cell.memory().fault?.fault == run.cell_fault(n)
+
+    run.play(edit cell, n)
+  }
+
+  Faults { door: cell.door_state(run.door)?.fault, zone: zone_status(cell, run.zone) }
+}
+
 // The rest is for the invariants, and no law's claim uses it.
 
 // The first scan that doesn't fit does all that any number of them do.
@@ -259,6 +323,10 @@ spec fn cell_remembers(memory: CellMonitor, run: Run, n: Int) -> Bool {
       every door in 0..memory.door_count {
         memory.zones[zone].is_guarded_by[door] == run.layout.zones[zone].has(door + 1)
       }
+    })
+    and (every zone in 0..memory.zone_count {
+      previous = memory.zones[zone].reset.previous
+      if n == 0 { previous is :down } else { run.turns[n - 1].scan.resets.get(zone) == previous }
     })
     and remembers_time(memory.clock, run.limits, run.scans, n)
     and remembers_channels(memory.doors[run.door - 1].channels, run.limits, run.scans, n)
