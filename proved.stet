@@ -7,7 +7,7 @@
 part proved_cell
 
 import ./guard_door {
-  Cell, CellScan, Fault, Interlock, Layout, LogCapacity, Scan, State, Status, ValidLayout,
+  Cell, CellScan, Channels, Fault, Interlock, Layout, LogCapacity, Scan, State, Status, ValidLayout,
 }
 import ./logic/cell_monitor { CellMonitor }
 import ./logic/monitor { Limits }

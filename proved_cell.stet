@@ -306,6 +306,40 @@ pub fn cell_faults_latch(run: Run) -> Faults {
   Faults { door: cell.door_state(run.door)?.fault, zone: zone_status(cell, run.zone) }
 }
 
+pub data Reading { state: State, has_permit: Bool }
+
+// One door in one zone has the state, and so the fault and the permit, that an interlock has.
+pub fn one_door_is_an_interlock(
+  limits: Limits,
+  capacity: LogCapacity,
+  scans: [Scan],
+) -> (Reading?, Reading) {
+  claim result.0 == result.1
+
+  var interlock = power_up(limits, capacity)
+  var cell = Cell(
+    layout: Layout { discrepancy_times: [limits.discrepancy_time], zones: [[1]] },
+    log_capacity: capacity,
+    same_time_scans: limits.same_time_scans,
+    longest_pause: limits.longest_pause,
+    longest_press: limits.longest_press,
+  )
+
+  for scan in scans {
+    invariant mirrors(cell.memory(), interlock)
+
+    channels = Channels { channel_a: scan.channel_a, channel_b: scan.channel_b }
+    cell.scan(CellScan { at: scan.at, doors: [channels], resets: [scan.reset] })
+    _ = interlock.scan(scan)
+  }
+
+  (
+    cell.zone_state(1)
+      .map(zone => Reading { state: zone.state, has_permit: cell.permit(1) is not none }),
+    Reading { state: interlock.state(), has_permit: interlock.permit() is not none },
+  )
+}
+
 // The rest is for the invariants, and no law's claim uses it.
 
 // The first scan that doesn't fit does all that any number of them do.
@@ -334,4 +368,20 @@ spec fn cell_remembers(memory: CellMonitor, run: Run, n: Int) -> Bool {
     and if n == 0 {
       memory.fault is none and memory.doors[run.door - 1].stage is :awaiting_open
     }
+}
+
+// A cell of one door in one zone stands where the interlock does.
+spec fn mirrors(memory: CellMonitor, interlock: Interlock) -> Bool {
+  single = interlock.memory()
+  door = memory.doors[0]
+  zone = memory.zones[0]
+  sequence = if door.stage is :door_closed { zone.stage } else { door.stage }
+  memory.door_count == 1
+    and memory.zone_count == 1
+    and zone.is_guarded_by[0]
+    and memory.clock == single.clock
+    and door.channels == single.channels
+    and zone.reset == single.reset
+    and single.stage
+      == if door.stage is :discrepancy_fault { door.stage } else { memory.fault else sequence }
 }
