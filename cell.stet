@@ -67,6 +67,13 @@ pub fn Cell.scan(edit self, scan: CellScan) {
     }
   }
 
+  // A scan of the wrong size is fault 6 at every door that doesn't show a fault already.
+  claim if scan.doors.size != @monitor.door_count or scan.resets.size != @monitor.zone_count {
+    every door in 0..@monitor.door_count {
+      @door_state(door + 1)?.fault == ((old self).door_state(door + 1)?.fault else :scan_mismatch)
+    }
+  }
+
   // The log has no say in the decision, so the laws hold whenever it's read, or if it never is.
   claim @monitor == (old @monitor).after(scan)
 
