@@ -1,5 +1,5 @@
 # guard_door
-The interlock logic between a two-channel guard door and the drive behind it, as a Stet package. Give it both channels, the reset button and the time in each control scan. It permits motion only after both channels have opened, both have closed within the discrepancy time of each other, and reset has then been pressed.
+The interlock logic between a two-channel guard door and the drive behind it, as a Stet package. Give it both channels, the reset button and the time in each control scan. It permits motion only after both channels have opened, both have closed within the discrepancy time of each other, and reset has then been pressed. For several doors and zones, use [a cell](#a-cell-of-several-doors-and-zones).
 
 Add it to a project with `stet add PATH/TO/guard_door acme/guard_door`, where `acme` is any scope you like.
 
@@ -57,17 +57,79 @@ A setting outside its range panics. Check one that comes from outside with its t
 | 3 | `clock_went_back` | A scan's time was earlier than the one before. | As for 1. |
 | 4 | `clock_stopped` | More than `same_time_scans` scans in a row had the same time. | As for 1. |
 | 5 | `scan_pause` | A scan came more than the longest pause after the one before. | As for 1. |
+| 6 | `scan_mismatch` | Only in a cell: a scan had too few or too many doors or buttons. The rest of it is ignored. | As for a cell's other faults, below. |
+
+## A cell of several doors and zones
+A cell has 1 to 16 doors and 1 to 8 zones, each numbered from 1. Each zone has a reset button and a permit of its own, and lists the doors that guard it. A door may guard several zones.
+
+```stet
+import acme/guard_door { Button, Cell, CellScan, Channels, Layout, ZonePermit }
+
+// This drive stands in zone 2, so it refuses any other zone's permit.
+fn run_conveyor(permit: ZonePermit) {
+  Console.print(if permit.zone() == 2 { "conveyor moving" } else { "wrong permit" })
+}
+
+const open = Channels { channel_a: :open, channel_b: :open }
+const closed = Channels { channel_a: :closed, channel_b: :closed }
+
+fn main() {
+  // Door 1 guards both zones, and door 2 only the second.
+  var cell = Cell(Layout { discrepancy_times: [100ms, 300ms], zones: [[1], [1, 2]] })
+  for (at, doors, resets) in [
+    (0ms, [open, open], [Button.up, Button.up]),
+    (10ms, [closed, closed], [Button.up, Button.up]),
+    (20ms, [closed, closed], [Button.up, Button.down]),
+  ] {
+    cell.scan(CellScan { at, doors, resets })
+    if cell.permit(2) is some(permit) {
+      run_conveyor(permit)
+    } else if cell.zone_state(2) is some(zone) {
+      Console.print("stopped: {zone.state.description}")
+    }
+  }
+
+  while cell.take_log_entry() is some(entry) { Console.print("{entry}") }
+}
+```
+
+| Call | What it does |
+|-|-|
+| `Cell(layout, …)` | Makes a cell, and sets aside its log. The layout has each door's discrepancy time. The other four settings are an interlock's, and are given once. |
+| `scan(scan)` | Takes one control scan, with every door's channels and every zone's button in number order. |
+| `permit(zone)` | Returns a `ZonePermit` if the latest scan permitted motion in that zone. Its `zone()` says which. |
+| `door_state(door)` | Returns the door's `State`, whose `fault` is its fault. |
+| `zone_state(zone)` | Returns the zone's `state`, and the `door` that it names, if any. |
+| `take_log_entry()` | As for an interlock. Each scan records every door whose state changed, and then every zone whose state or named door changed, in number order. An entry has the door's channels or the zone's button, if the scan fit. |
+
+An unknown number gives no permit and no state. A layout panics if it has a count or a time out of range, a zone with no door, a door in no zone, or a list with a repeated or unknown door. Check one that comes from outside with `ValidLayout.of(layout)`, which is none if it's bad.
+
+Each door goes through `awaiting_open`, `door_open`, `closing` and `door_closed`. A zone starts when its own button rises in a later scan than the one in which the last of its doors became `door_closed`, and stops in the scan in which any of them leaves that state. Doors that stayed closed needn't be opened again.
+
+| Fault | Belongs to | To clear it |
+|-|-|-|
+| 1 | Its door, and stops the zones that it guards. | Open both its channels, and press the button of any of those zones. |
+| 2 | The zone whose button is overlong, or has been down ever since the last of its doors closed. | Release it. |
+| 3 to 6 | The cell, and stops every zone. The first stays until it's cleared, even behind a discrepancy. | Press any zone's button, with any of that zone's doors fully open. Every door then has to be opened and closed again, and one that's open at the press counts as opened. |
+
+One press clears all that it can. A door shows its discrepancy, else the cell's fault, else its sequence. A zone shows the first of these that applies, and for 1 and 4 it names the door, the lowest-numbered in a tie:
+1. A discrepancy at one of its doors.
+2. The cell's fault.
+3. An overlong press.
+4. `awaiting_open`, else `door_open`, else `closing`, at one of its doors.
+5. `reset_held`, `awaiting_reset` or `permitted`.
 
 ## What your program has to do
 - Keep scanning, and stop the drive if scans stop. The package reads no clock and no inputs of its own, so it only learns of a pause from the scan that ends it.
 - Scan much more often than the discrepancy time and the longest pause. A disagreement or a press is timed from scan to scan, so it can be off by a scan either way, and what happens between two scans isn't seen at all. Keep the longest pause shorter than it takes to open the door and shut it again.
 - Give the time since a fixed start, such as `Clock.monotonic() - start`. A tick counter that wraps is fault 3. If the clock stands still, a disagreement can go untimed for `same_time_scans` scans before fault 4. A slow clock goes unseen, and stretches every time limit.
 - Debounce the inputs. A channel that bounces open after both have closed means that the door has to be opened again. A stuck reset button that reads as up for one scan has been pressed anew, and can start the machine.
-- Keep one interlock for as long as the program runs. A new one knows nothing of a latched fault.
+- Keep one interlock or cell for as long as the program runs. A new one knows nothing of a latched fault.
 - Give each drive the permit of its own door. A permit shows that some interlock was fed a proper sequence, and not which one. A port's operation can't take a permit, so take it in the function that calls the drive's port.
+- In a cell, have each drive take a `ZonePermit` and check its `zone()`. A permit doesn't say which cell it's from.
 
 ## What's proved
-For all settings and every run of scans from power-up (proved.stet, and the claims in guard_door.stet and logic/). A *timing fault* is fault 3, 4 or 5, and an *overlong press* is one that a scan shows still down after more than the longest press.
+For an interlock, with all settings and every run of scans from power-up (proved.stet, and the claims in guard_door.stet and logic/). A *timing fault* is fault 3, 4 or 5, and an *overlong press* is one that a scan shows still down after more than the longest press.
 - There's a permit only if both channels were open together, closed within the discrepancy time of each other and have stayed closed, and reset rose after they closed. From the open door on, the time never went backward, stood still for too many scans or jumped by more than the longest pause, and no press has been overlong since that rise. Such a start always gives a permit, unless a fault was still latched when the door began to close.
 - A scan with either channel open, or with any fault, leaves no permit.
 - A reset button that was already down never starts the machine or clears a latched fault. Unless a fault is latched, it's reported as held when the press is overlong, or when it has been down ever since the door closed in time, and never otherwise.
@@ -81,12 +143,24 @@ For all settings and every run of scans from power-up (proved.stet, and the clai
 - No public method but `scan` changes the state or the timer, and the log has no say in what `scan` decides. So all of this holds however the log is read. The compiler also checks that only `Interlock.new` starts the state machine, and only `scan` steps it.
 - A scan always ends and never panics.
 
-Where the proofs stop:
-- They're about the scans that were given, from `Interlock.new` on. They can't show that your program does what "What your program has to do" asks.
-- They wouldn't notice a new function in this package that copied one interlock's state into another, or one in logic/monitor.stet that made up a state. Review such a change by hand.
-- `Status.is_permitted` is a plain Bool, which anyone can make or keep. Only a `MotionPermit` is evidence.
-- They assume that memory doesn't run out, which it can when `Interlock.new` sets aside a huge log.
+For a cell, with every layout, all settings and every run of scans (proved_cell.stet, and the claims in cell.stet and logic/):
+- A zone has a permit only if each of its doors was fully open, closed within its own discrepancy time and has stayed closed, and the zone's own button rose after that. From the open door on, every scan fit the cell and had no timing fault, and no press of that button has been overlong since the rise.
+- A door that shows `door_open` and then closes in time is `door_closed`, so long as the scans fit and have no timing fault. A zone has a permit if its doors have all been `door_closed` since before its button rose, and no press of it has been overlong since.
+- One door in one zone has the state, the fault and the permit that an interlock has, for scans that fit.
+- A door's discrepancy and the cell's fault are raised, kept and cleared exactly as described above. While a door shows either, each zone that it guards has no permit, and shows that fault or a discrepancy.
+- A button that was already down never starts its zone or clears a latched fault. An overlong press leaves its zone with a fault and no permit.
+- A zone names a door for just the states in 1 and 4 above. It's the lowest-numbered of its doors in that state, and none of its doors is in a state that comes earlier in the list.
+- A new cell has no permit. Any function that makes a `ZonePermit` has to prove that its zone is permitted, and `permit(zone)` gives one that says that zone.
+- The log gets one entry for each door that changed and then each zone, in number order, and keeps them as an interlock's does. As for an interlock, only `scan` changes a state, the log has no say in it, and a scan always ends and never panics.
 
-The compiler checks that `scan`, `permit`, `state` and `take_log_entry` never allocate or free memory. It checks that in this package's own native build, and not in your program's or in JavaScript. It also checks that no caller can make a permit, look inside one, get one from a port, keep one past the next scan (even in a list or a record), copy or rebuild an interlock, or decode either from JSON. test/misuse.sh tries each. A setting outside its range is a caller's mistake, which is checked at run time and panics. test/readme.sh tries each end of each range, and runs the example above, from a project of its own.
+That just the bad layouts are refused, what a cell's log entries hold, and exactly when a zone of several doors shows `reset_held` or `awaiting_reset` are only tested. tests/cell_model.tests compares a cell with a slow model, on random layouts and scans.
+
+Where the proofs stop:
+- They're about the scans that were given, from `Interlock.new` or `Cell.new` on. They can't show that your program does what "What your program has to do" asks.
+- They wouldn't notice a new function in this package that copied one interlock's or cell's state into another, or one in logic/ that made up a state. Review such a change by hand.
+- `Status.is_permitted` is a plain Bool, which anyone can make or keep. Only a `MotionPermit` or a `ZonePermit` is evidence.
+- They assume that memory doesn't run out, which it can when `Interlock.new` or `Cell.new` sets aside a huge log.
+
+The compiler checks that `scan`, `permit`, `state`, `door_state`, `zone_state` and `take_log_entry` never allocate or free memory. It checks that in this package's own native build, and not in your program's or in JavaScript. It also checks that no caller can make a permit, look inside one, get one from a port, keep one past the next scan (even in a list or a record), copy or rebuild an interlock or a cell, or decode any of them from JSON. Nor can one change a permit's zone, or pass one kind of permit as the other. test/misuse.sh tries each. A setting outside its range is a caller's mistake, which is checked at run time and panics. test/readme.sh tries each end of each range, and runs the examples above and the largest cell, from a project of its own.
 
 The settings' defaults and the ends of their ranges, how the log's entries print, the faults' codes and messages, and the states' descriptions are only tested, each against its exact value.

@@ -10,10 +10,14 @@ stet add "$package" acme/guard_door
 
 build() { stet build src/main.stet -o tmp/main; }
 
-# The example builds, and prints what it should.
-sed -n '/^```stet$/,/^```$/p' "$package/README.md" | sed '/^```/d' > src/main.stet
-build
-tmp/main > printed
+run_example() {
+  awk -v wanted="$1" '/^```/ { fences++; next } fences == 2 * wanted - 1' "$package/README.md" > src/main.stet
+  build
+  tmp/main > printed
+}
+
+# Each example builds, and prints what it should.
+run_example 1
 diff - printed <<END
 stopped: door open
 stopped: waiting for reset
@@ -21,6 +25,22 @@ moving
 0s: awaiting_open -> door_open (A open, B open, reset up)
 10ms: door_open -> awaiting_reset (A closed, B closed, reset up)
 20ms: awaiting_reset -> permitted (A closed, B closed, reset down)
+END
+
+run_example 2
+diff - printed <<END
+stopped: door open
+stopped: waiting for reset
+conveyor moving
+0s: door 1: awaiting_open -> door_open (A open, B open)
+0s: door 2: awaiting_open -> door_open (A open, B open)
+0s: zone 1: awaiting_open -> door_open at door 1 (reset up)
+0s: zone 2: awaiting_open -> door_open at door 1 (reset up)
+10ms: door 1: door_open -> door_closed (A closed, B closed)
+10ms: door 2: door_open -> door_closed (A closed, B closed)
+10ms: zone 1: door_open -> awaiting_reset (reset up)
+10ms: zone 2: door_open -> awaiting_reset (reset up)
+20ms: zone 2: awaiting_reset -> permitted (reset down)
 END
 
 # A bad setting that the compiler can't see panics, and gives no interlock.
@@ -58,3 +78,45 @@ panics 30000001 1 1 1 1
 panics 0 1 1001 1 1
 panics 0 1 1 30000001 1
 panics 0 1 1 1 30000001
+
+# A bad layout panics too. In a good one, where every door guards every zone, this starts all the
+# zones in every fourth of a million scans, and they keep their permits for one more.
+cat > src/main.stet <<END
+import acme/guard_door { Button, Cell, CellScan, Channels, Layout }
+
+fn main() {
+  numbers = Env.args().filter_map(arg => arg.to_int())
+  [doors, zones, time] = numbers else return
+  var cell = Cell(Layout {
+    discrepancy_times: List.filled(doors, time * 1ms),
+    zones: List.filled(zones, List.filled_by(doors, index => index + 1)),
+  })
+
+  open = List.filled(doors, Channels { channel_a: :open, channel_b: :open })
+  closed = List.filled(doors, Channels { channel_a: :closed, channel_b: :closed })
+  up = List.filled(zones, Button.up)
+  down = List.filled(zones, Button.down)
+  var permits = 0
+  for n in 0..1_000_000 {
+    cell.scan(CellScan {
+      at: n * 1ms,
+      doors: if n % 4 == 0 { open[..] } else { closed[..] },
+      resets: if n % 4 == 2 { down[..] } else { up[..] },
+    })
+
+    for zone in 1..=zones {
+      if cell.permit(zone) is not none { permits += 1 }
+    }
+  }
+
+  Console.print("{permits}")
+}
+END
+build
+
+[ "$(tmp/main 16 8 30000)" = 4000000 ] || { echo "The largest cell gave the wrong permits"; exit 1; }
+panics 0 1 100
+panics 17 1 100
+panics 1 0 100
+panics 1 9 100
+panics 1 1 30001
