@@ -1,7 +1,6 @@
 // The state machine that watches a cell. It's a plain value, and each scan gives a new one.
 // Its arrays count from 0, so door 1 is at index 0. The slots past the counts are never used.
 
-import arrays
 import ./layout { ValidLayout, most_doors, most_zones }
 import ./monitor { Button, Channel, Door, LongestPress, State, door_position, next_stage }
 import ./timers { PressTimer, ScanTimer, SplitTimer }
@@ -78,9 +77,7 @@ pub fn CellMonitor.new(
   for door, time in layout.discrepancy_times { doors[door].channels = SplitTimer(time) }
 
   var zones = [ZoneMonitor { reset: PressTimer(longest_press) }; most_zones]
-  for zone, numbers in layout.zones {
-    zones[zone].is_guarded_by = arrays.filled_by(door => numbers.has(door + 1))
-  }
+  for zone, numbers in layout.zones { zones[zone].is_guarded_by = door_set(numbers) }
 
   CellMonitor {
     door_count: layout.discrepancy_times.size,
@@ -89,6 +86,15 @@ pub fn CellMonitor.new(
     zones,
     clock,
   }
+}
+
+// For each door's index, whether its number is in the list.
+fn door_set(numbers: [Int]) -> [Bool; most_doors] {
+  claim every door in 0..most_doors { result[door] == numbers.has(door + 1) }
+
+  var is_listed = [false; most_doors]
+  for door in 0..most_doors { is_listed[door] = numbers.has(door + 1) }
+  is_listed
 }
 
 pub fn CellMonitor.door_state(self, door: Size) -> State {
