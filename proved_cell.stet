@@ -227,6 +227,7 @@ pub fn stuck_zone_reset_is_reported(run: Run, stuck: Int) -> Status {
 
   var cell = run.power_up()
   for n in 0..run.turns.size {
+    // The prover finds this one by itself, but it's what ties the button's timer to the scans.
     invariant cell_remembers(cell.memory(), run, n)
     invariant if stuck < n and is_held(scans, stuck, n) {
       press_length(scans, n - 1) >= scans[n - 1].at - scans[stuck].at
