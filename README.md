@@ -104,7 +104,7 @@ fn main() {
 
 An unknown number gives no permit and no state. A layout panics if it has a count or a time out of range, a zone with no door, a door in no zone, or a list with a repeated or unknown door. Check one that comes from outside with `ValidLayout.of(layout)`, which is none if it's bad.
 
-Each door goes through `awaiting_open`, `door_open`, `closing` and `door_closed`. A zone starts when its own button rises in a later scan than the one in which the last of its doors became `door_closed`, and stops in the scan in which any of them leaves that state. Doors that stayed closed needn't be opened again.
+Each door goes through `awaiting_open`, `door_open`, `closing` and `door_closed`. A zone starts when its own button rises in a later scan than the one in which the last of its doors became `door_closed`, and stops in the scan in which any of them leaves that state. Doors that stayed closed needn't be opened again. A cell shares `State` and `Fault` with the interlock, which never shows `door_closed` or fault 6.
 
 | Fault | Belongs to | To clear it |
 |-|-|-|
