@@ -1,13 +1,13 @@
 # Notes
 
 ## Open questions
-None.
+- Should a flicker stop a running machine? The debounce ticket says that a channel's earlier reading counts until the new one has lasted, which would let a machine run for up to 50 ms, and a scan or two, with its door open. SPEC.md and rule 2 forbid that, and the ticket doesn't name them, so they win: a scan that reads a channel open never has a permit. The machine then waits for a new press, and the door needn't be opened.
 
 ## Rules that must always hold
-Rules 1 to 12 hold for an interlock, and for each zone of a cell, with all its doors and its own button.
+Rules 1 to 12 hold for an interlock, and for each zone of a cell, with all its doors and its own button. So do rules 16 and 17. Rule 2 goes by what each scan reads. The start sequence, a disagreement, the clearing of a fault and the door that an operator reads of go by the readings that count, after debouncing.
 
 1. The machine never starts until both channels have opened, both have closed within the discrepancy time of each other, and someone has then pressed reset.
-2. The machine loses its permit in the very scan in which either channel opens.
+2. The machine loses its permit in the very scan in which either channel opens, whatever the debounce time.
 3. A stuck or held reset button never starts the machine or clears a fault.
 4. Channels that disagree for too long are reported, and that fault stays until reset is pressed with both channels open.
 5. No caller can make a permit, or keep one past the next scan.
@@ -17,31 +17,36 @@ Rules 1 to 12 hold for an interlock, and for each zone of a cell, with all its d
 9. After a stopped clock or a pause beyond the limits, there's no permit without a whole new start sequence.
 10. A reset that's down for longer than the longest press always leaves a fault and no permit.
 11. A proper start within the limits always gives a permit.
-12. No setting can turn a check off: no time limit is more than 30 s, and at most 1,000 scans in a row may have one time.
+12. No setting can turn a check off: no time limit is more than 30 s, the debounce time is at most 50 ms, and at most 1,000 scans in a row may have one time.
 13. A zone has a permit only while all its doors are closed, each opened and closed in time, with its own reset pressed since.
 14. A zone's permit says which zone it's for. No caller can change that, or pass an interlock's permit as a zone's.
 15. One door in one zone permits and faults exactly as an interlock does.
+16. A flicker shorter than the debounce time never counts as a step toward a start.
+17. With a debounce time of 0, every reading counts in the scan that shows it, so every answer is as it would be without debouncing.
 
 ## Other rules
-- "Both have opened" means that one scan saw both open. An interlock that starts with the door open has seen that. One that starts with it closed needs it opened first.
-- Once the door has closed, a channel that opens even for one scan means that the whole door has to be opened again. That alone isn't a fault.
-- A disagreement is timed from the first scan that shows it to the first that doesn't, whether the door is opening or closing. So channels that agree again too late are a fault, even if no scan fell in between. Exactly the discrepancy time is still in time.
+- "Both have opened" means that both counted as open in one scan. An interlock that starts with the door open has seen that once the debounce time has passed. One that starts with it closed needs it opened first.
+- Once the door has closed, a channel that counts as open even for one scan means that the whole door has to be opened again. That alone isn't a fault.
+- While a channel reads open but still counts as closed, a closed door's state is `awaiting_reset`, or `reset_held` if the button is down. So a press in that scan starts nothing, then or later, and a running machine whose door opens passes through one of those states on its way to `door_open`.
+- A disagreement is timed from the first scan in which it counts to the first in which it doesn't, whether the door is opening or closing. So channels that agree again too late are a fault, even if no scan fell in between. Exactly the discrepancy time is still in time.
 - A step back in time counts as no time, and a disagreement's timer runs on from there. So one wrong time in the middle of a disagreement can give a discrepancy after the clock fault.
 - Channels that trade places without agreeing are one disagreement, and the timer runs on.
 - A reset that's down in the very first scan is no edge. One that goes down in the scan in which the door closes is too early, and counts as held.
 - A press is timed from the first scan that shows the button down, even at power-up, and a step back counts as no time. Only a scan that shows it still down after more than the longest press makes it overlong.
 - An overlong press is fault 2 wherever the door stands, and takes a running machine's permit. The door is followed all the while, so on release the interlock stands where it would have anyway, except that a machine that was running waits for a new press. The log has none of the steps in between.
-- A held reset isn't latched. That fault ends when the button is released, or when a channel opens if the press isn't overlong yet.
+- A held reset isn't latched. That fault ends when the button is released, or when a channel counts as open if the press isn't overlong yet.
 - One fault is reported at a time. Of faults 3, 4 and 5, the first raised stays until it's cleared. A discrepancy replaces any of them, and any latched fault comes before a held reset.
 - A scan that would raise fault 3, 4 or 5 clears no latched fault.
 - Exactly the longest pause is still in time, and the first scan is never late.
-- The press that clears a latched fault has to come while both channels are still open. It only clears the fault, and motion takes a second one after the door has closed.
+- The press that clears a latched fault has to come while both channels still count as open, even if that scan reads them closed. It only clears the fault, and motion takes a second one after the door has closed.
+- Debouncing goes on behind every fault, and a pause counts toward the debounce time like any other time. So a door that was shut during a pause still counts as open for the debounce time after it.
 - Time that goes backward withdraws the permit, since the discrepancy time can't be measured exactly then.
 - Nothing is saved, so a restart forgets a latched fault. The door still has to be opened, closed in time and reset.
 - An interlock's permit doesn't say which door it's for. A drive accepts the permit of another door's interlock, or of a spare one that was fed made-up scans.
 
 A cell follows those too, except as README.md or these lines say:
 - A zone may list its doors in any order. The door that it names is still the lowest-numbered.
+- A flicker at a closed door stops every zone that it guards. The door stays `door_closed`, so those zones name no door, and the log has only their entries.
 - A door that a zone shares stops that zone too, but a button starts, and fault 2 stops, only its own zone. A stuck button doesn't keep another zone's from clearing a fault.
 - A discrepancy hides the cell's fault only at its own door and that door's zones, and doesn't replace it. Disagreements and presses are still timed behind the cell's fault.
 - A door that's only half closed at the press that clears the cell's fault has to be opened again, like one that's closed.
