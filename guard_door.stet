@@ -31,6 +31,7 @@ pub type DiscrepancyTime = monitor.DiscrepancyTime
 pub type SameTimeScans = monitor.SameTimeScans
 pub type LongestPause = monitor.LongestPause
 pub type LongestPress = monitor.LongestPress
+pub type DebounceTime = monitor.DebounceTime
 pub type Fault = monitor.Fault
 pub type State = monitor.State
 pub type Change = change_log.Change
@@ -74,11 +75,12 @@ pub fn Interlock.new(
   same_time_scans: SameTimeScans = 20,
   longest_pause: LongestPause = 1s,
   longest_press: LongestPress = 5s,
+  debounce_time: DebounceTime = 0s,
 ) -> Interlock {
   claim result.permit() is none
   claim result.log.contents() == Contents<Change> { capacity: log_capacity }
 
-  limits = Limits { discrepancy_time, same_time_scans, longest_pause, longest_press }
+  limits = Limits { discrepancy_time, same_time_scans, longest_pause, longest_press, debounce_time }
   Interlock { monitor: Monitor(limits), log: ChangeLog(log_capacity, blank_change) }
 }
 

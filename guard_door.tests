@@ -85,6 +85,8 @@ expect LongestPause.of(1us) == 1us and LongestPause.of(30s) == 30s
 expect LongestPause.of(0s) is none and LongestPause.of(30_001ms) is none
 expect LongestPress.of(1us) == 1us and LongestPress.of(30s) == 30s
 expect LongestPress.of(0s) is none and LongestPress.of(30_001ms) is none
+expect DebounceTime.of(0s) == 0s and DebounceTime.of(50ms) == 50ms
+expect DebounceTime.of(each(-1ms, -1us, 50ms + 1us, 51ms)) is none
 expect LogCapacity.of(0) is none
 
 test "opening, closing and pressing reset permits motion" {
@@ -455,4 +457,122 @@ test "a disagreement that's too long for a Duration is still a fault" {
   var interlock = Interlock(each(0s, 30s))
   expect interlock.scan(split) == stopped
   expect interlock.scan(Scan { ..split, at: longest, channel_b: :closed }) == discrepancy
+}
+
+fn debounced() -> Interlock { Interlock(100ms, debounce_time: 5ms) }
+
+// Feeds a scan at every millisecond from 0 to `last`, with each step's signals from its time on.
+// Returns each new state, and when it came.
+fn Interlock.play(edit self, steps: [(Int, Str)], last: Int) -> Text {
+  var changes = List<Text>()
+  for ms in 0..=last {
+    (_, signals) = steps.last_where(step => step.0 <= ms) else panic("no step at 0")
+    before = @state()
+    status = @feed(ms, signals)
+    state = @state()
+    expect status == Status { is_permitted: state is :permitted, fault: state.fault }
+    if state != before { changes.push("{ms} {state.name}") }
+  }
+
+  changes.join(", ")
+}
+
+test "a door that bounces as it closes can be started, but only with a debounce time" {
+  steps = [(0, ""), (20, "AB"), (22, "B"), (23, "AB"), (40, "ABR"), (41, "AB")]
+  var interlock = debounced()
+  _ = interlock.play(steps, 60)
+  expect interlock.read_log() == [
+    "5ms: awaiting_open -> door_open (A open, B open, reset up)",
+    "25ms: door_open -> closing (A closed, B closed, reset up)",
+    "28ms: closing -> awaiting_reset (A closed, B closed, reset up)",
+    "40ms: awaiting_reset -> permitted (A closed, B closed, reset down)",
+  ]
+
+  var plain = if each(true, false) { Interlock(100ms, debounce_time: 0s) } else { Interlock(100ms) }
+  expect plain.play(steps, 60) == "0 door_open, 20 awaiting_reset, 22 awaiting_open"
+}
+
+test "a press that begins before the door counts as closed is held" {
+  var interlock = debounced()
+  expect interlock.play([(0, ""), (20, "AB"), (24, "ABR"), (27, "AB")], 60)
+    == "5 door_open, 25 reset_held, 27 awaiting_reset"
+}
+
+test "a door has been opened only if it read open for the whole debounce time" {
+  (closes, changes) = each((15, ""), (16, "15 door_open, 21 awaiting_reset, 30 permitted"))
+  var interlock = debounced()
+  expect interlock.play([(0, "AB"), (10, ""), (closes, "AB"), (30, "ABR"), (31, "AB")], 60)
+    == changes
+  expect interlock.read_log().is_empty() == changes.is_empty()
+}
+
+test "flickers don't add up to an opening" {
+  var interlock = debounced()
+  expect interlock.play([(0, ""), (5, "AB"), (6, ""), (11, "AB"), (12, ""), (17, "AB")], 60) == ""
+}
+
+test "a disagreement is timed, and its fault cleared, by the readings that count" {
+  var in_time = debounced(), late = debounced()
+  expect in_time.play([(0, ""), (20, "A"), (120, "AB")], 220)
+    == "5 door_open, 25 closing, 125 awaiting_reset"
+
+  steps = [(0, ""), (20, "A"), (121, "AB"), (200, ""), (203, "R"), (204, ""), (210, "R"), (211, "")]
+  expect late.play(steps, 220) == "5 door_open, 25 closing, 126 discrepancy_fault, 210 door_open"
+}
+
+test "a flicker doesn't keep a press from clearing a fault, or restart a disagreement's timer" {
+  var interlock = debounced()
+  steps = [(0, "A"), (50, "AB"), (55, "A"), (200, ""), (210, "ABR"), (211, "")]
+  expect interlock.play(steps, 220) == "106 discrepancy_fault, 210 door_open"
+}
+
+test "a closed door has to be opened again only if a channel comes to count as open" {
+  var brief = debounced(), long = debounced()
+  expect brief.play([(0, ""), (20, "AB"), (30, "A"), (32, "AB"), (40, "ABR"), (41, "AB")], 60)
+    == "5 door_open, 25 awaiting_reset, 40 permitted"
+  expect long.play([(0, ""), (20, "AB"), (30, "A"), (36, "AB"), (50, "ABR"), (51, "AB")], 200)
+    == "5 door_open, 25 awaiting_reset, 35 awaiting_open"
+}
+
+test "a flicker stops a running machine in that scan, and only a new press starts it again" {
+  flicker = each("", "A", "B")
+  var interlock = debounced()
+  steps = [(0, ""), (20, "AB"), (30, "ABR"), (31, "AB"), (40, flicker), (41, "AB"), (60, "ABR")]
+  expect interlock.play(steps, 70)
+    == "5 door_open, 25 awaiting_reset, 30 permitted, 40 awaiting_reset, 60 permitted"
+}
+
+test "a door that opens stops the machine before it counts as open" {
+  var interlock = Interlock(100ms, debounce_time: 50ms)
+  expect interlock.play([(0, ""), (60, "AB"), (120, "ABR"), (121, "AB"), (130, "")], 200)
+    == "50 door_open, 110 awaiting_reset, 120 permitted, 130 awaiting_reset, 180 door_open"
+}
+
+test "a button that's down in a flicker is held, and starts nothing when the flicker ends" {
+  (signals, start) = each(("AB", ""), ("ABR", "30 permitted, "))
+  var interlock = debounced()
+  steps = [(0, ""), (20, "AB"), (30, signals), (35, "AR"), (36, "ABR"), (50, "AB"), (60, "ABR")]
+  expect interlock.play(steps, 70)
+    == "5 door_open, 25 awaiting_reset, {start}35 reset_held, 50 awaiting_reset, 60 permitted"
+}
+
+test "the log has the channels as they were read, and not as they count" {
+  var interlock = debounced()
+  _ = interlock.play([(0, ""), (20, "A"), (25, "AB"), (26, "A")], 40)
+  expect interlock.read_log()[1] == "25ms: door_open -> closing (A closed, B closed, reset up)"
+}
+
+test "a step back counts as no time toward the debounce time, and takes none away" {
+  var interlock = debounced()
+  for ms in [100, 103] { expect interlock.feed(ms, "") == stopped }
+  expect interlock.feed(0, "") == clock_fault
+  (ms, answer) = each((1, clock_fault), (2, stopped))
+  expect interlock.feed(ms, "R") == answer
+}
+
+test "a reading is timed from the first scan that shows it, however late that comes" {
+  var interlock = debounced()
+  for (ms, signals) in [(0, "AB"), (500, ""), (504, "")] { _ = interlock.feed(ms, signals) }
+  expect interlock.state() == :awaiting_open
+  expect interlock.feed(505, "") == stopped and interlock.state() == :door_open
 }

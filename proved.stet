@@ -21,6 +21,7 @@ fn power_up(limits: Limits, capacity: LogCapacity) -> Interlock {
     same_time_scans: limits.same_time_scans,
     longest_pause: limits.longest_pause,
     longest_press: limits.longest_press,
+    debounce_time: limits.debounce_time,
   )
 }
 

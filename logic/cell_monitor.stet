@@ -261,7 +261,7 @@ fn CellMonitor.door_after(self, door: Size, scan: CellScan) -> DoorMonitor {
 
 // A door follows an interlock's sequence, up to where that waits for reset.
 fn next_door_stage(stage: State, position: Door) -> State {
-  next = next_stage(stage, position, :up)
+  next = next_stage(stage, position, position is :closed, :up)
   if next is :awaiting_reset { :door_closed } else { next }
 }
 
@@ -283,7 +283,7 @@ fn CellMonitor.zone_after(
   press = reset.press(scan.resets[zone], elapsed)
   ZoneMonitor {
     is_guarded_by,
-    stage: next_stage(stage, if is_closed { :closed } else { :open }, press),
+    stage: next_stage(stage, if is_closed { :closed } else { :open }, is_closed, press),
     reset: reset.after(scan.resets[zone], elapsed),
   }
 }

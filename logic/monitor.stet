@@ -1,6 +1,6 @@
 // The state machine that watches the door. It's a plain value, and each scan gives a new one.
 
-import ./timers { Press, PressTimer, ScanTimer, SplitTimer }
+import ./timers { BounceTimer, Press, PressTimer, ScanTimer, SplitTimer }
 
 // One of the door's two switch channels. A broken wire should read as open.
 pub type Channel = open | closed
@@ -22,12 +22,16 @@ pub type LongestPause = Duration where 0s < it <= 30s
 // The longest that reset may stay down.
 pub type LongestPress = Duration where 0s < it <= 30s
 
+// How long a channel's new reading has to last before it counts.
+pub type DebounceTime = Duration where 0s <= it <= 50ms
+
 // What the integrator has set.
 pub data Limits {
   discrepancy_time: DiscrepancyTime,
   same_time_scans: SameTimeScans,
   longest_pause: LongestPause,
   longest_press: LongestPress,
+  debounce_time: DebounceTime,
 }
 
 // The codes go to operator panels and manuals, so a fault has to keep its own.
@@ -63,6 +67,9 @@ pub type Monitor {
   // Where the door's sequence stands. It goes on behind an overlong press, which `state` reports.
   pub readonly stage: State = :awaiting_open,
   pub readonly clock: ScanTimer,
+  pub readonly debounce_time: DebounceTime,
+  pub readonly channel_a: BounceTimer = BounceTimer(),
+  pub readonly channel_b: BounceTimer = BounceTimer(),
   pub readonly channels: SplitTimer,
   pub readonly reset: PressTimer,
 }
@@ -73,6 +80,7 @@ pub type Monitor {
 pub fn Monitor.new(limits: Limits) -> Monitor {
   Monitor {
     clock: ScanTimer(limits.same_time_scans, limits.longest_pause),
+    debounce_time: limits.debounce_time,
     channels: SplitTimer(limits.discrepancy_time),
     reset: PressTimer(limits.longest_press),
   }
@@ -84,13 +92,20 @@ pub fn Monitor.state(self) -> State {
 
 pub fn Monitor.after(self, scan: Scan) -> Monitor {
   elapsed = @clock.elapsed(scan.at)
-  door = door_position(scan.channel_a, scan.channel_b)
+  channel_a = @channel_a.after(scan.channel_a, elapsed, @debounce_time)
+  channel_b = @channel_b.after(scan.channel_b, elapsed, @debounce_time)
+  door = door_position(channel_a.counted, channel_b.counted)
+  reads_closed = door_position(scan.channel_a, scan.channel_b) is :closed
   press = @reset.press(scan.reset, elapsed)
   Monitor {
+    ..self,
     clock: @clock.after(scan.at),
+    channel_a,
+    channel_b,
     channels: @channels.after(door, elapsed),
     reset: @reset.after(scan.reset, elapsed),
-    stage: @latched_fault(scan.at, elapsed, door, press) else next_stage(@stage, door, press),
+    stage: @latched_fault(scan.at, elapsed, door, press)
+      else next_stage(@stage, door, reads_closed, press),
   }
 }
 
@@ -120,14 +135,16 @@ fn Monitor.latched_fault(
 }
 
 // The start sequence, for a scan that leaves no latched fault. The first row that matches wins.
-pub table next_stage(stage: State, door: Door, press: Press) -> State {
-  _                      | :open   | _         => :door_open
-  :door_open or :closing | :split  | _         => :closing
-  _                      | :split  | _         => :awaiting_open
-  :awaiting_open         | :closed | _         => :awaiting_open
-  :permitted             | :closed | :overlong => :reset_held
-  :permitted             | :closed | _         => :permitted
-  :awaiting_reset        | :closed | :edge     => :permitted
-  _                      | :closed | :up       => :awaiting_reset
-  _                      | :closed | _         => :reset_held
+// `door` goes by the readings that count, and `reads_closed` by this scan's own. A permit needs
+// both, so that debouncing never delays a stop.
+pub table next_stage(stage: State, door: Door, reads_closed: Bool, press: Press) -> State {
+  _                      | :open   | _    | _         => :door_open
+  :door_open or :closing | :split  | _    | _         => :closing
+  _                      | :split  | _    | _         => :awaiting_open
+  :awaiting_open         | :closed | _    | _         => :awaiting_open
+  :permitted             | :closed | _    | :overlong => :reset_held
+  :permitted             | :closed | true | _         => :permitted
+  :awaiting_reset        | :closed | true | :edge     => :permitted
+  _                      | :closed | _    | :up       => :awaiting_reset
+  _                      | :closed | _    | _         => :reset_held
 }

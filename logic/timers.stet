@@ -1,7 +1,10 @@
 // What's timed from scan to scan: the scans themselves, a reset button, and a door's two channels.
 // Each is a plain value, and each scan gives a new one.
 
-import ./monitor { Button, DiscrepancyTime, Door, LongestPause, LongestPress, SameTimeScans, State }
+import ./monitor {
+  Button, Channel, DebounceTime, DiscrepancyTime, Door, LongestPause, LongestPress, SameTimeScans,
+  State,
+}
 
 pub type ScanTimer {
   pub readonly same_time_scans: SameTimeScans,
@@ -69,6 +72,27 @@ pub fn PressTimer.press(self, button: Button, elapsed: Duration) -> Press {
 }
 
 pub fn PressTimer.is_overlong(self) -> Bool { @pressed_for > @longest_press }
+
+// Debounces one channel.
+pub type BounceTimer {
+  // The reading that counts.
+  pub readonly counted: Channel = :closed,
+  // How long the other reading had lasted by the previous scan, if that scan showed it.
+  pub readonly changed_for: Duration? = none,
+}
+
+pub fn BounceTimer.new() -> BounceTimer { BounceTimer {} }
+
+pub fn BounceTimer.after(
+  self,
+  reading: Channel,
+  elapsed: Duration,
+  debounce_time: DebounceTime,
+) -> BounceTimer {
+  changed_for = if @changed_for is some(so_far) { so_far + elapsed } else { 0s }
+  if reading == @counted or changed_for >= debounce_time { return BounceTimer { counted: reading } }
+  BounceTimer { ..self, changed_for }
+}
 
 pub type SplitTimer {
   pub readonly discrepancy_time: DiscrepancyTime,
