@@ -7,7 +7,7 @@ import ./logic/cell_change { CellChange, Transition, blank_change }
 import ./logic/cell_monitor { CellMonitor, CellScan, ZoneState }
 import ./logic/change_log { ChangeLog, Contents, Entry, LogCapacity }
 import ./logic/layout { ValidLayout }
-import ./logic/monitor { LongestPause, LongestPress, SameTimeScans, State }
+import ./logic/monitor { DebounceTime, LongestPause, LongestPress, SameTimeScans, State }
 import ./logic/timers { ScanTimer }
 
 // Evidence that a cell permits motion in one zone now, for a drive's functions to take as a
@@ -41,14 +41,20 @@ pub fn Cell.new(
   same_time_scans: SameTimeScans = 20,
   longest_pause: LongestPause = 1s,
   longest_press: LongestPress = 5s,
+  debounce_time: DebounceTime = 0s,
 ) -> Cell {
   claim every zone: Int { result.permit(zone) is none }
   claim result.log.contents() == Contents<CellChange> { capacity: log_capacity }
   claim result.monitor
-    == CellMonitor(layout, ScanTimer(same_time_scans, longest_pause), longest_press)
+    == CellMonitor(layout, ScanTimer(same_time_scans, longest_pause), longest_press, debounce_time)
 
   Cell {
-    monitor: CellMonitor(layout, ScanTimer(same_time_scans, longest_pause), longest_press),
+    monitor: CellMonitor(
+      layout,
+      ScanTimer(same_time_scans, longest_pause),
+      longest_press,
+      debounce_time,
+    ),
     log: ChangeLog(log_capacity, blank_change),
   }
 }

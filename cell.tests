@@ -299,3 +299,84 @@ test "a cell's log holds 256 changes by default" {
   expect lines.size == if is_overfull { 257 } else { 256 }
   expect lines.has("(older changes were overwritten)") == is_overfull
 }
+
+// Feeds a scan at every millisecond from `first` to `last`.
+fn Cell.hold(edit self, first: Int, last: Int, doors: Str, resets: Str = "--") {
+  for ms in first..=last { @feed(ms, doors, resets) }
+}
+
+test "each door is debounced by itself" {
+  var cell =
+    Cell(Layout { discrepancy_times: [100ms, 100ms], zones: [[1], [2]] }, debounce_time: 5ms)
+  cell.hold(0, 19, "oo")
+  cell.hold(20, 21, "cc")
+  cell.feed(22, "cb")
+  cell.hold(23, 25, "cc")
+  expect cell.doors() == "door_closed, closing"
+  cell.feed(26, "cc", "RR")
+  expect cell.zones() == "permitted, closing at 2"
+  cell.hold(27, 28, "cc")
+  expect cell.zones() == "permitted, awaiting_reset"
+  cell.feed(29, "cc")
+  cell.feed(30, "cc", "-R")
+  expect cell.zones() == "permitted, permitted"
+}
+
+// A cell with a debounce time of 5 ms and both zones permitted, with its latest scan at 39 ms and
+// its log read.
+fn running_debounced() -> Cell {
+  var cell = Cell(three_doors, debounce_time: 5ms)
+  cell.hold(0, 19, "ooo")
+  cell.hold(20, 29, "ccc")
+  cell.feed(30, "ccc", "RR")
+  cell.hold(31, 39, "ccc")
+  expect cell.zones() == "permitted, permitted"
+  _ = cell.read_log()
+  cell
+}
+
+test "a flicker stops just its door's zones, which then need only a new press" {
+  (doors, zones) = each(
+    ("acc", "awaiting_reset, permitted"),
+    ("cbc", "awaiting_reset, awaiting_reset"),
+    ("cco", "permitted, awaiting_reset"),
+  )
+
+  var cell = running_debounced()
+  cell.feed(40, doors)
+  expect cell.zones() == zones and cell.doors() == "door_closed, door_closed, door_closed"
+  cell.hold(41, 59, "ccc")
+  expect cell.zones() == zones
+  cell.feed(60, "ccc", "RR")
+  expect cell.zones() == "permitted, permitted"
+}
+
+test "a press in a flicker at one of a zone's doors is held" {
+  var cell = running_debounced()
+  cell.feed(40, "cac")
+  cell.feed(41, "acc", "RR")
+  cell.hold(42, 50, "ccc", "RR")
+  expect cell.zones() == "reset_held, permitted"
+}
+
+test "a door that opens stops its zone at once, and is logged as it reads when it counts as open" {
+  var cell = running_debounced()
+  cell.feed(40, "acc")
+  cell.hold(41, 46, "occ")
+  expect cell.read_log() == [
+    "40ms: zone 1: permitted -> awaiting_reset (reset up)",
+    "45ms: door 1: door_closed -> awaiting_open (A open, B open)",
+    "45ms: zone 1: awaiting_reset -> awaiting_open at door 1 (reset up)",
+    "46ms: door 1: awaiting_open -> door_open (A open, B open)",
+    "46ms: zone 1: awaiting_open -> door_open at door 1 (reset up)",
+  ]
+}
+
+test "a scan that doesn't fit neither breaks a reading's run nor adds to its time" {
+  var cell = running_debounced()
+  cell.feed(40, "occ")
+  cell.feed(9000, "cc")
+  (ms, state) = each((44, State.scan_mismatch_fault), (45, State.door_open))
+  cell.feed(ms, "occ", "R-")
+  expect cell.door_state(1) == state
+}

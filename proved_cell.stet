@@ -68,6 +68,7 @@ fn Run.power_up(self) -> Cell {
     same_time_scans: @limits.same_time_scans,
     longest_pause: @limits.longest_pause,
     longest_press: @limits.longest_press,
+    debounce_time: @limits.debounce_time,
   )
 }
 
@@ -324,6 +325,7 @@ pub fn one_door_is_an_interlock(
     same_time_scans: limits.same_time_scans,
     longest_pause: limits.longest_pause,
     longest_press: limits.longest_press,
+    debounce_time: limits.debounce_time,
   )
 
   for scan in scans {

@@ -2,8 +2,10 @@
 // Its arrays count from 0, so door 1 is at index 0. The slots past the counts are never used.
 
 import ./layout { ValidLayout, most_doors, most_zones }
-import ./monitor { Button, Channel, Door, LongestPress, State, door_position, next_stage }
-import ./timers { PressTimer, ScanTimer, SplitTimer }
+import ./monitor {
+  Button, Channel, DebounceTime, Door, LongestPress, State, door_position, next_stage,
+}
+import ./timers { BounceTimer, PressTimer, ScanTimer, SplitTimer }
 
 pub data Channels { channel_a: Channel, channel_b: Channel }
 
@@ -15,6 +17,8 @@ pub data ZoneState { state: State, door: Int? = none }
 
 pub type DoorMonitor {
   pub readonly stage: State = :awaiting_open,
+  pub readonly channel_a: BounceTimer = BounceTimer(),
+  pub readonly channel_b: BounceTimer = BounceTimer(),
   pub readonly channels: SplitTimer,
 }
   claim @stage is :awaiting_open | :door_open | :closing | :door_closed | :discrepancy_fault
@@ -36,6 +40,7 @@ pub type CellMonitor {
   pub readonly doors: [DoorMonitor; most_doors],
   pub readonly zones: [ZoneMonitor; most_zones],
   pub readonly clock: ScanTimer,
+  pub readonly debounce_time: DebounceTime,
   // The cell's latched fault. While there is one, it's shown in place of the sequences.
   pub readonly fault: State? = none,
 } where door_count <= most_doors and zone_count <= most_zones
@@ -57,12 +62,16 @@ pub fn CellMonitor.new(
   layout: ValidLayout,
   clock: ScanTimer,
   longest_press: LongestPress,
+  debounce_time: DebounceTime,
 ) -> CellMonitor {
   claim result.door_count == layout.discrepancy_times.size
     and result.zone_count == layout.zones.size
-  claim result.clock == clock and result.fault is none
+  claim result.clock == clock and result.debounce_time == debounce_time and result.fault is none
   claim every door, time in layout.discrepancy_times {
-    result.doors[door].stage is :awaiting_open and result.doors[door].channels == SplitTimer(time)
+    result.doors[door].stage is :awaiting_open
+      and result.doors[door].channel_a == BounceTimer()
+      and result.doors[door].channel_b == BounceTimer()
+      and result.doors[door].channels == SplitTimer(time)
   }
 
   claim every zone, numbers in layout.zones {
@@ -85,6 +94,7 @@ pub fn CellMonitor.new(
     doors,
     zones,
     clock,
+    debounce_time,
   }
 }
 
@@ -191,6 +201,7 @@ pub spec fn CellMonitor.shows_closed(self, scan: CellScan, zone: Int) -> Bool {
 
 pub fn CellMonitor.after(self, scan: CellScan) -> CellMonitor {
   claim result.door_count == @door_count and result.zone_count == @zone_count
+  claim result.debounce_time == @debounce_time
   claim if not @fits(scan) { result == @after_misfit() }
   claim if @fits(scan) {
     result.clock == @clock.after(scan.at)
@@ -224,13 +235,15 @@ fn CellMonitor.fault_after(self, scan: CellScan) -> State? {
   if any door in 0..@door_count { @is_acknowledged(door, scan) } { none } else { @fault }
 }
 
-// Whether a well-timed scan shows a press, with this door open, in a zone that it guards.
+// Whether a well-timed scan shows a press, while this door counts as open, in a zone that it
+// guards.
 fn CellMonitor.is_acknowledged(self, door: Size, scan: CellScan) -> Bool {
   require @fits(scan), door < @door_count
 
   elapsed = @clock.elapsed(scan.at)
+  (channel_a, channel_b) = @debounced(door, scan)
   @clock.fault(scan.at) is none
-    and scan.doors[door].position() is :open
+    and door_position(channel_a.counted, channel_b.counted) is :open
     and any zone in 0..@zone_count {
       @zones[zone].is_guarded_by[door]
         and @zones[zone].reset.press(scan.resets[zone], elapsed) is :edge
@@ -239,12 +252,24 @@ fn CellMonitor.is_acknowledged(self, door: Size, scan: CellScan) -> Bool {
 
 fn Channels.position(self) -> Door { door_position(@channel_a, @channel_b) }
 
+// A door's two channels, once they've taken this scan.
+fn CellMonitor.debounced(self, door: Size, scan: CellScan) -> (BounceTimer, BounceTimer) {
+  require @fits(scan), door < @door_count
+
+  elapsed = @clock.elapsed(scan.at)
+  (
+    @doors[door].channel_a.after(scan.doors[door].channel_a, elapsed, @debounce_time),
+    @doors[door].channel_b.after(scan.doors[door].channel_b, elapsed, @debounce_time),
+  )
+}
+
 fn CellMonitor.door_after(self, door: Size, scan: CellScan) -> DoorMonitor {
   require @fits(scan), door < @door_count
 
-  DoorMonitor { stage, channels } = @doors[door]
+  DoorMonitor { stage, channels, .. } = @doors[door]
   elapsed = @clock.elapsed(scan.at)
-  position = scan.doors[door].position()
+  (channel_a, channel_b) = @debounced(door, scan)
+  position = door_position(channel_a.counted, channel_b.counted)
   has_discrepancy = if stage is :discrepancy_fault {
     not @is_acknowledged(door, scan)
   } else {
@@ -255,13 +280,15 @@ fn CellMonitor.door_after(self, door: Size, scan: CellScan) -> DoorMonitor {
   so_far = if @fault is none { stage } else { State.awaiting_open }
   DoorMonitor {
     stage: if has_discrepancy { :discrepancy_fault } else { next_door_stage(so_far, position) },
+    channel_a,
+    channel_b,
     channels: channels.after(position, elapsed),
   }
 }
 
 // A door follows an interlock's sequence, up to where that waits for reset.
 fn next_door_stage(stage: State, position: Door) -> State {
-  next = next_stage(stage, position, position is :closed, :up)
+  next = next_stage(stage, position, reads_closed: false, press: :up)
   if next is :awaiting_reset { :door_closed } else { next }
 }
 
@@ -275,15 +302,19 @@ fn CellMonitor.zone_after(
   require @fits(scan), zone < @zone_count
 
   ZoneMonitor { is_guarded_by, stage, reset } = @zones[zone]
-  is_closed = every door in 0..@door_count {
-    not is_guarded_by[door] or doors[door].stage is :door_closed
+  reads_closed = every door in 0..@door_count {
+    not is_guarded_by[door]
+      or (doors[door].stage is :door_closed and scan.doors[door].position() is :closed)
   }
+
+  is_closed = reads_closed
+    or every door in 0..@door_count { not is_guarded_by[door] or doors[door].stage is :door_closed }
 
   elapsed = @clock.elapsed(scan.at)
   press = reset.press(scan.resets[zone], elapsed)
   ZoneMonitor {
     is_guarded_by,
-    stage: next_stage(stage, if is_closed { :closed } else { :open }, is_closed, press),
+    stage: next_stage(stage, if is_closed { :closed } else { :open }, reads_closed, press),
     reset: reset.after(scan.resets[zone], elapsed),
   }
 }

@@ -89,9 +89,12 @@ pub fn BounceTimer.after(
   elapsed: Duration,
   debounce_time: DebounceTime,
 ) -> BounceTimer {
-  changed_for = if @changed_for is some(so_far) { so_far + elapsed } else { 0s }
-  if reading == @counted or changed_for >= debounce_time { return BounceTimer { counted: reading } }
-  BounceTimer { ..self, changed_for }
+  if reading != @counted {
+    changed_for = if @changed_for is some(so_far) { so_far + elapsed } else { 0s }
+    if changed_for < debounce_time { return BounceTimer { ..self, changed_for } }
+  }
+
+  BounceTimer { counted: reading }
 }
 
 pub type SplitTimer {

@@ -2,7 +2,8 @@
 // scans in which the two have to show and log the same.
 
 import guard_door {
-  Button, Cell, CellChange, CellScan, Channels, DoorChange, Layout, State, ZoneChange, ZoneState,
+  Button, Cell, CellChange, CellScan, Channel, Channels, DebounceTime, DoorChange, Layout, State,
+  ZoneChange, ZoneState,
 }
 import random
 
@@ -10,8 +11,28 @@ const same_time_scans = 2
 const longest_pause = 20ms
 const longest_press = 12ms
 
+data ModelChannel {
+  counted: Channel = :closed,
+  // Every reading so far, with its time on the model's clock.
+  readings: List<(Duration, Channel)> = [],
+}
+
+// Looks back for a scan that's at least the debounce time ago, with no other reading since.
+fn ModelChannel.add(edit self, now: Duration, reading: Channel, debounce_time: Duration) {
+  @readings.push((now, reading))
+  for (then, shown) in reverse @readings {
+    if shown != reading { return }
+    if now - then >= debounce_time {
+      @counted = reading
+      return
+    }
+  }
+}
+
 data ModelDoor {
   discrepancy_time: Duration,
+  channel_a: ModelChannel = ModelChannel {},
+  channel_b: ModelChannel = ModelChannel {},
   sequence: State = :awaiting_open,
   has_discrepancy: Bool = false,
   // On the model's clock, which leaves out steps back.
@@ -26,10 +47,13 @@ data ModelZone {
   up_in: Int = -1,
   rose_in: Int = -1,
   overlong_in: Int = -1,
+  // The number of the last scan that read a channel open at one of its doors.
+  read_open_in: Int = -1,
   down_since: Duration? = none,
 }
 
 data Model {
+  debounce_time: Duration,
   doors: List<ModelDoor>,
   zones: List<ModelZone>,
   fault: State? = none,
@@ -67,6 +91,7 @@ fn Model.scan(edit self, scan: CellScan) {
   var pressed_at = Set<Int>()
   for index, reset in scan.resets {
     edit zone = @zones[index]
+    if zone.doors.any(door => scan.doors[door - 1] != closed) { zone.read_open_in = number }
     if reset is :up {
       zone.up_in = number
       zone.down_since = none
@@ -85,8 +110,10 @@ fn Model.scan(edit self, scan: CellScan) {
   var is_cleared = false
   for index, channels in scan.doors {
     edit door = @doors[index]
-    is_split = channels.channel_a != channels.channel_b
-    is_open = not is_split and channels.channel_a is :open
+    door.channel_a.add(now, channels.channel_a, @debounce_time)
+    door.channel_b.add(now, channels.channel_b, @debounce_time)
+    is_split = door.channel_a.counted != door.channel_b.counted
+    is_open = not is_split and door.channel_a.counted is :open
     is_pressed = is_open and pressed_at.has(index + 1)
     is_cleared = is_cleared or is_pressed
     if door.has_discrepancy {
@@ -137,8 +164,9 @@ fn Model.zone_state(self, number: Int) -> ZoneState {
   }
 
   closed_in = zone.doors.map(door => @doors[door - 1].closed_in).max() else panic("no doors")
-  if zone.up_in < closed_in { return ZoneState { state: :reset_held } }
-  has_started = zone.rose_in > closed_in and zone.rose_in > zone.overlong_in
+  stopped_in = max(closed_in, zone.read_open_in)
+  if zone.up_in < stopped_in { return ZoneState { state: :reset_held } }
+  has_started = zone.rose_in > stopped_in and zone.rose_in > zone.overlong_in
   ZoneState { state: if has_started { :permitted } else { :awaiting_reset } }
 }
 
@@ -189,11 +217,19 @@ const positions = [
 ]
 
 // Runs both through a thousand scans, and returns every state that a zone showed.
-fn compare(seed: u64, door_count: Int, zone_count: Int) -> Set<State> {
+fn compare(seed: u64, door_count: Int, zone_count: Int, debounce_time: DebounceTime) -> Set<State> {
   var rng = random.new(seed), shown = Set<State>()
   layout = random_layout(edit rng, door_count, zone_count)
-  var cell = Cell(layout, door_count + zone_count, same_time_scans, longest_pause, longest_press)
+  var cell = Cell(
+    layout,
+    door_count + zone_count,
+    same_time_scans,
+    longest_pause,
+    longest_press,
+    debounce_time,
+  )
   var model = Model {
+    debounce_time,
     doors: layout.discrepancy_times.map(discrepancy_time => ModelDoor { discrepancy_time }),
     zones: layout.zones.map(doors => ModelZone { doors }),
   }
@@ -240,12 +276,28 @@ type DoorCount = Int where 1 <= it <= 16
 type ZoneCount = Int where 1 <= it <= 8
 
 test "a cell agrees with its model" (seed: u64, door_count: DoorCount, zone_count: ZoneCount) {
-  _ = compare(seed, door_count, zone_count)
+  _ = compare(seed, door_count, zone_count, debounce_time: 0s)
+}
+
+// A door in these runs mostly moves within 15 ms, so a longer time would let little through.
+type DebounceMs = Int where 1 <= it <= 12
+
+test "a debounced cell agrees with its model" (
+  seed: u64,
+  doors: DoorCount,
+  zones: ZoneCount,
+  ms: DebounceMs,
+) {
+  _ = compare(seed, doors, zones, debounce_time: ms * 1ms)
 }
 
 test "the model's runs reach every state of a zone, in small cells and the largest" {
   (door_count, zone_count) = each((1, 1), (3, 2), (16, 8))
+  debounce_time = each(0s, 3ms)
   var shown = Set<State>()
-  for seed in 0..5 { shown.add_all(compare(u64(seed), door_count, zone_count)) }
+  for seed in 0..5 {
+    shown.add_all(compare(u64(seed), door_count, zone_count, debounce_time))
+  }
+
   expect shown == Set.of(State.all.filter(state => state is not :door_closed))
 }
