@@ -7,11 +7,12 @@
 part proved_cell
 
 import ./guard_door {
-  Cell, CellScan, Channels, Fault, Interlock, Layout, LogCapacity, Scan, State, Status, ValidLayout,
+  Cell, CellScan, Channel, Channels, Fault, Interlock, Layout, LogCapacity, Scan, State, Status,
+  ValidLayout,
 }
-import ./logic/cell_monitor { CellMonitor }
+import ./logic/cell_monitor { CellMonitor, DoorMonitor }
 import ./logic/monitor { Limits }
-import ./logic/timers { PressTimer, ScanTimer, SplitTimer }
+import ./logic/timers { BounceTimer, PressTimer, ScanTimer, SplitTimer }
 
 // Makes an interlock as an integrator would.
 fn power_up(limits: Limits, capacity: LogCapacity) -> Interlock {
@@ -25,9 +26,45 @@ fn power_up(limits: Limits, capacity: LogCapacity) -> Interlock {
   )
 }
 
-spec fn both_open(scan: Scan) -> Bool { scan.channel_a is :open and scan.channel_b is :open }
-spec fn both_closed(scan: Scan) -> Bool { scan.channel_a is :closed and scan.channel_b is :closed }
-spec fn disagree(scan: Scan) -> Bool { scan.channel_a != scan.channel_b }
+// Which of a door's two channels.
+pub type Wire = a | b
+
+spec fn reading(scan: Scan, wire: Wire) -> Channel {
+  if wire is :a { scan.channel_a } else { scan.channel_b }
+}
+
+spec fn reads_closed(scan: Scan) -> Bool { scan.channel_a is :closed and scan.channel_b is :closed }
+
+// The time that's known to have passed since a channel began to read as it does in scan i.
+spec fn steady_for(scans: [Scan], wire: Wire, i: Int) -> Duration {
+  claim result >= 0s
+
+  if 0 < i < scans.size and reading(scans[i - 1], wire) == reading(scans[i], wire) {
+    steady_for(scans, wire, i - 1) + time_to(scans, i)
+  } else {
+    0s
+  }
+}
+
+// The reading that counts in scan i. Before the first scan, that's closed.
+spec fn counted(scans: [Scan], limits: Limits, wire: Wire, i: Int) -> Channel {
+  if not (0 <= i < scans.size) { return :closed }
+  if steady_for(scans, wire, i) >= limits.debounce_time { return reading(scans[i], wire) }
+  counted(scans, limits, wire, i - 1)
+}
+
+// These three go by the readings that count, as the comments below do unless they say "read".
+spec fn both_open(scans: [Scan], limits: Limits, i: Int) -> Bool {
+  counted(scans, limits, :a, i) is :open and counted(scans, limits, :b, i) is :open
+}
+
+spec fn both_closed(scans: [Scan], limits: Limits, i: Int) -> Bool {
+  counted(scans, limits, :a, i) is :closed and counted(scans, limits, :b, i) is :closed
+}
+
+spec fn disagree(scans: [Scan], limits: Limits, i: Int) -> Bool {
+  counted(scans, limits, :a, i) != counted(scans, limits, :b, i)
+}
 
 spec fn is_reset_edge(scans: [Scan], i: Int) -> Bool {
   0 < i < scans.size and scans[i - 1].reset is :up and scans[i].reset is :down
@@ -95,28 +132,38 @@ spec fn is_latched(answer: Status) -> Bool { answer.fault is some(fault) and fau
 // timed.
 spec fn closed_in_time(scans: [Scan], limits: Limits, opened: Int, closed: Int, end: Int) -> Bool {
   0 <= opened < closed < end <= scans.size
-    and both_open(scans[opened])
-    and (every i in opened + 1..closed { disagree(scans[i]) })
-    and (every i in closed..end { both_closed(scans[i]) })
+    and both_open(scans, limits, opened)
+    and (every i in opened + 1..closed { disagree(scans, limits, i) })
+    and (every i in closed..end { both_closed(scans, limits, i) })
     and scans[closed].at - scans[opened + 1].at <= limits.discrepancy_time
     and every i in opened..end { is_well_timed(scans, limits, i) }
 }
 
-// The door closed in time and has stayed closed, and reset rose in a later scan. No press since has
-// lasted too long.
+// The door closed in time and has stayed closed, and reset rose in a later scan. From then on, both
+// channels have read closed, and no press has lasted too long.
 spec fn is_start(scans: [Scan], limits: Limits, opened: Int, closed: Int, pressed: Int) -> Bool {
   closed_in_time(scans, limits, opened, closed, scans.size)
     and pressed > closed
     and is_reset_edge(scans, pressed)
-    and every i in pressed..scans.size { not is_overlong(scans, limits, i) }
+    and every i in pressed..scans.size {
+      reads_closed(scans[i]) and not is_overlong(scans, limits, i)
+    }
 }
 
 spec fn is_held(scans: [Scan], closed: Int, end: Int) -> Bool {
   0 <= closed and end <= scans.size and every i in closed..end { scans[i].reset is :down }
 }
 
+// Reset has been down ever since scan `since`, in which the door closed or later read as not
+// closed.
+spec fn is_held_since(scans: [Scan], closed: Int, since: Int, end: Int) -> Bool {
+  closed <= since < end
+    and is_held(scans, since, end)
+    and (since == closed or not reads_closed(scans[since]))
+}
+
 // There's never a permit without the whole start sequence, and reset is only reported as held if it
-// has been down for too long, or ever since the door closed.
+// has been down for too long, or ever since the door closed or flickered.
 pub fn permit_needs_start(limits: Limits, capacity: LogCapacity, scans: [Scan]) -> Status {
   claim if result.is_permitted {
     any opened in 0..scans.size {
@@ -130,7 +177,7 @@ pub fn permit_needs_start(limits: Limits, capacity: LogCapacity, scans: [Scan]) 
     any opened in 0..scans.size {
       any closed in 0..scans.size {
         closed_in_time(scans, limits, opened, closed, scans.size)
-          and is_held(scans, closed, scans.size)
+          and any since in 0..scans.size { is_held_since(scans, closed, since, scans.size) }
       }
     }
   }
@@ -140,6 +187,7 @@ pub fn permit_needs_start(limits: Limits, capacity: LogCapacity, scans: [Scan]) 
   spec var last_open = 0
   spec var first_closed = 0
   spec var press = 0
+  spec var held_since = 0
   for n, scan in scans {
     invariant remembers(interlock, limits, scans, n) and answer == status_of(interlock)
     invariant match interlock.memory().stage {
@@ -150,11 +198,11 @@ pub fn permit_needs_start(limits: Limits, capacity: LogCapacity, scans: [Scan]) 
       :awaiting_reset =>
         closed_in_time(scans, limits, last_open, first_closed, n) and scans[n - 1].reset is :up
       :reset_held => closed_in_time(scans, limits, last_open, first_closed, n)
-        and (is_held(scans, first_closed, n) or is_overlong(scans, limits, n - 1))
+        and (is_held_since(scans, first_closed, held_since, n) or is_overlong(scans, limits, n - 1))
       :permitted => closed_in_time(scans, limits, last_open, first_closed, n)
         and first_closed < press < n
         and is_reset_edge(scans, press)
-        and every i in press..n { not is_overlong(scans, limits, i) }
+        and every i in press..n { reads_closed(scans[i]) and not is_overlong(scans, limits, i) }
       :awaiting_open | :discrepancy_fault | :clock_fault | :clock_stopped_fault
         | :scan_pause_fault => true
       :door_closed | :scan_mismatch_fault => false
@@ -162,16 +210,17 @@ pub fn permit_needs_start(limits: Limits, capacity: LogCapacity, scans: [Scan]) 
 
     spec before = interlock.memory().stage
     answer = interlock.scan(scan)
-    spec last_open = if both_open(scan) { n } else { last_open }
+    spec last_open = if both_open(scans, limits, n) { n } else { last_open }
     spec first_closed = if before is :door_open | :closing { n } else { first_closed }
     spec press = if before is :permitted { press } else { n }
+    spec held_since = if before is :reset_held { held_since } else { n }
   }
 
   answer
 }
 
 // Once both channels are open with no fault latched, closing them in time gives a permit if reset
-// is then pressed, and a fault if it has been down all along.
+// is then pressed, and a fault if it has been down all along, or ever since a flicker.
 pub fn start_gives_permit(
   limits: Limits,
   capacity: LogCapacity,
@@ -179,6 +228,7 @@ pub fn start_gives_permit(
   opened: Int,
   closed: Int,
   pressed: Int,
+  since: Int,
 ) -> List<Status> {
   spec is_ready = closed_in_time(scans, limits, opened, closed, scans.size)
 
@@ -187,7 +237,9 @@ pub fn start_gives_permit(
     result[scans.size - 1].is_permitted
   }
 
-  claim if is_ready and is_held(scans, closed, scans.size) and not is_latched(result[opened]) {
+  claim if is_ready
+      and is_held_since(scans, closed, since, scans.size)
+      and not is_latched(result[opened]) {
     result[scans.size - 1].fault == :reset_held
   }
 
@@ -201,7 +253,7 @@ pub fn start_gives_permit(
           and is_closing(interlock.memory().channels, scans, limits, opened, n)
       } else if pressed < n and is_start(scans, limits, opened, closed, pressed) {
         interlock.memory().stage is :permitted
-      } else if is_held(scans, closed, n) {
+      } else if is_held_since(scans, closed, since, n) {
         interlock.memory().stage is :reset_held
       } else {
         interlock.memory().stage is :permitted
@@ -217,16 +269,16 @@ pub fn start_gives_permit(
 }
 
 // The time that's known to have passed in a disagreement that has lasted up to scan i.
-spec fn disagreement_length(scans: [Scan], i: Int) -> Duration {
-  if 0 < i < scans.size and disagree(scans[i - 1]) {
-    disagreement_length(scans, i - 1) + time_to(scans, i)
+spec fn disagreement_length(scans: [Scan], limits: Limits, i: Int) -> Duration {
+  if 0 < i < scans.size and disagree(scans, limits, i - 1) {
+    disagreement_length(scans, limits, i - 1) + time_to(scans, i)
   } else {
     0s
   }
 }
 
 spec fn clears_fault(scans: [Scan], limits: Limits, i: Int) -> Bool {
-  is_reset_edge(scans, i) and both_open(scans[i]) and is_well_timed(scans, limits, i)
+  is_reset_edge(scans, i) and both_open(scans, limits, i) and is_well_timed(scans, limits, i)
 }
 
 spec fn reports(answers: [Status], i: Int, fault: Fault) -> Bool {
@@ -238,7 +290,7 @@ spec fn discrepancy_is_right(scans: [Scan], limits: Limits, answers: [Status], i
     == if reports(answers, i - 1, :discrepancy) {
       not clears_fault(scans, limits, i)
     } else {
-      disagreement_length(scans, i) > limits.discrepancy_time
+      disagreement_length(scans, limits, i) > limits.discrepancy_time
     }
 }
 
@@ -266,7 +318,7 @@ pub fn faults_latch(limits: Limits, capacity: LogCapacity, scans: [Scan]) -> Lis
     invariant remembers(interlock, limits, scans, n) and answers.size == n
     invariant if n > 0 { answers[n - 1] == status_of(interlock) }
     invariant if interlock.memory().channels.split_for is some(length) {
-      length == disagreement_length(scans, n - 1)
+      length == disagreement_length(scans, limits, n - 1)
         and (interlock.state() is :discrepancy_fault or length <= limits.discrepancy_time)
     }
 
@@ -285,8 +337,8 @@ pub fn faults_latch(limits: Limits, capacity: LogCapacity, scans: [Scan]) -> Lis
 const most_time = 30s
 const most_scans = 1000
 
-spec fn is_stuck(scans: [Scan], stuck: Int, end: Int) -> Bool {
-  0 <= stuck < end <= scans.size and every i in stuck..end { disagree(scans[i]) }
+spec fn is_stuck(scans: [Scan], limits: Limits, stuck: Int, end: Int) -> Bool {
+  0 <= stuck < end <= scans.size and every i in stuck..end { disagree(scans, limits, i) }
 }
 
 // A clock that goes back can't hide a stuck switch. If the channels have disagreed ever since scan
@@ -297,7 +349,7 @@ pub fn stuck_switch_is_reported(
   scans: [Scan],
   stuck: Int,
 ) -> Status {
-  claim if is_stuck(scans, stuck, scans.size)
+  claim if is_stuck(scans, limits, stuck, scans.size)
       and scans[scans.size - 1].at - scans[stuck].at > min(limits.discrepancy_time, most_time) {
     result.fault == :discrepancy
   }
@@ -309,7 +361,7 @@ pub fn stuck_switch_is_reported(
     invariant if interlock.memory().channels.split_for is some(length) {
       length >= 0s
         and (interlock.state() is :discrepancy_fault or length <= limits.discrepancy_time)
-        and if is_stuck(scans, stuck, n) { length >= scans[n - 1].at - scans[stuck].at }
+        and if is_stuck(scans, limits, stuck, n) { length >= scans[n - 1].at - scans[stuck].at }
     }
 
     answer = interlock.scan(scan)
@@ -392,8 +444,10 @@ spec fn went_unwatched(scans: [Scan], most: Duration, first: Int, last: Int) -> 
   0 <= first and last == first + 1 and last < scans.size and scans[last].at > scans[first].at + most
 }
 
-spec fn is_unacknowledged(scans: [Scan], since: Int, end: Int) -> Bool {
-  every i in since + 1..end { not (is_reset_edge(scans, i) and both_open(scans[i])) }
+spec fn is_unacknowledged(scans: [Scan], limits: Limits, since: Int, end: Int) -> Bool {
+  every i in since + 1..end {
+    not (is_reset_edge(scans, i) and both_open(scans, limits, i))
+  }
 }
 
 // If the interlock can't tell what the door did between scans `first` and `last`, the machine stays
@@ -408,7 +462,7 @@ pub fn lost_time_stops_motion(
   spec is_lost = stood_still(scans, min(limits.same_time_scans, most_scans), first, last)
     or went_unwatched(scans, min(limits.longest_pause, most_time), first, last)
 
-  claim if is_lost and is_unacknowledged(scans, last, scans.size) {
+  claim if is_lost and is_unacknowledged(scans, limits, last, scans.size) {
     result.fault is not none and not result.is_permitted
   }
 
@@ -420,7 +474,9 @@ pub fn lost_time_stops_motion(
       same_time_run(scans, n - 1) >= n - first
     }
 
-    invariant if is_lost and n > last and is_unacknowledged(scans, last, n) { is_latched(answer) }
+    invariant if is_lost and n > last and is_unacknowledged(scans, limits, last, n) {
+      is_latched(answer)
+    }
 
     answer = interlock.scan(scan)
   }
@@ -433,14 +489,14 @@ spec fn describes(state: State, scans: [Scan], limits: Limits, i: Int, answer: S
   scan = scans.get(i) else return false
   is_stopped = not answer.is_permitted and answer.fault is none
   match state {
-    :awaiting_open => is_stopped and not both_open(scan)
-    :door_open => is_stopped and both_open(scan)
-    :closing => is_stopped and disagree(scan)
-    :awaiting_reset => is_stopped and both_closed(scan) and scan.reset is :up
-    :permitted => answer.is_permitted and both_closed(scan)
+    :awaiting_open => is_stopped and not both_open(scans, limits, i)
+    :door_open => is_stopped and both_open(scans, limits, i)
+    :closing => is_stopped and disagree(scans, limits, i)
+    :awaiting_reset => is_stopped and both_closed(scans, limits, i) and scan.reset is :up
+    :permitted => answer.is_permitted and both_closed(scans, limits, i) and reads_closed(scan)
     :reset_held => answer.fault == :reset_held
       and scan.reset is :down
-      and (both_closed(scan) or is_overlong(scans, limits, i))
+      and (both_closed(scans, limits, i) or is_overlong(scans, limits, i))
     :discrepancy_fault => answer.fault == :discrepancy
     :clock_fault => answer.fault == :clock_went_back
     :clock_stopped_fault => answer.fault == :clock_stopped
@@ -456,10 +512,16 @@ spec fn waits_as_it_says(step: Step, scans: [Scan], limits: Limits, i: Int) -> B
   after = step.after
   match step.before {
     :awaiting_open => is_overlong(scans, limits, i)
-      or after == if both_open(scan) { State.door_open } else { State.awaiting_open }
-    :door_open | :closing => if both_closed(scan) { after is :awaiting_reset | :reset_held }
-    :awaiting_reset => if both_closed(scan) and scan.reset is :down { after is :permitted }
-    :reset_held => if both_closed(scan)
+      or after == if both_open(scans, limits, i) { State.door_open } else { State.awaiting_open }
+    :door_open | :closing => if both_closed(scans, limits, i) {
+      after is :awaiting_reset | :reset_held
+    }
+    :awaiting_reset => if both_closed(scans, limits, i)
+        and reads_closed(scan)
+        and scan.reset is :down {
+      after is :permitted
+    }
+    :reset_held => if both_closed(scans, limits, i)
         and scan.reset is :up
         and not is_overlong(scans, limits, i - 1) {
       after is :awaiting_reset
@@ -503,6 +565,9 @@ pub fn states_are_true(limits: Limits, capacity: LogCapacity, scans: [Scan]) -> 
 spec fn remembers(interlock: Interlock, limits: Limits, scans: [Scan], n: Int) -> Bool {
   memory = interlock.memory()
   remembers_time(memory.clock, limits, scans, n)
+    and memory.debounce_time == limits.debounce_time
+    and remembers_bounce(memory.channel_a, limits, scans, :a, n)
+    and remembers_bounce(memory.channel_b, limits, scans, :b, n)
     and remembers_channels(memory.channels, limits, scans, n)
     and remembers_reset(memory.reset, limits, scans, n)
     and if n == 0 { memory.stage is :awaiting_open }
@@ -520,10 +585,26 @@ spec fn remembers_time(clock: ScanTimer, limits: Limits, scans: [Scan], n: Int) 
     }
 }
 
+spec fn remembers_bounce(
+  timer: BounceTimer,
+  limits: Limits,
+  scans: [Scan],
+  wire: Wire,
+  n: Int,
+) -> Bool {
+  0 <= n <= scans.size
+    and timer.counted == counted(scans, limits, wire, n - 1)
+    and if n > 0 and reading(scans[n - 1], wire) != timer.counted {
+      timer.changed_for == steady_for(scans, wire, n - 1)
+    } else {
+      timer.changed_for is none
+    }
+}
+
 spec fn remembers_channels(channels: SplitTimer, limits: Limits, scans: [Scan], n: Int) -> Bool {
   0 <= n <= scans.size
     and channels.discrepancy_time == limits.discrepancy_time
-    and (channels.split_for is not none) == (n > 0 and disagree(scans[n - 1]))
+    and (channels.split_for is not none) == (n > 0 and disagree(scans, limits, n - 1))
 }
 
 spec fn remembers_reset(reset: PressTimer, limits: Limits, scans: [Scan], n: Int) -> Bool {
@@ -542,8 +623,8 @@ spec fn is_closing(
   n: Int,
 ) -> Bool {
   0 <= opened < n <= scans.size
-    and both_open(scans[opened])
-    and (every i in opened + 1..n { disagree(scans[i]) })
+    and both_open(scans, limits, opened)
+    and (every i in opened + 1..n { disagree(scans, limits, i) })
     and (every i in opened..n { is_well_timed(scans, limits, i) })
     and if opened + 1 < n { channels.split_for == scans[n - 1].at - scans[opened + 1].at }
 }
@@ -553,6 +634,9 @@ spec fn are_twins(interlock: Interlock, twin: Interlock) -> Bool {
   one = interlock.memory()
   other = twin.memory()
   one.clock == other.clock
+    and one.debounce_time == other.debounce_time
+    and one.channel_a == other.channel_a
+    and one.channel_b == other.channel_b
     and one.channels == other.channels
     and one.reset.longest_press == other.reset.longest_press
     and one.reset.previous is :down

@@ -18,6 +18,8 @@ pub data Run {
   zone: Int,
   limits: Limits,
   scans: [Scan],
+  // The same for each door in turn, since any of them may clear the cell's fault.
+  door_scans: [List<Scan>],
 }
 
 spec fn fits(layout: Layout, scan: CellScan) -> Bool {
@@ -45,6 +47,11 @@ spec fn Run.is_consistent(self) -> Bool {
   guards(@layout, @door, @zone)
     and @limits.discrepancy_time == @layout.discrepancy_times[@door - 1]
     and @scans.size == @turns.size
+    and @door_scans.size == @layout.discrepancy_times.size
+    and (every door, scans in @door_scans {
+      scans.size == @turns.size
+        and every i, turn in @turns { is_part_of(scans[i], turn.scan, door + 1, @zone) }
+    })
     and every i, turn in @turns {
       fits(@layout, turn.scan)
         and (every misfit in turn.misfits { not fits(@layout, misfit) })
@@ -60,7 +67,8 @@ spec fn Run.all_fit(self, since: Int, end: Int) -> Bool {
 // Makes a cell as an integrator would.
 fn Run.power_up(self) -> Cell {
   proved require @is_consistent()
-  claim cell_remembers(result.memory(), self, 0)
+  claim cell_remembers(result.memory(), self, 0) and all_doors_remember(result.memory(), self, 0)
+  claim result.memory().fault is none
 
   Cell(
     layout: @layout,
@@ -128,12 +136,12 @@ pub fn zone_permit_needs_start(run: Run) -> Bool {
         and cell.memory().zones[run.zone - 1].stage is :permitted {
       first_closed < press < n
         and is_reset_edge(scans, press)
-        and every i in press..n { not is_overlong(scans, limits, i) }
+        and every i in press..n { reads_closed(scans[i]) and not is_overlong(scans, limits, i) }
     }
 
     spec before = cell.memory()
     run.play(edit cell, n)
-    spec last_open = if both_open(scans[n]) { n } else { last_open }
+    spec last_open = if both_open(scans, limits, n) { n } else { last_open }
     spec first_closed = if before.doors[run.door - 1].stage is :door_closed {
       first_closed
     } else {
@@ -179,8 +187,8 @@ pub fn closing_in_time_closes(run: Run, opened: Int, closed: Int) -> List<State?
   states
 }
 
-// A zone has a permit if its doors have all been `door_closed` since before its button rose, and no
-// press has been overlong since.
+// A zone has a permit if its doors have all been `door_closed` since before its button rose, and
+// have read closed from that rise on, and no press has been overlong since.
 pub fn zone_start_gives_permit(run: Run, pressed: Int) -> ZoneStart {
   proved require run.is_consistent()
 
@@ -199,12 +207,27 @@ pub fn zone_start_gives_permit(run: Run, pressed: Int) -> ZoneStart {
     }
 
     run.play(edit cell, n)
-    is_closed = run.layout.zones[run.zone - 1].all(door => cell.door_state(door) == :door_closed)
+    doors = run.layout.zones[run.zone - 1]
+    is_closed = doors.all(door => cell.door_state(door) == :door_closed)
+    doors_read_closed = doors.all(door => run.turns[n].scan.doors.get(door - 1) == shut)
+    prove if doors_read_closed { cell.memory().shows_closed(run.turns[n].scan, run.zone - 1) }
+    prove if is_closed {
+      every door in 0..cell.memory().door_count {
+        if cell.memory().guards(door, run.zone - 1) {
+          cell.memory().doors[door].stage is :door_closed
+        }
+      }
+    }
+
+    prove if is_closed { cell.memory().zones[run.zone - 1].stage is not :door_open }
     if n + 1 >= pressed and not is_closed { stayed_closed = false }
+    if n >= pressed and not doors_read_closed { stayed_closed = false }
   }
 
   ZoneStart { stayed_closed, has_permit: cell.permit(run.zone) is not none }
 }
+
+const shut = Channels { channel_a: :closed, channel_b: :closed }
 
 pub data ZoneStart { stayed_closed: Bool, has_permit: Bool }
 
@@ -244,14 +267,14 @@ fn zone_status(cell: Cell, zone: Int) -> Status {
   Status { is_permitted: cell.permit(zone) is not none, fault: cell.zone_state(zone)?.state.fault }
 }
 
-// Turn i is well timed, and shows this door open while the button of a zone that it guards rises.
+// Turn i is well timed, and this door counts as open while the button of a zone that it guards
+// rises.
 spec fn Run.is_pressed_at(self, door: Int, i: Int) -> Bool {
   previous = @turns.get(i - 1)?.scan else return false
   scan = @turns.get(i)?.scan else return false
-  channels = scan.doors.get(door - 1) else return false
+  scans = @door_scans.get(door - 1) else return false
   is_well_timed(@scans, @limits, i)
-    and channels.channel_a is :open
-    and channels.channel_b is :open
+    and both_open(scans, @limits, i)
     and any zone in 0..@layout.zones.size {
       guards(@layout, door, zone + 1)
         and previous.resets.get(zone) == :up
@@ -263,7 +286,7 @@ spec fn Run.is_pressed_at(self, door: Int, i: Int) -> Bool {
 spec fn Run.has_discrepancy(self, n: Int) -> Bool {
   if n <= 0 { return false }
   if @has_discrepancy(n - 1) { return not @is_pressed_at(@door, n - 1) }
-  disagreement_length(@scans, n - 1) > @limits.discrepancy_time
+  disagreement_length(@scans, @limits, n - 1) > @limits.discrepancy_time
 }
 
 // The fault that the cell should have after n turns. The first stays until it's cleared.
@@ -295,13 +318,16 @@ pub fn cell_faults_latch(run: Run) -> Faults {
   for n in 0..run.turns.size {
     invariant cell_remembers(cell.memory(), run, n)
     invariant if cell.memory().doors[run.door - 1].channels.split_for is some(length) {
-      length == disagreement_length(run.scans, n - 1)
+      length == disagreement_length(run.scans, run.limits, n - 1)
     }
 
     invariant (cell.memory().doors[run.door - 1].stage is :discrepancy_fault)
       == run.has_discrepancy(n)
     invariant cell.memory().fault?.fault == run.cell_fault(n)
+    invariant all_doors_remember(cell.memory(), run, n)
 
+    spec before = after_misfits(cell.memory(), run.turns[n].misfits.size)
+    proof turn_reaches_every_door(before, run, n)
     run.play(edit cell, n)
   }
 
@@ -366,11 +392,49 @@ spec fn cell_remembers(memory: CellMonitor, run: Run, n: Int) -> Bool {
       if n == 0 { previous is :down } else { run.turns[n - 1].scan.resets.get(zone) == previous }
     })
     and remembers_time(memory.clock, run.limits, run.scans, n)
+    and memory.debounce_time == run.limits.debounce_time
+    and door_remembers(memory.doors[run.door - 1], run.limits, run.scans, n)
     and remembers_channels(memory.doors[run.door - 1].channels, run.limits, run.scans, n)
     and remembers_reset(memory.zones[run.zone - 1].reset, run.limits, run.scans, n)
-    and if n == 0 {
-      memory.fault is none and memory.doors[run.door - 1].stage is :awaiting_open
-    }
+    and if n == 0 { memory.doors[run.door - 1].stage is :awaiting_open }
+}
+
+spec fn door_remembers(door: DoorMonitor, limits: Limits, scans: [Scan], n: Int) -> Bool {
+  remembers_bounce(door.channel_a, limits, scans, :a, n)
+    and remembers_bounce(door.channel_b, limits, scans, :b, n)
+}
+
+spec fn all_doors_remember(memory: CellMonitor, run: Run, n: Int) -> Bool {
+  run.door_scans.size == memory.door_count and every door, scans in run.door_scans {
+    door_remembers(memory.doors[door], run.limits, scans, n)
+  }
+}
+
+// Turn n's scan debounces every door, and clears the cell's fault just if it's a press at one.
+proof fn turn_reaches_every_door(memory: CellMonitor, run: Run, n: Int) {
+  require run.is_consistent() and 0 <= n < run.turns.size
+  require cell_remembers(memory, run, n)
+  require all_doors_remember(memory, run, n)
+
+  spec scan = run.turns[n].scan
+
+  claim all_doors_remember(memory.after(scan), run, n + 1)
+  claim every door in 0..memory.door_count {
+    memory.is_acknowledged(door, scan) == run.is_pressed_at(door + 1, n)
+  }
+
+  claim if memory.fault is not none {
+    (memory.after(scan).fault is none)
+      == any door in 0..run.layout.discrepancy_times.size { run.is_pressed_at(door + 1, n) }
+  }
+
+  prove every door in 0..memory.door_count {
+    door_remembers(memory.after(scan).doors[door], run.limits, run.door_scans[door], n + 1)
+  }
+
+  prove every door in 0..memory.door_count {
+    memory.is_acknowledged(door, scan) == run.is_pressed_at(door + 1, n)
+  }
 }
 
 // A cell of one door in one zone stands where the interlock does.
@@ -383,6 +447,9 @@ spec fn mirrors(memory: CellMonitor, interlock: Interlock) -> Bool {
     and memory.zone_count == 1
     and zone.is_guarded_by[0]
     and memory.clock == single.clock
+    and memory.debounce_time == single.debounce_time
+    and door.channel_a == single.channel_a
+    and door.channel_b == single.channel_b
     and door.channels == single.channels
     and zone.reset == single.reset
     and single.stage

@@ -237,7 +237,7 @@ fn CellMonitor.fault_after(self, scan: CellScan) -> State? {
 
 // Whether a well-timed scan shows a press, while this door counts as open, in a zone that it
 // guards.
-fn CellMonitor.is_acknowledged(self, door: Size, scan: CellScan) -> Bool {
+pub fn CellMonitor.is_acknowledged(self, door: Size, scan: CellScan) -> Bool {
   require @fits(scan), door < @door_count
 
   elapsed = @clock.elapsed(scan.at)
