@@ -162,6 +162,47 @@ spec fn is_held_since(scans: [Scan], closed: Int, since: Int, end: Int) -> Bool 
     and (since == closed or not reads_closed(scans[since]))
 }
 
+// The time that's known to have passed from scan `first` to scan `last`.
+spec fn time_between(scans: [Scan], first: Int, last: Int) -> Duration {
+  if 0 <= first < last { time_between(scans, first, last - 1) + time_to(scans, last) } else { 0s }
+}
+
+// A channel read this way in every scan of a stretch that ends with scan `last`, and that took at
+// least the debounce time. So it was no flicker.
+spec fn has_lasted(scans: [Scan], limits: Limits, wire: Wire, shown: Channel, last: Int) -> Bool {
+  last < scans.size and any first in 0..last + 1 {
+    (every i in first..last + 1 { reading(scans[i], wire) == shown })
+      and time_between(scans, first, last) >= limits.debounce_time
+  }
+}
+
+// A channel read open and later closed, and neither was a flicker. This doesn't use `counted`.
+spec fn really_cycled(scans: [Scan], limits: Limits, wire: Wire) -> Bool {
+  any opened in 0..scans.size {
+    any closed in opened + 1..scans.size {
+      has_lasted(scans, limits, wire, :open, opened)
+        and has_lasted(scans, limits, wire, :closed, closed)
+    }
+  }
+}
+
+// What counts never changes for a flicker, so no flicker is a step in any law here.
+pub proof fn flicker_never_counts(scans: [Scan], limits: Limits, wire: Wire, i: Int) {
+  require 0 <= i < scans.size
+
+  spec now = counted(scans, limits, wire, i)
+
+  claim if now != counted(scans, limits, wire, i - 1) { has_lasted(scans, limits, wire, now, i) }
+
+  steady_since_change(scans, wire, i)
+}
+
+// With no debounce time, every law here is about the channels just as they're read.
+pub proof fn no_debounce_counts_at_once(scans: [Scan], limits: Limits, wire: Wire, i: Int) {
+  require limits.debounce_time == 0s and 0 <= i < scans.size
+  claim counted(scans, limits, wire, i) == reading(scans[i], wire)
+}
+
 // There's never a permit without the whole start sequence, and reset is only reported as held if it
 // has been down for too long, or ever since the door closed or flickered.
 pub fn permit_needs_start(limits: Limits, capacity: LogCapacity, scans: [Scan]) -> Status {
@@ -171,6 +212,10 @@ pub fn permit_needs_start(limits: Limits, capacity: LogCapacity, scans: [Scan]) 
         any pressed in 0..scans.size { is_start(scans, limits, opened, closed, pressed) }
       }
     }
+  }
+
+  claim if result.is_permitted {
+    really_cycled(scans, limits, :a) and really_cycled(scans, limits, :b)
   }
 
   claim if result.fault == :reset_held and not is_overlong(scans, limits, scans.size - 1) {
@@ -216,6 +261,8 @@ pub fn permit_needs_start(limits: Limits, capacity: LogCapacity, scans: [Scan]) 
     spec held_since = if before is :reset_held { held_since } else { n }
   }
 
+  proof closing_is_no_flicker(scans, limits, :a, last_open, first_closed)
+  proof closing_is_no_flicker(scans, limits, :b, last_open, first_closed)
   answer
 }
 
@@ -336,6 +383,7 @@ pub fn faults_latch(limits: Limits, capacity: LogCapacity, scans: [Scan]) -> Lis
 // No setting can turn a check off: whatever was typed, the laws about harm hold beyond these.
 const most_time = 30s
 const most_scans = 1000
+const most_debounce_time = 50ms
 
 spec fn is_stuck(scans: [Scan], limits: Limits, stuck: Int, end: Int) -> Bool {
   0 <= stuck < end <= scans.size and every i in stuck..end { disagree(scans, limits, i) }
@@ -368,6 +416,43 @@ pub fn stuck_switch_is_reported(
   }
 
   answer
+}
+
+// Nor can debouncing hide one. If the channels have read apart and unchanged ever since scan
+// `stuck`, they're timed from any scan `settled` that's at least the debounce time after it.
+pub fn debounce_hides_no_stuck_switch(
+  limits: Limits,
+  capacity: LogCapacity,
+  scans: [Scan],
+  stuck: Int,
+  settled: Int,
+) -> Status {
+  spec has_settled = 0 <= stuck <= settled < scans.size
+    and scans[stuck].channel_a != scans[stuck].channel_b
+    and is_unchanged(scans, :a, stuck, scans.size)
+    and is_unchanged(scans, :b, stuck, scans.size)
+    and scans[settled].at - scans[stuck].at >= min(limits.debounce_time, most_debounce_time)
+
+  claim if has_settled
+      and scans[scans.size - 1].at - scans[settled].at > min(limits.discrepancy_time, most_time) {
+    result.fault == :discrepancy
+  }
+
+  prove if has_settled {
+    every i in settled..scans.size { disagree(scans, limits, i) }
+  } by {
+    prove every i in settled..scans.size { disagree(scans, limits, i) } by {
+      steady_while_unchanged(scans, :a, stuck, settled, i)
+      steady_while_unchanged(scans, :b, stuck, settled, i)
+    }
+  }
+
+  stuck_switch_is_reported(limits, capacity, scans, settled)
+}
+
+spec fn is_unchanged(scans: [Scan], wire: Wire, first: Int, end: Int) -> Bool {
+  0 <= first < end <= scans.size
+    and every i in first..end { reading(scans[i], wire) == reading(scans[first], wire) }
 }
 
 // A button that has been down for longer than the longest press leaves a fault and no permit,
@@ -559,7 +644,61 @@ pub fn states_are_true(limits: Limits, capacity: LogCapacity, scans: [Scan]) -> 
   Step { before, answer, after: interlock.state() }
 }
 
-// The rest is for the invariants, and no claim uses it.
+// The rest is for the invariants and the steps, and no law's claim uses it.
+
+proof fn steady_since_change(scans: [Scan], wire: Wire, last: Int) {
+  require 0 <= last < scans.size
+  claim any first in 0..last + 1 {
+    (every i in first..last + 1 { reading(scans[i], wire) == reading(scans[last], wire) })
+      and time_between(scans, first, last) == steady_for(scans, wire, last)
+  }
+
+  prove time_between(scans, last, last) == 0s
+
+  if last > 0 { steady_since_change(scans, wire, last - 1) }
+}
+
+proof fn steady_while_unchanged(scans: [Scan], wire: Wire, first: Int, middle: Int, last: Int) {
+  require first <= middle <= last and is_unchanged(scans, wire, first, last + 1)
+  claim steady_for(scans, wire, last) >= scans[middle].at - scans[first].at
+
+  if last > first {
+    steady_while_unchanged(scans, wire, first, min(middle, last - 1), last - 1)
+  }
+}
+
+// If what counts differs between two scans, the later reading has lasted somewhere between them.
+proof fn change_has_lasted(scans: [Scan], limits: Limits, wire: Wire, from: Int, to: Int) {
+  require -1 <= from <= to < scans.size
+
+  spec now = counted(scans, limits, wire, to)
+
+  claim if now != counted(scans, limits, wire, from) {
+    any last in from + 1..to + 1 { has_lasted(scans, limits, wire, now, last) }
+  }
+
+  if from < to {
+    flicker_never_counts(scans, limits, wire, to)
+    change_has_lasted(scans, limits, wire, from, to - 1)
+  }
+}
+
+proof fn closing_is_no_flicker(
+  scans: [Scan],
+  limits: Limits,
+  wire: Wire,
+  opened: Int,
+  closed: Int,
+) {
+  claim if closed_in_time(scans, limits, opened, closed, scans.size) {
+    really_cycled(scans, limits, wire)
+  }
+
+  if closed_in_time(scans, limits, opened, closed, scans.size) {
+    change_has_lasted(scans, limits, wire, -1, opened)
+    change_has_lasted(scans, limits, wire, opened, closed)
+  }
+}
 
 // What an interlock knows after the first n scans, in any state.
 spec fn remembers(interlock: Interlock, limits: Limits, scans: [Scan], n: Int) -> Bool {

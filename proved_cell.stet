@@ -113,6 +113,10 @@ pub fn zone_permit_needs_start(run: Run) -> Bool {
     }
   }
 
+  claim if result {
+    really_cycled(scans, limits, :a) and really_cycled(scans, limits, :b)
+  }
+
   var cell = run.power_up()
   spec var last_open = 0
   spec var first_closed = 0
@@ -151,6 +155,8 @@ pub fn zone_permit_needs_start(run: Run) -> Bool {
     spec press = if before.zones[run.zone - 1].stage is :permitted { press } else { n }
   }
 
+  proof closing_is_no_flicker(scans, limits, :a, last_open, first_closed)
+  proof closing_is_no_flicker(scans, limits, :b, last_open, first_closed)
   cell.permit(run.zone) is not none
 }
 
