@@ -576,3 +576,17 @@ test "a reading is timed from the first scan that shows it, however late that co
   expect interlock.state() == :awaiting_open
   expect interlock.feed(505, "") == stopped and interlock.state() == :door_open
 }
+
+// Each bit says whether one channel reads closed in one of the five scans from 20 ms on.
+test "however the channels bounce for 5 ms as the door closes, a press then starts the machine" {
+  for pattern in 0..1024 {
+    var interlock = debounced()
+    _ = interlock.play([(0, "")], 19)
+    for ms in 0..5 {
+      _ = interlock.feed(20 + ms, ["", "A", "B", "AB"][(pattern >> (2 * ms)) & 3])
+    }
+
+    for ms in 25..=30 { expect interlock.feed(ms, "AB") == stopped }
+    expect interlock.feed(31, "ABR") == running
+  }
+}

@@ -79,6 +79,28 @@ panics 0 1 1001 1 1
 panics 0 1 1 30000001 1
 panics 0 1 1 1 30000001
 
+# So does a bad debounce time, for an interlock or for a cell.
+cat > src/main.stet <<END
+import acme/guard_door { Cell, Interlock, Layout }
+
+fn main() {
+  [kind, micros] = Env.args() else return
+  time = (micros.to_int() else return) * 1us
+  if kind == "cell" {
+    cell = Cell(Layout { discrepancy_times: [100ms], zones: [[1]] }, debounce_time: time)
+    Console.print(cell.door_state(1)?.name else "no door")
+  } else {
+    Console.print(Interlock(100ms, debounce_time: time).state().name)
+  }
+}
+END
+build
+
+for kind in interlock cell; do
+  for micros in 0 50000; do accepts $kind $micros; done
+  for micros in -1000 -1 50001 51000; do panics $kind $micros; done
+done
+
 # A bad layout panics too. In a good one, where every door guards every zone, this starts all the
 # zones in every fourth of a million scans, and they keep their permits for one more.
 cat > src/main.stet <<END
@@ -120,3 +142,36 @@ panics 17 1 100
 panics 1 0 100
 panics 1 9 100
 panics 1 1 30001
+
+# The largest cell with the longest debounce time. In every 200 of a million scans, the doors read
+# open for 60 and count as closed from 110, and the zones run from the press at 120 until the last
+# door flickers at 150.
+cat > src/main.stet <<END
+import acme/guard_door { Button, Cell, CellScan, Channels, Layout }
+
+fn main() {
+  layout = Layout {
+    discrepancy_times: List.filled(16, 30s),
+    zones: List.filled(8, List.filled_by(16, index => index + 1)),
+  }
+
+  var cell = Cell(layout, debounce_time: 50ms), permits = 0
+  for n in 0..1_000_000 {
+    doors = List.filled_by(16, index => Channels {
+      channel_a: if n % 200 < 60 { :open } else { :closed },
+      channel_b: if n % 200 < 60 or (n % 200 == 150 and index == 15) { :open } else { :closed },
+    })
+
+    resets = List.filled(8, if n % 200 == 120 { Button.down } else { Button.up })
+    cell.scan(CellScan { at: n * 1ms, doors, resets })
+    for zone in 1..=8 {
+      if cell.permit(zone) is not none { permits += 1 }
+    }
+  }
+
+  Console.print("{permits}")
+}
+END
+build
+
+[ "$(tmp/main)" = 1200000 ] || { echo "The largest debounced cell gave the wrong permits"; exit 1; }
