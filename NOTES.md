@@ -27,7 +27,7 @@ Rules 1 to 12 hold for an interlock, and for each zone of a cell, with all its d
 ## Other rules
 - "Both have opened" means that both counted as open in one scan. An interlock that starts with the door open has seen that once the debounce time has passed. One that starts with it closed needs it opened first.
 - Once the door has closed, a channel that counts as open even for one scan means that the whole door has to be opened again. That alone isn't a fault.
-- While a channel reads open but still counts as closed, a closed door's state is `awaiting_reset`, or `reset_held` if the button is down. So a press in that scan starts nothing, then or later, and a running machine whose door opens passes through one of those states on its way to `door_open`.
+- A press in a scan that reads a channel open starts nothing, then or later, even if the channel still counts as closed. With a debounce time, a running machine whose door opens passes through `awaiting_reset`, or `reset_held` if the button is down, and the log shows that.
 - A disagreement is timed from the first scan in which it counts to the first in which it doesn't, whether the door is opening or closing. So channels that agree again too late are a fault, even if no scan fell in between. Exactly the discrepancy time is still in time.
 - A step back in time counts as no time, and a disagreement's timer runs on from there. So one wrong time in the middle of a disagreement can give a discrepancy after the clock fault.
 - Channels that trade places without agreeing are one disagreement, and the timer runs on.
@@ -46,7 +46,7 @@ Rules 1 to 12 hold for an interlock, and for each zone of a cell, with all its d
 
 A cell follows those too, except as README.md or these lines say:
 - A zone may list its doors in any order. The door that it names is still the lowest-numbered.
-- A flicker at a closed door stops every zone that it guards. The door stays `door_closed`, so those zones name no door, and the log has only their entries.
+- A flicker at a closed door stops every zone that it guards. The door's state doesn't change, so those zones don't name it, and the log has only their entries.
 - A door that a zone shares stops that zone too, but a button starts, and fault 2 stops, only its own zone. A stuck button doesn't keep another zone's from clearing a fault.
 - A discrepancy hides the cell's fault only at its own door and that door's zones, and doesn't replace it. Disagreements and presses are still timed behind the cell's fault.
 - A door that's only half closed at the press that clears the cell's fault has to be opened again, like one that's closed.

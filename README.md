@@ -47,17 +47,31 @@ demo/main.stet also goes through a stuck switch and a taped-down button. Build a
 | `same_time_scans` | `SameTimeScans` | 1 to 1,000 | 20 | How many scans in a row may have the same time. |
 | `longest_pause` | `LongestPause` | Above 0, up to 30 s | 1 s | How long after the one before a scan may come. |
 | `longest_press` | `LongestPress` | Above 0, up to 30 s | 5 s | How long reset may stay down. |
+| `debounce_time` | `DebounceTime` | 0 to 50 ms | 0 | How long a channel's new reading has to last before it [counts](#debouncing). |
 
 A setting outside its range panics. Check one that comes from outside with its type's `of`, such as `DiscrepancyTime.of(time)`, which is none if it's out of range.
 
 | Code | Fault | Cause | To clear it |
 |-|-|-|-|
 | 1 | `discrepancy` | The channels disagreed for longer than the discrepancy time. | Open both channels and press reset. Then close the door and press it again. |
-| 2 | `reset_held` | Reset has been down for longer than the longest press, or ever since the door closed properly. | Release it. The sequence goes on from where the door stands, and a machine that was running needs a new press. |
+| 2 | `reset_held` | Reset has been down for longer than the longest press, or ever since the door closed properly, or since a channel that still counts as closed read open. | Release it. The sequence goes on from where the door stands, and a machine that was running needs a new press. |
 | 3 | `clock_went_back` | A scan's time was earlier than the one before. | As for 1. |
 | 4 | `clock_stopped` | More than `same_time_scans` scans in a row had the same time. | As for 1. |
 | 5 | `scan_pause` | A scan came more than the longest pause after the one before. | As for 1. |
 | 6 | `scan_mismatch` | Only in a cell: a scan had too few or too many doors or buttons. The rest of it is ignored. | As for a cell's other faults, below. |
+
+## Debouncing
+A mechanical switch bounces, and with no debounce time, a door that bounces open as it closes has to be opened again. Give one, as in `Interlock(500ms, debounce_time: 10ms)`, and each channel is debounced by itself. A new reading *counts* once every scan has shown it for at least that long, timed from the first of those scans. Until then the earlier reading counts, and at power-up that's closed. A reading that ends before it counts is a *flicker*.
+
+The start sequence, the timing of a disagreement and the clearing of faults go by the readings that count. A log entry has the scan in which the state changed, with the channels as that scan read them.
+
+**Debouncing never delays a stop.** A scan that reads either channel open has no permit, even if it's only a flicker. The state is then `awaiting_reset`, or `reset_held` if the button is down, until the channel counts as open. After a flicker the door needn't be opened, but the machine needs a new press.
+
+To choose the time:
+- Make it at least as long as your switches bounce, by their data sheet or as measured, with a margin for wear. Leave it at 0 for switches that don't bounce.
+- Go no higher than you need. A door counts as open or closed that much later, a discrepancy is reported that much later, and a press before the door counts as closed is too early.
+- Allow for your scans. Any time above 0 takes at least two scans, and with a scan every 10 ms, 1 ms and 10 ms do the same.
+- Leave room in the discrepancy time, since a channel that bounces for longer than the other counts later by that much.
 
 ## A cell of several doors and zones
 A cell has 1 to 16 doors and 1 to 8 zones, each numbered from 1. Each zone has a reset button and a permit of its own, and lists the doors that guard it. A door may guard several zones.
@@ -95,7 +109,7 @@ fn main() {
 
 | Call | What it does |
 |-|-|
-| `Cell(layout, …)` | Makes a cell, and sets aside its log. The layout has each door's discrepancy time. The other four settings are an interlock's, and are given once. |
+| `Cell(layout, …)` | Makes a cell, and sets aside its log. The layout has each door's discrepancy time. The other five settings are an interlock's, and are given once. |
 | `scan(scan)` | Takes one control scan, with every door's channels and every zone's button in number order. |
 | `permit(zone)` | Returns a `ZonePermit` if the latest scan permitted motion in that zone. Its `zone()` says which. |
 | `door_state(door)` | Returns the door's `State`, whose `fault` is its fault. |
@@ -104,12 +118,12 @@ fn main() {
 
 An unknown number gives no permit and no state. A layout panics if it has a count or a time out of range, a zone with no door, a door in no zone, or a list with a repeated or unknown door. Check one that comes from outside with `ValidLayout.of(layout)`, which is none if it's bad.
 
-Each door goes through `awaiting_open`, `door_open`, `closing` and `door_closed`. A zone starts when its own button rises in a later scan than the one in which the last of its doors became `door_closed`, and stops in the scan in which any of them leaves that state. Doors that stayed closed needn't be opened again. A cell shares `State` and `Fault` with the interlock, which never shows `door_closed` or fault 6.
+Each door goes through `awaiting_open`, `door_open`, `closing` and `door_closed`. A zone starts when its own button rises in a later scan than the one in which the last of its doors became `door_closed`, and stops in the scan in which any of them reads a channel open. A flicker leaves the door `door_closed`. Doors that stayed closed needn't be opened again. A cell shares `State` and `Fault` with the interlock, which never shows `door_closed` or fault 6.
 
 | Fault | Belongs to | To clear it |
 |-|-|-|
 | 1 | Its door, and stops the zones that it guards. | Open both its channels, and press the button of any of those zones. |
-| 2 | The zone whose button is overlong, or has been down ever since the last of its doors closed. | Release it. |
+| 2 | The zone whose button is overlong, or has been down ever since the last of its doors closed or one of them flickered. | Release it. |
 | 3 to 6 | The cell, and stops every zone. The first stays until it's cleared, even behind a discrepancy. | Press any zone's button, with any of that zone's doors fully open. Every door then has to be opened and closed again, and one that's open at the press counts as opened. |
 
 One press clears all that it can. A door shows its discrepancy, else the cell's fault, else its sequence. A zone shows the first of these that applies, and for 1 and 4 it names the door, the lowest-numbered in a tie:
@@ -123,29 +137,31 @@ One press clears all that it can. A door shows its discrepancy, else the cell's 
 - Keep scanning, and stop the drive if scans stop. The package reads no clock and no inputs of its own, so it only learns of a pause from the scan that ends it.
 - Scan much more often than the discrepancy time and the longest pause. A disagreement or a press is timed from scan to scan, so it can be off by a scan either way, and what happens between two scans isn't seen at all. Keep the longest pause shorter than it takes to open the door and shut it again.
 - Give the time since a fixed start, such as `Clock.monotonic() - start`. A tick counter that wraps is fault 3. If the clock stands still, a disagreement can go untimed for `same_time_scans` scans before fault 4. A slow clock goes unseen, and stretches every time limit.
-- Debounce the inputs. A channel that bounces open after both have closed means that the door has to be opened again. A stuck reset button that reads as up for one scan has been pressed anew, and can start the machine.
+- Debounce the reset buttons, which the package doesn't. A stuck button that reads as up for one scan has been pressed anew, and can start the machine.
+- Give the channels as they're read. A filter of your own that hides an open reading delays the stop by as long.
 - Keep one interlock or cell for as long as the program runs. A new one knows nothing of a latched fault.
 - Give each drive the permit of its own door. A permit shows that some interlock was fed a proper sequence, and not which one. A port's operation can't take a permit, so take it in the function that calls the drive's port.
 - In a cell, have each drive take a `ZonePermit` and check its `zone()`. A permit doesn't say which cell it's from.
 
 ## What's proved
-For an interlock, with all settings and every run of scans from power-up (proved.stet, and the claims in guard_door.stet and logic/). A *timing fault* is fault 3, 4 or 5, and an *overlong press* is one that a scan shows still down after more than the longest press.
-- There's a permit only if both channels were open together, closed within the discrepancy time of each other and have stayed closed, and reset rose after they closed. From the open door on, the time never went backward, stood still for too many scans or jumped by more than the longest pause, and no press has been overlong since that rise. Such a start always gives a permit, unless a fault was still latched when the door began to close.
-- A scan with either channel open, or with any fault, leaves no permit.
-- A reset button that was already down never starts the machine or clears a latched fault. Unless a fault is latched, it's reported as held when the press is overlong, or when it has been down ever since the door closed in time, and never otherwise.
+For an interlock, with all settings and every run of scans from power-up (proved.stet, and the claims in guard_door.stet and logic/). A *timing fault* is fault 3, 4 or 5, and an *overlong press* is one that a scan shows still down after more than the longest press. Channels are open, closed or disagree by the readings that count, except where it says *read*.
+- There's a permit only if both channels were open together, closed within the discrepancy time of each other and have stayed closed, and reset rose after they closed, with both reading closed from that rise on. From the open door on, the time never went backward, stood still for too many scans or jumped by more than the longest pause, and no press has been overlong since that rise. Such a start always gives a permit, unless a fault was still latched when the door began to close.
+- A scan that reads either channel open, or has any fault, leaves no permit, and only a new press brings one back.
+- A flicker never changes the reading that counts. There's no permit unless each channel has read open, and later closed, for the whole debounce time. With a debounce time of 0, every reading counts at once.
+- A reset button that was already down never starts the machine or clears a latched fault. Unless a fault is latched, it's reported as held when the press is overlong, or when it has been down ever since the door closed in time or since a later scan that read a channel open, with the door closed all the while, and never otherwise.
 - An overlong press leaves a fault and no permit, whatever the door and the clock do. On release the interlock stands where it would have if the button had come up at once, except that a running machine waits for a new press.
 - A discrepancy fault is raised exactly when the channels have disagreed for too long, counting all the time that went forward, even if the clock also went back. Each timing fault is raised exactly as its row above says, unless a discrepancy or an earlier timing fault is reported, and only a discrepancy replaces it.
 - A latched fault is cleared only by a reset edge with both channels open, and always by one unless that scan's own time is at fault. If that scan ends too long a disagreement, a timing fault becomes a discrepancy instead.
-- No setting can hide a disagreement, a pause or a press of more than 30 s, or more than 1,000 scans with one time.
-- `state()` agrees with the latest scan and its answer. For instance, it's `door_open` exactly when both channels are open, no fault is latched and no press is overlong. Doing what a state waits for always leads on to the next step, unless that scan raises a fault, and nothing but opening both channels leads on from `awaiting_open`.
+- No setting can hide a disagreement, a pause or a press of more than 30 s, or more than 1,000 scans with one time. Nor can debouncing hide a stuck switch: channels that read apart and don't change are timed from the first scan that's 50 ms later, at the latest.
+- `state()` agrees with the latest scan and its answer. For instance, it's `door_open` exactly when both channels are open, no fault is latched and no press is overlong. Doing what a state waits for always leads on to the next step, unless that scan raises a fault or it's a press while a channel reads open, and nothing but opening both channels leads on from `awaiting_open`.
 - The log starts empty, with room for exactly the number of changes that was asked for. It gets each change of state once, with the scan that caused it, and gives them back in order. It loses a change only when it's full, loses only the oldest, and then gives one `:gap` before the rest.
 - A new interlock has no permit, and any function that makes a `MotionPermit` has to prove that its interlock permits motion.
 - No public method but `scan` changes the state or the timer, and the log has no say in what `scan` decides. So all of this holds however the log is read. The compiler also checks that only `Interlock.new` starts the state machine, and only `scan` steps it.
 - A scan always ends and never panics.
 
 For a cell, with every layout, all settings and every run of scans (proved_cell.stet, and the claims in cell.stet and logic/):
-- A zone has a permit only if each of its doors was fully open, closed within its own discrepancy time and has stayed closed, and the zone's own button rose after that. From the open door on, every scan fit the cell and had no timing fault, and no press of that button has been overlong since the rise.
-- A door that shows `door_open` and then closes in time is `door_closed`, so long as the scans fit and have no timing fault. A zone has a permit if its doors have all been `door_closed` since before its button rose, and no press of it has been overlong since.
+- A zone has a permit only if each of its doors was fully open, closed within its own discrepancy time and has stayed closed, and the zone's own button rose after that, with every channel reading closed from that rise on. Each channel has read open, and later closed, for the whole debounce time. From the open door on, every scan fit the cell and had no timing fault, and no press of that button has been overlong since the rise.
+- A door that shows `door_open` and then closes in time is `door_closed`, so long as the scans fit and have no timing fault. A zone has a permit if its doors have all been `door_closed` since before its button rose and have read closed from that rise on, and no press of it has been overlong since.
 - One door in one zone has the state, the fault and the permit that an interlock has, for scans that fit.
 - A door's discrepancy and the cell's fault are raised, kept and cleared exactly as described above. While a door shows either, each zone that it guards has no permit, and shows that fault or a discrepancy.
 - A button that was already down never starts its zone or clears a latched fault. An overlong press leaves its zone with a fault and no permit.
@@ -153,7 +169,7 @@ For a cell, with every layout, all settings and every run of scans (proved_cell.
 - A new cell has no permit. Any function that makes a `ZonePermit` has to prove that its zone is permitted, and `permit(zone)` gives one that says that zone.
 - The log gets one entry for each door that changed and then each zone, in number order, and keeps them as an interlock's does. As for an interlock, only `scan` changes a state, the log has no say in it, and a scan always ends and never panics.
 
-That just the bad layouts are refused, what a cell's log entries hold, and exactly when a zone of several doors shows `reset_held` or `awaiting_reset` are only tested. tests/cell_model.tests compares a cell with a slow model, on random layouts and scans.
+That just the bad layouts are refused, what a cell's log entries hold, and exactly when a zone of several doors shows `reset_held` or `awaiting_reset` are only tested. tests/cell_model.tests compares a cell with a slow model, on random layouts, debounce times and scans.
 
 Where the proofs stop:
 - They're about the scans that were given, from `Interlock.new` or `Cell.new` on. They can't show that your program does what "What your program has to do" asks.
