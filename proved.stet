@@ -653,8 +653,6 @@ proof fn steady_since_change(scans: [Scan], wire: Wire, last: Int) {
       and time_between(scans, first, last) == steady_for(scans, wire, last)
   }
 
-  prove time_between(scans, last, last) == 0s
-
   if last > 0 { steady_since_change(scans, wire, last - 1) }
 }
 
