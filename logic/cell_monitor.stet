@@ -286,7 +286,8 @@ fn CellMonitor.door_after(self, door: Size, scan: CellScan) -> DoorMonitor {
   }
 }
 
-// A door follows an interlock's sequence, up to where that waits for reset.
+// A door follows an interlock's sequence, up to where that waits for reset. The button and the
+// scan's own readings only matter from there on, so they're left to its zones.
 fn next_door_stage(stage: State, position: Door) -> State {
   next = next_stage(stage, position, reads_closed: false, press: :up)
   if next is :awaiting_reset { :door_closed } else { next }
@@ -307,6 +308,7 @@ fn CellMonitor.zone_after(
       or (doors[door].stage is :door_closed and scan.doors[door].position() is :closed)
   }
 
+  // In a flicker, the doors count as closed without reading so.
   is_closed = reads_closed
     or every door in 0..@door_count { not is_guarded_by[door] or doors[door].stage is :door_closed }
 
