@@ -144,39 +144,67 @@ One press clears all that it can. A door shows its discrepancy, else the cell's 
 - In a cell, have each drive take a `ZonePermit` and check its `zone()`. A permit doesn't say which cell it's from.
 
 ## What's proved
-For an interlock, with all settings and every run of scans from power-up (proved.stet, and the claims in guard_door.stet and logic/). A *timing fault* is fault 3, 4 or 5, and an *overlong press* is one that a scan shows still down after more than the longest press. Channels are open, closed or disagree by the readings that count, except where it says *read*.
-- There's a permit only if both channels were open together, closed within the discrepancy time of each other and have stayed closed, and reset rose after they closed, with both reading closed from that rise on. From the open door on, the time never went backward, stood still for too many scans or jumped by more than the longest pause, and no press has been overlong since that rise. Such a start always gives a permit, unless a fault was still latched when the door began to close.
+These hold for all settings and every run of scans from power-up. A *timing fault* is fault 3, 4 or 5. A *latched* fault is any but fault 2. An *overlong press* is one that a scan shows still down after more than the longest press. Channels are open, closed or disagree by the readings that [count](#debouncing), except where it says *read*. With a debounce time, that leaves [three gaps](#where-the-proofs-stop).
+
+### For an interlock
+The claims are in proved.stet, guard_door.stet and logic/.
+- There's a permit only after a proper start:
+  - Both channels were open together, closed within the discrepancy time of each other, and have stayed closed.
+  - Reset rose in a later scan. From that scan on, both channels have read closed, and no press has been overlong.
+  - Since both were last open, the time has never gone backward, stood still for too many scans or jumped by more than the longest pause.
+- A proper start always gives a permit, unless a fault was still latched when the door began to close.
 - A scan that reads either channel open, or has any fault, leaves no permit, and only a new press brings one back.
-- A flicker never changes the reading that counts. There's no permit unless each channel has read open, and later closed, for the whole debounce time. With a debounce time of 0, every reading counts at once.
-- A reset button that was already down never starts the machine or clears a latched fault. Unless a fault is latched, it's reported as held when the press is overlong, or when it has been down ever since the door closed in time or since a later scan that read a channel open, with the door closed all the while, and never otherwise.
+- A flicker never becomes the reading that counts. There's no permit unless each channel has read open, and later closed, for the whole debounce time. With a debounce time of 0, every reading counts at once.
+- A reset button that was already down never starts the machine or clears a latched fault.
+- Unless a fault is latched, reset is reported as held in just two cases. One is an overlong press. In the other, the door closed in time and has stayed closed, and the button has been down ever since it closed, or since a later scan that read a channel open.
 - An overlong press leaves a fault and no permit, whatever the door and the clock do. On release the interlock stands where it would have if the button had come up at once, except that a running machine waits for a new press.
-- A discrepancy fault is raised exactly when the channels have disagreed for too long, counting all the time that went forward, even if the clock also went back. Each timing fault is raised exactly as its row above says, unless a discrepancy or an earlier timing fault is reported, and only a discrepancy replaces it.
-- A latched fault is cleared only by a reset edge with both channels open, and always by one unless that scan's own time is at fault. If that scan ends too long a disagreement, a timing fault becomes a discrepancy instead.
-- No setting can hide a disagreement, a pause or a press of more than 30 s, or more than 1,000 scans with one time. Nor can debouncing hide a stuck switch: channels that read apart and don't change are timed from the first scan that's 50 ms later, at the latest.
-- `state()` agrees with the latest scan and its answer. For instance, it's `door_open` exactly when both channels are open, no fault is latched and no press is overlong. Doing what a state waits for always leads on to the next step, unless that scan raises a fault or it's a press while a channel reads open, and nothing but opening both channels leads on from `awaiting_open`.
+- A discrepancy fault is raised exactly when the channels have disagreed for too long. All the time that went forward counts, even if the clock also went back.
+- Each timing fault is raised exactly as its row above says, unless a discrepancy or an earlier timing fault is reported. Only a discrepancy replaces it.
+- A latched fault is cleared exactly when reset rises with both channels open, in a scan with nothing wrong with its time. If that scan also ends too long a disagreement, a timing fault becomes a discrepancy instead.
+- No setting can hide a disagreement, a pause or a press of more than 30 s, or more than 1,000 scans with one time. Channels that read apart, with neither changing, are timed from the first scan that's 50 ms later, at the latest.
+- `state()` agrees with the latest scan and its answer. For instance, it's `door_open` exactly when both channels are open, no fault is latched and no press is overlong.
+- Doing what a state waits for leads on to the next step, unless that scan raises a fault, or it's a press while a channel reads open. Nothing but opening both channels leads on from `awaiting_open`.
 - The log starts empty, with room for exactly the number of changes that was asked for. It gets each change of state once, with the scan that caused it, and gives them back in order. It loses a change only when it's full, loses only the oldest, and then gives one `:gap` before the rest.
 - A new interlock has no permit, and any function that makes a `MotionPermit` has to prove that its interlock permits motion.
-- No public method but `scan` changes the state or the timer, and the log has no say in what `scan` decides. So all of this holds however the log is read. The compiler also checks that only `Interlock.new` starts the state machine, and only `scan` steps it.
+- No public method but `scan` changes the state or a timer, and the log has no say in what `scan` decides. So all of this holds however the log is read.
 - A scan always ends and never panics.
 
-For a cell, with every layout, all settings and every run of scans (proved_cell.stet, and the claims in cell.stet and logic/):
-- A zone has a permit only if each of its doors was fully open, closed within its own discrepancy time and has stayed closed, and the zone's own button rose after that, with every channel reading closed from that rise on. Each channel has read open, and later closed, for the whole debounce time. From the open door on, every scan fit the cell and had no timing fault, and no press of that button has been overlong since the rise.
-- A door that shows `door_open` and then closes in time is `door_closed`, so long as the scans fit and have no timing fault. A zone has a permit if its doors have all been `door_closed` since before its button rose and have read closed from that rise on, and no press of it has been overlong since.
-- One door in one zone has the state, the fault and the permit that an interlock has, for scans that fit.
-- A door's discrepancy and the cell's fault are raised, kept and cleared exactly as described above. While a door shows either, each zone that it guards has no permit, and shows that fault or a discrepancy.
+### For a cell
+These hold for every layout. The claims are in proved_cell.stet, cell.stet and logic/.
+- A zone has a permit only after a proper start, as above, at each of its doors. That goes by the door's own discrepancy time and the zone's own button, and every scan since the door was last open has to have fit the cell. No flicker stands in for an opening or a closing.
+- A door that shows `door_open` and then closes in time is `door_closed`, so long as the scans fit and have no timing fault.
+- A zone has a permit if its doors have all been `door_closed` since before its button rose and have read closed from that rise on, and no press of it has been overlong since.
+- A cell of just one door and one zone has the state, the fault and the permit that an interlock has, for scans that fit.
+- A door's discrepancy and the cell's fault are raised, kept and cleared in exactly the scans described above. While a door shows either, each zone that it guards has no permit, and shows that fault or a discrepancy.
 - A button that was already down never starts its zone or clears a latched fault. An overlong press leaves its zone with a fault and no permit.
-- A zone names a door for just the states in 1 and 4 above. It's the lowest-numbered of its doors in that state, and none of its doors is in a state that comes earlier in the list.
+- A zone names a door only when it shows a discrepancy, `awaiting_open`, `door_open` or `closing`, and always then. It names the lowest-numbered of its doors in that state, and none of its doors is in a state that [comes first](#a-cell-of-several-doors-and-zones).
 - A new cell has no permit. Any function that makes a `ZonePermit` has to prove that its zone is permitted, and `permit(zone)` gives one that says that zone.
-- The log gets one entry for each door that changed and then each zone, in number order, and keeps them as an interlock's does. As for an interlock, only `scan` changes a state, the log has no say in it, and a scan always ends and never panics.
+- The log gets one entry for each door that changed and then each zone, in number order, and keeps them as an interlock's does.
+- Only `scan` changes a state, the log has no say in it, and a scan always ends and never panics.
 
-That just the bad layouts are refused, what a cell's log entries hold, and exactly when a zone of several doors shows `reset_held` or `awaiting_reset` are only tested. tests/cell_model.tests compares a cell with a slow model, on random layouts, debounce times and scans.
+These are only tested. tests/cell_model.tests compares a cell with a slow model, on random layouts, debounce times and scans.
+- Once the cell's fault is cleared, every door has to be opened and closed again. The proofs alone would allow a door that was opened and closed after the last bad scan, but before the fault was cleared.
+- With more than one door or zone, exactly when a door shows `awaiting_open`, `door_open` or `closing`, and when a zone shows `reset_held` or `awaiting_reset`.
+- What a cell's log entries hold.
+- Bad layouts are refused, and no others.
 
-Where the proofs stop:
-- They're about the scans that were given, from `Interlock.new` or `Cell.new` on. They can't show that your program does what "What your program has to do" asks.
+### Where the proofs stop
+With a debounce time above 0, what counts can differ from what the door is doing:
+- A door that has shut still counts as open for the debounce time, and a press in that time clears a latched fault. That's so even if it shut during a pause, while the clock stood still or during scans that didn't fit. A second press then starts the machine, though the closing was never timed.
+- A channel that keeps flickering never counts as changed, however long that goes on. So it can hide that the other is stuck closed. The machine stops, but there's no fault, and a press while both read closed starts it again.
+- A flicker can make a change count later. That can make the channels count as open together, or as closing in time, when without it they wouldn't have.
+
+With any settings:
+- The proofs are about the scans that were given, from `Interlock.new` or `Cell.new` on. They can't show that your program does what "What your program has to do" asks.
 - They wouldn't notice a new function in this package that copied one interlock's or cell's state into another, or one in logic/ that made up a state. Review such a change by hand.
 - `Status.is_permitted` is a plain Bool, which anyone can make or keep. Only a `MotionPermit` or a `ZonePermit` is evidence.
-- They assume that memory doesn't run out, which it can when `Interlock.new` or `Cell.new` sets aside a huge log.
+- The proofs assume that memory doesn't run out, which it can when `Interlock.new` or `Cell.new` sets aside a huge log.
 
-The compiler checks that `scan`, `permit`, `state`, `door_state`, `zone_state` and `take_log_entry` never allocate or free memory. It checks that in this package's own native build, and not in your program's or in JavaScript. It also checks that no caller can make a permit, look inside one, get one from a port, keep one past the next scan (even in a list or a record), copy or rebuild an interlock or a cell, or decode any of them from JSON. Nor can one change a permit's zone, or pass one kind of permit as the other. test/misuse.sh tries each. A setting outside its range is a caller's mistake, which is checked at run time and panics. test/readme.sh tries each end of each range, and runs the examples above and the largest cell, from a project of its own.
+### Other checks
+The compiler checks that `scan`, `permit`, `state`, `door_state`, `zone_state` and `take_log_entry` never allocate or free memory. It checks that in this package's own native build, and not in your program's or in JavaScript. It checks too that only `new` starts an interlock's or a cell's state machine, and only `scan` steps it.
+
+The compiler also checks that no caller can make a permit, look inside one, get one from a port, keep one past the next scan (even in a list or a record), copy or rebuild an interlock or a cell, or decode any of them from JSON. Nor can one change a permit's zone, or pass one kind of permit as the other. test/misuse.sh tries each.
+
+A setting outside its range is a caller's mistake, which is checked at run time and panics. test/readme.sh tries each end of each range, and runs the examples above and the largest cell, from a project of its own.
 
 The settings' defaults and the ends of their ranges, how the log's entries print, the faults' codes and messages, and the states' descriptions are only tested, each against its exact value.
