@@ -26,3 +26,29 @@ Worst first. The first three follow from the debounce ticket's own rules, and do
    - With a clock that gains 1 µs a scan, the channels can close 60,000 scans apart and give a permit.
    - A new interlock forgets a discrepancy, so one press starts the machine once the door has been opened and closed.
 5. **`LogCapacity.of` doesn't catch a capacity that's too large.** It accepts 2^56, and `Interlock.new` then ends the program, out of memory. That happens before the first scan.
+
+## 2027-01-07, second review, at 2f7c214
+No bug found. Five more gaps are listed below, and the five above still stand.
+
+I looked where the first review didn't, from a caller in a project of its own:
+- The debounce ticket's cases 1 to 6, the demo, and `stet release` of the package and of its caller. All were right.
+- 1,000,000 random scans in a release, a development build, JavaScript and Wasm, with times around 2^53 µs and near both ends of the clock's range. All four gave the same permits and logs.
+- The same scans with the doors and zones renumbered, A and B swapped, and the clock shifted with a log of one entry. No zone's permit changed. Each cell's log replayed to its permits, and no zone restarted after a cell's fault until all its doors had been opened again, which is only tested.
+- The heap, in the caller's build. Its own `claim never allocates` and `claim never frees` around both `scan`s pass, and 3,000,000 scans of the largest cell take no more memory than 1,000.
+- About 30 more ways to keep or forge a permit, through tasks, shared ports, cleanups, failures, stored calls, private modules, and exports to C or JavaScript. The compiler refused each. Only a caller's *test* can get a made-up interlock in the state `permitted`, as the generated answer of a port that nothing provides.
+- Real and coarse clocks, and how the log prints times from -1 µs to 57 years, which is exactly.
+
+### For the owner to decide
+Worst first. Each follows the rules as they're written. Times are in ms, there's a scan at every ms, and settings are the defaults unless it says otherwise.
+
+1. **With a coarse clock, a short flicker counts as opening the door.** The clock ticks every 10 ms, which the default `same_time_scans` accepts, and the debounce time is 10 ms. The door is closed from power-up, both channels read open at 19 and 20 alone, and reset is down at 50. That's a permit, though the door was never opened. With an exact clock, or with the flicker at 15 and 16, it's `awaiting_open`.
+   - The flicker spans a tick, so by the times given it lasted 10 ms. NOTES.md's rule 16 holds only by those times, and README.md's advice on choosing the debounce time doesn't mention the tick.
+   - README.md says that a disagreement "can be off by a scan either way", but here it's off by up to a tick. With a discrepancy time of 5 ms and no debouncing, channels that close at 20 and 29 give a permit, and ones that close at 19 and 20 give fault 1.
+   - Should README.md ask for a tick that's much shorter than both times?
+2. **A permit never expires, and nothing can scan while one is held.** I gave README.md's `run_conveyor` a move of 3 s. It ran to its end with no scan, and `permit(1)` then gave another, though the longest pause is 1 s. Scanning from a second task while an interlock's permit is held doesn't compile. So a door that opens during such a move isn't seen. README.md says to keep scanning, but not that a function that takes a permit has to return within one scan. Should it?
+3. **A drive that checks `zone()` still accepts another cell's permit,** as README.md warns. With two cells of one zone each, the second's conveyor ran on the first's permit while its own zone was `door_open`. Every cell has a zone 1, so a program with two cells can make the mistake that cells were added to prevent.
+4. **A cell doesn't say which door flickered,** as NOTES.md says. Three doors guard a running zone, and the debounce time is 5 ms. A reads open at 200 and 201, at door 1 in one run and at door 3 in another. The logs are the same, and end with `200ms: zone 1: permitted -> awaiting_reset (reset up)`. A channel that chatters for 9 s leaves just such an entry too, and its door stays `door_closed`. So whoever commissions the cell sees a stop with no cause, and can't find the failing switch among up to 16 doors. An interlock's entry does show the channel.
+5. **Three surprises about faults, none of which gives a permit:**
+   - A pause behind a discrepancy leaves no trace. With an interlock in fault 1 and no scans from 299 to 9,000, neither its state nor its log ever shows fault 5, and one press with the door open clears it.
+   - A held button can clear fault 6. The door is open, the scans from 100 to 899 have a door too many, and the button is down from 101 on. The fault clears at 900, with no new press. NOTES.md gives that rule, but its rule 3 says that a held button never clears a fault.
+   - A loop that scans without waiting, on README.md's `Clock.monotonic() - start`, got fault 4 within 9 ms in each of three runs, since more than 20 scans fell in one µs. With a wait of 1 ms there was no fault.
