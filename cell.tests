@@ -380,3 +380,14 @@ test "a scan that doesn't fit neither breaks a reading's run nor adds to its tim
   cell.feed(ms, "occ", "R-")
   expect cell.door_state(1) == state
 }
+
+test "a spell is its own door's, and is timed on through scans that don't fit" {
+  var cell = running_debounced()
+  cell.feed(40, "acc")
+  cell.feed(41, "ccc")
+  cell.hold(42, 144, "cc")
+  cell.feed(145, "acc")
+  cell.expect_everywhere(:scan_mismatch_fault)
+  cell.feed(146, "aac")
+  expect cell.doors() == "discrepancy_fault, scan_mismatch_fault, scan_mismatch_fault"
+}
