@@ -35,6 +35,8 @@ spec fn reading(scan: Scan, wire: Wire) -> Channel {
 
 spec fn reads_closed(scan: Scan) -> Bool { scan.channel_a is :closed and scan.channel_b is :closed }
 
+spec fn reads_apart(scan: Scan) -> Bool { scan.channel_a != scan.channel_b }
+
 // The time that's known to have passed since a channel began to read as it does in scan i.
 spec fn steady_for(scans: [Scan], wire: Wire, i: Int) -> Duration {
   claim result >= 0s
@@ -453,6 +455,43 @@ pub fn debounce_hides_no_stuck_switch(
 spec fn is_unchanged(scans: [Scan], wire: Wire, first: Int, end: Int) -> Bool {
   0 <= first < end <= scans.size
     and every i in first..end { reading(scans[i], wire) == reading(scans[first], wire) }
+}
+
+// The channels read alike in every scan from `first` to `last`, for at least the debounce time.
+spec fn came_to_rest(scans: [Scan], limits: Limits, first: Int, last: Int) -> Bool {
+  0 <= first <= last < scans.size
+    and (every i in first..last + 1 { not reads_apart(scans[i]) })
+    and time_between(scans, first, last) >= limits.debounce_time
+}
+
+// The channels read apart in scan `began`, and never came to rest between then and scan `last`.
+spec fn is_restless(scans: [Scan], limits: Limits, began: Int, last: Int) -> Bool {
+  0 <= began <= last < scans.size
+    and reads_apart(scans[began])
+    and every from in began..last + 1 {
+      every to in from..last + 1 { not came_to_rest(scans, limits, from, to) }
+    }
+}
+
+// They've been restless since scan `began`, and the last scan reads them apart too long after it.
+spec fn chatters_too_long(scans: [Scan], limits: Limits, began: Int) -> Bool {
+  last = scans.size - 1
+  is_restless(scans, limits, began, last)
+    and reads_apart(scans[last])
+    and time_between(scans, began, last)
+      > min(limits.discrepancy_time + limits.debounce_time, most_time + most_debounce_time)
+}
+
+// Nor can chatter hide one, whatever its pattern, and whatever the button and the clock do.
+pub fn chatter_is_reported(
+  limits: Limits,
+  capacity: LogCapacity,
+  scans: [Scan],
+  began: Int,
+) -> Status? {
+  claim if chatters_too_long(scans, limits, began) { result?.fault == :discrepancy }
+
+  faults_latch(limits, capacity, scans).last()
 }
 
 // A button that has been down for longer than the longest press leaves a fault and no permit,

@@ -340,6 +340,17 @@ pub fn cell_faults_latch(run: Run) -> Faults {
   Faults { door: cell.door_state(run.door)?.fault, zone: zone_status(cell, run.zone) }
 }
 
+// Chatter can't hide a stuck switch in a cell either, whatever scans that don't fit come between.
+pub fn door_chatter_is_reported(run: Run, began: Int) -> Faults {
+  proved require run.is_consistent()
+
+  claim if chatters_too_long(run.scans, run.limits, began) {
+    result.door == :discrepancy and result.zone.fault == :discrepancy
+  }
+
+  cell_faults_latch(run)
+}
+
 pub data Reading { state: State, has_permit: Bool }
 
 // One door in one zone has the state, and so the fault and the permit, that an interlock has.

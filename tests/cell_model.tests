@@ -37,6 +37,8 @@ data ModelDoor {
   has_discrepancy: Bool = false,
   // On the model's clock, which leaves out steps back.
   split_since: Duration? = none,
+  spell_since: Duration? = none,
+  alike_since: Duration? = none,
   // The number of the scan in which it last became `door_closed`.
   closed_in: Int = 0,
 }
@@ -120,6 +122,17 @@ fn Model.scan(edit self, scan: CellScan) {
       door.has_discrepancy = not is_pressed
     } else if door.split_since is some(since) {
       door.has_discrepancy = now - since > door.discrepancy_time
+    }
+
+    if channels.channel_a != channels.channel_b {
+      began = door.spell_since else now
+      door.spell_since = began
+      door.alike_since = none
+      if now - began > door.discrepancy_time + @debounce_time { door.has_discrepancy = true }
+    } else {
+      since = door.alike_since else now
+      door.alike_since = since
+      if now - since >= @debounce_time { door.spell_since = none }
     }
 
     door.split_since = if is_split { door.split_since else now } else { none }
