@@ -4,7 +4,7 @@
 - Should a flicker stop a running machine? The debounce ticket says that a channel's earlier reading counts until the new one has lasted, which would let a machine run for up to 50 ms, and a scan or two, with its door open. SPEC.md and rule 2 forbid that, and the ticket doesn't name them, so they win: a scan that reads a channel open never has a permit. The machine then waits for a new press, and the door needn't be opened.
 
 ## Rules that must always hold
-Rules 1 to 12 hold for an interlock, and for each zone of a cell, with all its doors and its own button. So do rules 16 and 17. Rule 2 goes by what each scan reads. The start sequence, a disagreement, the clearing of a fault and the door that an operator reads of go by the readings that count, after debouncing.
+Rules 1 to 12 hold for an interlock, and for each zone of a cell, with all its doors and its own button. So do rules 16 to 18. Rules 2 and 18 go by what each scan reads. The start sequence, a disagreement, the clearing of a fault and the door that an operator reads of go by the readings that count, after debouncing.
 
 1. The machine never starts until both channels have opened, both have closed within the discrepancy time of each other, and someone has then pressed reset.
 2. The machine loses its permit in the very scan in which either channel opens, whatever the debounce time.
@@ -23,6 +23,7 @@ Rules 1 to 12 hold for an interlock, and for each zone of a cell, with all its d
 15. One door in one zone permits and faults exactly as an interlock does.
 16. A flicker shorter than the debounce time never counts as a step toward a start.
 17. With a debounce time of 0, every reading counts in the scan that shows it, so every answer is as it would be without debouncing.
+18. Channels that read apart too late in a spell are always reported.
 
 ## Other rules
 - "Both have opened" means that both counted as open in one scan. An interlock that starts with the door open has seen that once the debounce time has passed. One that starts with it closed needs it opened first.
@@ -30,6 +31,7 @@ Rules 1 to 12 hold for an interlock, and for each zone of a cell, with all its d
 - A press in a scan that reads a channel open starts nothing, then or later, even if the channel still counts as closed. With a debounce time, a running machine whose door opens passes through `awaiting_reset`, or `reset_held` if the button is down, and the log shows that.
 - A disagreement is timed from the first scan in which it counts to the first in which it doesn't, whether the door is opening or closing. So channels that agree again too late are a fault, even if no scan fell in between. Exactly the discrepancy time is still in time.
 - A step back in time counts as no time, and a disagreement's timer runs on from there. So one wrong time in the middle of a disagreement can give a discrepancy after the clock fault.
+- A spell is timed as a disagreement is: a step back counts as no time, a pause counts in full, and it goes on behind every fault. In a cell, a scan that doesn't fit neither ends a spell nor breaks a run of alike readings. Only a scan that reads the channels apart can be too late in one.
 - Channels that trade places without agreeing are one disagreement, and the timer runs on.
 - A reset that's down in the very first scan is no edge. One that goes down in the scan in which the door closes is too early, and counts as held.
 - A press is timed from the first scan that shows the button down, even at power-up, and a step back counts as no time. Only a scan that shows it still down after more than the longest press makes it overlong.

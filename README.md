@@ -53,7 +53,7 @@ A setting outside its range panics. Check one that comes from outside with its t
 
 | Code | Fault | Cause | To clear it |
 |-|-|-|-|
-| 1 | `discrepancy` | The channels disagreed for longer than the discrepancy time. | Open both channels and press reset. Then close the door and press it again. |
+| 1 | `discrepancy` | The channels disagreed for longer than the discrepancy time, or read apart too late in a [spell](#debouncing). | Open both channels and press reset. Then close the door and press it again. |
 | 2 | `reset_held` | Reset has been down for longer than the longest press, or ever since the door closed properly, or since a channel that still counts as closed read open. | Release it. The sequence goes on from where the door stands, and a machine that was running needs a new press. |
 | 3 | `clock_went_back` | A scan's time was earlier than the one before. | As for 1. |
 | 4 | `clock_stopped` | More than `same_time_scans` scans in a row had the same time. | As for 1. |
@@ -66,6 +66,8 @@ A mechanical switch bounces, and with no debounce time, a door that bounces open
 The start sequence, the timing of a disagreement and the clearing of faults go by the readings that count. A log entry has the scan in which the state changed, with the channels as that scan read them.
 
 **Debouncing never delays a stop.** A scan that reads either channel open has no permit, even if it's only a flicker. The state is then `awaiting_reset`, or `reset_held` if the button is down, until the channel counts as open. After a flicker the door needn't be opened, but the machine needs a new press.
+
+**Chatter is a discrepancy.** A *spell* begins in a scan that reads the channels apart, unless one is under way. It ends once they've read alike in every scan for at least the debounce time, timed from the first of those scans. A scan that reads them apart more than the discrepancy time plus the debounce time after its spell began raises fault 1. Flickers in separate spells don't add up. So a channel that rests for the debounce time between its flickers is never a fault, and can still hide that the other is stuck closed.
 
 To choose the time:
 - Make it at least as long as your switches bounce, by their data sheet or as measured, with a margin for wear. Leave it at 0 for switches that don't bounce.
@@ -151,14 +153,14 @@ The claims are in proved.stet, guard_door.stet and logic/.
 - There's a permit only after a proper start:
   - Both channels were open together, closed within the discrepancy time of each other, and have stayed closed.
   - Reset rose in a later scan. From that scan on, both channels have read closed, and no press has been overlong.
-  - Since both were last open, the time has never gone backward, stood still for too many scans or jumped by more than the longest pause.
+  - Since both were last open, the time has never gone backward, stood still for too many scans or jumped by more than the longest pause, and no scan has read them apart too late in a spell.
 - A proper start always gives a permit, unless a fault was still latched when the door began to close.
 - A scan that reads either channel open, or has any fault, leaves no permit, and only a new press brings one back.
 - A flicker never becomes the reading that counts. There's no permit unless each channel has read open, and later closed, for the whole debounce time. With a debounce time of 0, every reading counts at once.
 - A reset button that was already down never starts the machine or clears a latched fault.
 - Unless a fault is latched, reset is reported as held in just two cases. One is an overlong press. In the other, the door closed in time and has stayed closed, and the button has been down ever since it closed, or since a later scan that read a channel open.
 - An overlong press leaves a fault and no permit, whatever the door and the clock do. On release the interlock stands where it would have if the button had come up at once, except that a running machine waits for a new press.
-- A discrepancy fault is raised exactly when the channels have disagreed for too long. All the time that went forward counts, even if the clock also went back.
+- A discrepancy fault is raised exactly when the channels have disagreed for too long, or read apart too late in a spell. All the time that went forward counts, even if the clock also went back. So no pattern of chatter hides a stuck switch, unless the channels read alike for the debounce time in between.
 - Each timing fault is raised exactly as its row above says, unless a discrepancy or an earlier timing fault is reported. Only a discrepancy replaces it.
 - A latched fault is cleared exactly when reset rises with both channels open, in a scan with nothing wrong with its time. If that scan also ends too long a disagreement, a timing fault becomes a discrepancy instead.
 - No setting can hide a disagreement, a pause or a press of more than 30 s, or more than 1,000 scans with one time. Channels that read apart, with neither changing, are timed from the first scan that's 50 ms later, at the latest.
@@ -191,7 +193,7 @@ These are only tested. tests/cell_model.tests compares a cell with a slow model,
 ### Where the proofs stop
 With a debounce time above 0, what counts can differ from what the door is doing:
 - A door that has shut still counts as open for the debounce time, and a press in that time clears a latched fault. That's so even if it shut during a pause, while the clock stood still or during scans that didn't fit. A second press then starts the machine, though the closing was never timed.
-- A channel that keeps flickering never counts as changed, however long that goes on. So it can hide that the other is stuck closed. The machine stops, but there's no fault, and a press while both read closed starts it again.
+- Flickers in separate spells don't add up, however many there are. So a channel that reads open only in such flickers can hide that the other is stuck closed. The machine stops, but there's no fault, and a press while both read closed starts it again.
 - A flicker can make a change count later. That can make the channels count as open together, or as closing in time, when without it they wouldn't have.
 
 With any settings:

@@ -12,7 +12,7 @@ import ./guard_door {
 }
 import ./logic/cell_monitor { CellMonitor, DoorMonitor }
 import ./logic/monitor { Limits }
-import ./logic/timers { BounceTimer, PressTimer, ScanTimer, SplitTimer }
+import ./logic/timers { BounceTimer, PressTimer, ScanTimer, SpellTimer, SplitTimer }
 
 // Makes an interlock as an integrator would.
 fn power_up(limits: Limits, capacity: LogCapacity) -> Interlock {
@@ -66,6 +66,39 @@ spec fn both_closed(scans: [Scan], limits: Limits, i: Int) -> Bool {
 
 spec fn disagree(scans: [Scan], limits: Limits, i: Int) -> Bool {
   counted(scans, limits, :a, i) != counted(scans, limits, :b, i)
+}
+
+// The time that's known to have passed since the channels began to read alike, if scan i does.
+spec fn alike_for(scans: [Scan], i: Int) -> Duration {
+  if 0 < i < scans.size and not reads_apart(scans[i - 1]) {
+    alike_for(scans, i - 1) + time_to(scans, i)
+  } else {
+    0s
+  }
+}
+
+// Whether a spell is under way once scan i has been taken.
+spec fn is_in_spell(scans: [Scan], limits: Limits, i: Int) -> Bool {
+  if not (0 <= i < scans.size) { return false }
+  reads_apart(scans[i])
+    or (is_in_spell(scans, limits, i - 1) and alike_for(scans, i) < limits.debounce_time)
+}
+
+// The time that's known to have passed in a spell that has lasted up to scan i.
+spec fn spell_length(scans: [Scan], limits: Limits, i: Int) -> Duration {
+  claim result >= 0s
+
+  if 0 < i < scans.size and is_in_spell(scans, limits, i - 1) {
+    spell_length(scans, limits, i - 1) + time_to(scans, i)
+  } else {
+    0s
+  }
+}
+
+spec fn is_late_in_spell(scans: [Scan], limits: Limits, i: Int) -> Bool {
+  0 <= i < scans.size
+    and reads_apart(scans[i])
+    and spell_length(scans, limits, i) > limits.discrepancy_time + limits.debounce_time
 }
 
 spec fn is_reset_edge(scans: [Scan], i: Int) -> Bool {
@@ -131,14 +164,16 @@ spec fn is_latched(answer: Status) -> Bool { answer.fault is some(fault) and fau
 
 // Both channels were open in scan `opened`, one was closed in each scan from then until `closed`,
 // and both from there until `end`. They closed within the limit, and all those scans were well
-// timed.
+// timed, with none too late in a spell.
 spec fn closed_in_time(scans: [Scan], limits: Limits, opened: Int, closed: Int, end: Int) -> Bool {
   0 <= opened < closed < end <= scans.size
     and both_open(scans, limits, opened)
     and (every i in opened + 1..closed { disagree(scans, limits, i) })
     and (every i in closed..end { both_closed(scans, limits, i) })
     and scans[closed].at - scans[opened + 1].at <= limits.discrepancy_time
-    and every i in opened..end { is_well_timed(scans, limits, i) }
+    and every i in opened..end {
+      is_well_timed(scans, limits, i) and not is_late_in_spell(scans, limits, i)
+    }
 }
 
 // The door closed in time and has stayed closed, and reset rose in a later scan. From then on, both
@@ -336,11 +371,12 @@ spec fn reports(answers: [Status], i: Int, fault: Fault) -> Bool {
 
 spec fn discrepancy_is_right(scans: [Scan], limits: Limits, answers: [Status], i: Int) -> Bool {
   reports(answers, i, :discrepancy)
-    == if reports(answers, i - 1, :discrepancy) {
-      not clears_fault(scans, limits, i)
-    } else {
-      disagreement_length(scans, limits, i) > limits.discrepancy_time
-    }
+    == (is_late_in_spell(scans, limits, i)
+      or if reports(answers, i - 1, :discrepancy) {
+        not clears_fault(scans, limits, i)
+      } else {
+        disagreement_length(scans, limits, i) > limits.discrepancy_time
+      })
 }
 
 spec fn timing_report(answers: [Status], i: Int) -> Fault? {
@@ -466,11 +502,9 @@ spec fn came_to_rest(scans: [Scan], limits: Limits, first: Int, last: Int) -> Bo
 
 // The channels read apart in scan `began`, and never came to rest between then and scan `last`.
 spec fn is_restless(scans: [Scan], limits: Limits, began: Int, last: Int) -> Bool {
-  0 <= began <= last < scans.size
-    and reads_apart(scans[began])
-    and every from in began..last + 1 {
-      every to in from..last + 1 { not came_to_rest(scans, limits, from, to) }
-    }
+  0 <= began <= last < scans.size and reads_apart(scans[began]) and every from in began..last + 1 {
+    every to in from..last + 1 { not came_to_rest(scans, limits, from, to) }
+  }
 }
 
 // They've been restless since scan `began`, and the last scan reads them apart too long after it.
@@ -491,6 +525,7 @@ pub fn chatter_is_reported(
 ) -> Status? {
   claim if chatters_too_long(scans, limits, began) { result?.fault == :discrepancy }
 
+  proof restless_is_one_spell(scans, limits, began, scans.size - 1)
   faults_latch(limits, capacity, scans).last()
 }
 
@@ -704,6 +739,29 @@ proof fn steady_while_unchanged(scans: [Scan], wire: Wire, first: Int, middle: I
   }
 }
 
+proof fn alike_since_apart(scans: [Scan], apart: Int, last: Int) {
+  require 0 <= apart < last < scans.size and reads_apart(scans[apart])
+  require not reads_apart(scans[last])
+  claim any first in apart + 1..last + 1 {
+    (every i in first..last + 1 { not reads_apart(scans[i]) })
+      and time_between(scans, first, last) == alike_for(scans, last)
+  }
+
+  if not reads_apart(scans[last - 1]) { alike_since_apart(scans, apart, last - 1) }
+}
+
+proof fn restless_is_one_spell(scans: [Scan], limits: Limits, began: Int, last: Int) {
+  claim if is_restless(scans, limits, began, last) {
+    is_in_spell(scans, limits, last)
+      and spell_length(scans, limits, last) >= time_between(scans, began, last)
+  }
+
+  if began < last and is_restless(scans, limits, began, last) {
+    restless_is_one_spell(scans, limits, began, last - 1)
+    if not reads_apart(scans[last]) { alike_since_apart(scans, began, last) }
+  }
+}
+
 // If what counts differs between two scans, the later reading has lasted somewhere between them.
 proof fn change_has_lasted(scans: [Scan], limits: Limits, wire: Wire, from: Int, to: Int) {
   require -1 <= from <= to < scans.size
@@ -745,6 +803,7 @@ spec fn remembers(interlock: Interlock, limits: Limits, scans: [Scan], n: Int) -
     and remembers_bounce(memory.channel_a, limits, scans, :a, n)
     and remembers_bounce(memory.channel_b, limits, scans, :b, n)
     and remembers_channels(memory.channels, limits, scans, n)
+    and remembers_spell(memory.spell, limits, scans, n)
     and remembers_reset(memory.reset, limits, scans, n)
     and if n == 0 { memory.stage is :awaiting_open }
 }
@@ -783,6 +842,20 @@ spec fn remembers_channels(channels: SplitTimer, limits: Limits, scans: [Scan], 
     and (channels.split_for is not none) == (n > 0 and disagree(scans, limits, n - 1))
 }
 
+spec fn remembers_spell(spell: SpellTimer, limits: Limits, scans: [Scan], n: Int) -> Bool {
+  0 <= n <= scans.size
+    and (if n > 0 and not reads_apart(scans[n - 1]) {
+      spell.alike.lasted == alike_for(scans, n - 1)
+    } else {
+      spell.alike.lasted is none
+    })
+    and if is_in_spell(scans, limits, n - 1) {
+      spell.under_way.lasted == spell_length(scans, limits, n - 1)
+    } else {
+      spell.under_way.lasted is none
+    }
+}
+
 spec fn remembers_reset(reset: PressTimer, limits: Limits, scans: [Scan], n: Int) -> Bool {
   0 <= n <= scans.size
     and reset.longest_press == limits.longest_press
@@ -801,7 +874,9 @@ spec fn is_closing(
   0 <= opened < n <= scans.size
     and both_open(scans, limits, opened)
     and (every i in opened + 1..n { disagree(scans, limits, i) })
-    and (every i in opened..n { is_well_timed(scans, limits, i) })
+    and (every i in opened..n {
+      is_well_timed(scans, limits, i) and not is_late_in_spell(scans, limits, i)
+    })
     and if opened + 1 < n { channels.split_for == scans[n - 1].at - scans[opened + 1].at }
 }
 
@@ -814,6 +889,7 @@ spec fn are_twins(interlock: Interlock, twin: Interlock) -> Bool {
     and one.channel_a == other.channel_a
     and one.channel_b == other.channel_b
     and one.channels == other.channels
+    and one.spell == other.spell
     and one.reset.longest_press == other.reset.longest_press
     and one.reset.previous is :down
     and (one.stage == other.stage

@@ -291,6 +291,7 @@ spec fn Run.is_pressed_at(self, door: Int, i: Int) -> Bool {
 // Whether the door should have a discrepancy after n turns.
 spec fn Run.has_discrepancy(self, n: Int) -> Bool {
   if n <= 0 { return false }
+  if is_late_in_spell(@scans, @limits, n - 1) { return true }
   if @has_discrepancy(n - 1) { return not @is_pressed_at(@door, n - 1) }
   disagreement_length(@scans, @limits, n - 1) > @limits.discrepancy_time
 }
@@ -348,6 +349,7 @@ pub fn door_chatter_is_reported(run: Run, began: Int) -> Faults {
     result.door == :discrepancy and result.zone.fault == :discrepancy
   }
 
+  proof restless_is_one_spell(run.scans, run.limits, began, run.scans.size - 1)
   cell_faults_latch(run)
 }
 
@@ -412,6 +414,7 @@ spec fn cell_remembers(memory: CellMonitor, run: Run, n: Int) -> Bool {
     and memory.debounce_time == run.limits.debounce_time
     and door_remembers(memory.doors[run.door - 1], run.limits, run.scans, n)
     and remembers_channels(memory.doors[run.door - 1].channels, run.limits, run.scans, n)
+    and remembers_spell(memory.doors[run.door - 1].spell, run.limits, run.scans, n)
     and remembers_reset(memory.zones[run.zone - 1].reset, run.limits, run.scans, n)
     and if n == 0 { memory.doors[run.door - 1].stage is :awaiting_open }
 }
@@ -468,6 +471,7 @@ spec fn mirrors(memory: CellMonitor, interlock: Interlock) -> Bool {
     and door.channel_a == single.channel_a
     and door.channel_b == single.channel_b
     and door.channels == single.channels
+    and door.spell == single.spell
     and zone.reset == single.reset
     and single.stage
       == if door.stage is :discrepancy_fault { door.stage } else { memory.fault else sequence }

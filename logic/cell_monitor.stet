@@ -5,7 +5,7 @@ import ./layout { ValidLayout, most_doors, most_zones }
 import ./monitor {
   Button, Channel, DebounceTime, Door, LongestPress, State, door_position, next_stage,
 }
-import ./timers { BounceTimer, PressTimer, ScanTimer, SplitTimer }
+import ./timers { BounceTimer, PressTimer, ScanTimer, SpellTimer, SplitTimer }
 
 pub data Channels { channel_a: Channel, channel_b: Channel }
 
@@ -20,6 +20,7 @@ pub type DoorMonitor {
   pub readonly channel_a: BounceTimer = BounceTimer(),
   pub readonly channel_b: BounceTimer = BounceTimer(),
   pub readonly channels: SplitTimer,
+  pub readonly spell: SpellTimer = SpellTimer(),
 }
   claim @stage is :awaiting_open | :door_open | :closing | :door_closed | :discrepancy_fault
 
@@ -72,6 +73,7 @@ pub fn CellMonitor.new(
       and result.doors[door].channel_a == BounceTimer()
       and result.doors[door].channel_b == BounceTimer()
       and result.doors[door].channels == SplitTimer(time)
+      and result.doors[door].spell == SpellTimer()
   }
 
   claim every zone, numbers in layout.zones {
@@ -270,11 +272,13 @@ fn CellMonitor.door_after(self, door: Size, scan: CellScan) -> DoorMonitor {
   elapsed = @clock.elapsed(scan.at)
   (channel_a, channel_b) = @debounced(door, scan)
   position = door_position(channel_a.counted, channel_b.counted)
-  has_discrepancy = if stage is :discrepancy_fault {
-    not @is_acknowledged(door, scan)
-  } else {
-    channels.is_overdue(elapsed)
-  }
+  spell = @doors[door].spell.after(scan.doors[door].position(), elapsed, @debounce_time)
+  has_discrepancy = spell.is_overdue(channels.discrepancy_time, @debounce_time)
+    or if stage is :discrepancy_fault {
+      not @is_acknowledged(door, scan)
+    } else {
+      channels.is_overdue(elapsed)
+    }
 
   // Nothing that a door did before the cell's fault is cleared counts toward a start.
   so_far = if @fault is none { stage } else { State.awaiting_open }
@@ -283,6 +287,7 @@ fn CellMonitor.door_after(self, door: Size, scan: CellScan) -> DoorMonitor {
     channel_a,
     channel_b,
     channels: channels.after(position, elapsed),
+    spell,
   }
 }
 

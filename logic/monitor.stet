@@ -1,6 +1,6 @@
 // The state machine that watches the door. It's a plain value, and each scan gives a new one.
 
-import ./timers { BounceTimer, Press, PressTimer, ScanTimer, SplitTimer }
+import ./timers { BounceTimer, Press, PressTimer, ScanTimer, SpellTimer, SplitTimer }
 
 // One of the door's two switch channels. A broken wire should read as open.
 pub type Channel = open | closed
@@ -71,6 +71,7 @@ pub type Monitor {
   pub readonly channel_a: BounceTimer = BounceTimer(),
   pub readonly channel_b: BounceTimer = BounceTimer(),
   pub readonly channels: SplitTimer,
+  pub readonly spell: SpellTimer = SpellTimer(),
   pub readonly reset: PressTimer,
 }
   // An overlong press ends a permit for good, and doesn't just hide it until the release.
@@ -95,7 +96,8 @@ pub fn Monitor.after(self, scan: Scan) -> Monitor {
   channel_a = @channel_a.after(scan.channel_a, elapsed, @debounce_time)
   channel_b = @channel_b.after(scan.channel_b, elapsed, @debounce_time)
   door = door_position(channel_a.counted, channel_b.counted)
-  reads_closed = door_position(scan.channel_a, scan.channel_b) is :closed
+  reading = door_position(scan.channel_a, scan.channel_b)
+  spell = @spell.after(reading, elapsed, @debounce_time)
   press = @reset.press(scan.reset, elapsed)
   Monitor {
     ..self,
@@ -103,9 +105,10 @@ pub fn Monitor.after(self, scan: Scan) -> Monitor {
     channel_a,
     channel_b,
     channels: @channels.after(door, elapsed),
+    spell,
     reset: @reset.after(scan.reset, elapsed),
-    stage: @latched_fault(scan.at, elapsed, door, press)
-      else next_stage(@stage, door, reads_closed, press),
+    stage: @latched_fault(scan.at, elapsed, spell, door, press)
+      else next_stage(@stage, door, reading is :closed, press),
   }
 }
 
@@ -123,9 +126,11 @@ fn Monitor.latched_fault(
   self,
   now: Duration,
   elapsed: Duration,
+  spell: SpellTimer,
   door: Door,
   press: Press,
 ) -> State? {
+  if spell.is_overdue(@channels.discrepancy_time, @debounce_time) { return :discrepancy_fault }
   is_overdue = @channels.is_overdue(elapsed)
   if is_overdue and @stage is not :discrepancy_fault { return :discrepancy_fault }
 

@@ -120,3 +120,52 @@ pub fn SplitTimer.is_overdue(self, elapsed: Duration) -> Bool {
 fn SplitTimer.split_time(self, elapsed: Duration) -> Duration {
   if @split_for is some(so_far) { so_far + elapsed } else { 0s }
 }
+
+// Times something that has been so in every scan, from the first of those scans.
+pub type StreakTimer {
+  // How long it had been so by the previous scan, if it was in it.
+  pub readonly lasted: Duration? = none,
+}
+
+pub fn StreakTimer.new() -> StreakTimer { StreakTimer {} }
+
+pub fn StreakTimer.after(self, is_so: Bool, elapsed: Duration) -> StreakTimer {
+  if not is_so { return StreakTimer() }
+  StreakTimer { lasted: if @lasted is some(so_far) { so_far + elapsed } else { 0s } }
+}
+
+pub fn StreakTimer.has_lasted(self, time: Duration) -> Bool {
+  @lasted is some(so_far) and so_far >= time
+}
+
+// Times a spell, which begins when the channels read apart, and ends once they've read alike for
+// the debounce time. It goes by each scan's own readings, since a channel that keeps flickering
+// never counts as changed.
+pub type SpellTimer {
+  pub readonly under_way: StreakTimer = StreakTimer(),
+  pub readonly alike: StreakTimer = StreakTimer(),
+}
+
+pub fn SpellTimer.new() -> SpellTimer { SpellTimer {} }
+
+pub fn SpellTimer.after(
+  self,
+  reading: Door,
+  elapsed: Duration,
+  debounce_time: DebounceTime,
+) -> SpellTimer {
+  alike = @alike.after(reading is not :split, elapsed)
+  goes_on = @under_way.lasted is not none and not alike.has_lasted(debounce_time)
+  SpellTimer { under_way: @under_way.after(reading is :split or goes_on, elapsed), alike }
+}
+
+// Whether the scan that this timer last took read the channels apart too late in a spell.
+pub fn SpellTimer.is_overdue(
+  self,
+  discrepancy_time: DiscrepancyTime,
+  debounce_time: DebounceTime,
+) -> Bool {
+  @alike.lasted is none
+    and @under_way.lasted is some(so_far)
+    and so_far > discrepancy_time + debounce_time
+}
