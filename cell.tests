@@ -391,3 +391,32 @@ test "a spell is its own door's, and is timed on through scans that don't fit" {
   cell.feed(146, "aac")
   expect cell.doors() == "discrepancy_fault, scan_mismatch_fault, scan_mismatch_fault"
 }
+
+// Each door guards a zone of its own. Both were open until 100 ms, and the next scan is yet to
+// come.
+fn left_open() -> Cell {
+  var cell =
+    Cell(Layout { discrepancy_times: [100ms, 100ms], zones: [[1], [2]] }, debounce_time: 5ms)
+  cell.hold(0, 100, "oo")
+  cell
+}
+
+test "a door that's not fully open as the cell's fault is cleared has to be opened again" {
+  var cell = left_open()
+  cell.hold(10_000, 10_003, "oo")
+  cell.hold(10_004, 10_005, "oc")
+  for ms in 10_006..=10_200 {
+    cell.feed(ms, "oc", if ms == 10_006 { "R-" } else if ms == 10_100 { "-R" } else { "--" })
+    expect cell.doors() == "door_open, awaiting_open"
+    expect cell.zones() == "door_open at 1, awaiting_open at 2"
+  }
+}
+
+test "doors that shut during scans that didn't fit have to be opened before a press clears that" {
+  var cell = left_open()
+  for ms in 101..=700 {
+    resets = if ms == 502 { "R-" } else if ms == 600 { "RR" } else { "--" }
+    cell.feed(ms, if ms < 500 { "o" } else { "cc" }, resets)
+    expect cell.zones() == "scan_mismatch_fault, scan_mismatch_fault"
+  }
+}

@@ -95,3 +95,43 @@ test "a spell is timed on through a step back, and its fault replaces the clock'
 
   expect pair.take_changes() == "1000 awaiting_reset, 0 clock_fault, 46 discrepancy_fault"
 }
+
+// The door was open until 100 ms, and the next scan is yet to come.
+fn left_open() -> Pair {
+  var pair = Pair {}
+  pair.hold(0, 100, "")
+  expect pair.take_changes() == "5 door_open"
+  pair
+}
+
+test "a door that shut during a pause has to be opened before a press clears the fault" {
+  var pair = left_open()
+  pair.hold(10_000, 10_001, "AB")
+  pair.feed(10_002, each("ABR", "R"))
+  pair.hold(10_003, 10_200, "AB", presses: [10_100])
+  expect pair.take_changes() == "10000 scan_pause_fault"
+}
+
+test "a door that stayed open during a pause is timed afresh, from the scan after the late one" {
+  (press, cleared) = each((10_005, ""), (10_006, ", 10006 door_open"))
+  var pair = left_open()
+  pair.hold(10_000, 10_100, "", presses: [press])
+  expect pair.take_changes() == "10000 scan_pause_fault{cleared}"
+}
+
+test "a press doesn't clear a discrepancy once the door has shut" {
+  var pair = Pair {}
+  pair.hold(0, 19, "")
+  pair.hold(20, 199, "A")
+  pair.hold(200, 299, "")
+  pair.hold(300, 500, "AB", presses: [302, 400])
+  expect pair.take_changes() == "5 door_open, 25 closing, 126 discrepancy_fault"
+}
+
+test "a press doesn't clear a fault of the clock once the door has shut" {
+  (ms, scans, fault) = each((99, 1, "99 clock_fault"), (100, 20, "100 clock_stopped_fault"))
+  var pair = left_open()
+  for _ in 0..scans { pair.feed(ms, "AB") }
+  pair.hold(101, 300, "AB", presses: [102, 200])
+  expect pair.take_changes() == fault
+}
