@@ -135,3 +135,39 @@ test "a press doesn't clear a fault of the clock once the door has shut" {
   pair.hold(101, 300, "AB", presses: [102, 200])
   expect pair.take_changes() == fault
 }
+
+test "a flicker doesn't join two openings that overlapped for less than the debounce time" {
+  (last_open, flicker, changes) = each(
+    (19, 22, ""),
+    (24, 24, ""),
+    (25, 25, "25 door_open, 31 closing, 35 awaiting_reset, 50 permitted"),
+  )
+
+  var pair = Pair {}
+  for ms in 0..=100 {
+    a = if 10 <= ms <= last_open or ms == flicker { "" } else { "A" }
+    b = if 20 <= ms <= 29 { "" } else { "B" }
+    pair.hold(ms, ms, "{a}{b}", presses: [50])
+  }
+
+  expect pair.take_changes() == changes
+  expect (pair.interlock.take_log_entry() is none) == changes.is_empty()
+  expect (pair.cell.take_log_entry() is none) == changes.is_empty()
+}
+
+test "a closing door that opens again is only `door_open` once it's fully open" {
+  var pair = left_open()
+  pair.hold(101, 109, "A")
+  pair.hold(110, 112, "")
+  pair.feed(113, "B")
+  pair.hold(114, 130, "")
+  expect pair.take_changes() == "106 closing, 115 awaiting_open, 119 door_open"
+}
+
+test "a flicker at an open door leaves it `door_open`" {
+  var pair = left_open()
+  pair.feed(101, each("A", "B", "AB"))
+  pair.feed(102, "")
+  pair.hold(103, 130, "AB", presses: [120])
+  expect pair.take_changes() == "108 awaiting_reset, 120 permitted"
+}
