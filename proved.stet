@@ -35,6 +35,8 @@ spec fn reading(scan: Scan, wire: Wire) -> Channel {
 
 spec fn reads_closed(scan: Scan) -> Bool { scan.channel_a is :closed and scan.channel_b is :closed }
 
+spec fn reads_open(scan: Scan) -> Bool { scan.channel_a is :open and scan.channel_b is :open }
+
 spec fn reads_apart(scan: Scan) -> Bool { scan.channel_a != scan.channel_b }
 
 // The time that's known to have passed since a channel began to read as it does in scan i.
@@ -140,6 +142,25 @@ spec fn is_well_timed(scans: [Scan], limits: Limits, i: Int) -> Bool {
   not went_back(scans, i) and not has_stopped(scans, limits, i) and not has_paused(scans, limits, i)
 }
 
+// Every scan from `first` to `last` was well timed and read both channels open, and they took at
+// least the debounce time.
+spec fn stood_open(scans: [Scan], limits: Limits, first: Int, last: Int) -> Bool {
+  0 <= first <= last < scans.size
+    and (every i in first..last + 1 { reads_open(scans[i]) and is_well_timed(scans, limits, i) })
+    and scans[last].at - scans[first].at >= limits.debounce_time
+}
+
+spec fn is_fully_open(scans: [Scan], limits: Limits, i: Int) -> Bool {
+  any first in 0..i + 1 { stood_open(scans, limits, first, i) }
+}
+
+// The door is fully open in scan i, or was in an earlier one and has counted as open ever since.
+spec fn has_opened(scans: [Scan], limits: Limits, i: Int) -> Bool {
+  if i < 0 { return false }
+  is_fully_open(scans, limits, i)
+    or (both_open(scans, limits, i) and has_opened(scans, limits, i - 1))
+}
+
 // The time that's known to have passed between scan i and the one before.
 spec fn time_to(scans: [Scan], i: Int) -> Duration {
   if 0 < i < scans.size { max(scans[i].at - scans[i - 1].at, 0s) } else { 0s }
@@ -176,10 +197,11 @@ spec fn closed_in_time(scans: [Scan], limits: Limits, opened: Int, closed: Int, 
     }
 }
 
-// The door closed in time and has stayed closed, and reset rose in a later scan. From then on, both
-// channels have read closed, and no press has lasted too long.
+// The door opened fully, closed in time and has stayed closed, and reset rose in a later scan. From
+// then on, both channels have read closed, and no press has lasted too long.
 spec fn is_start(scans: [Scan], limits: Limits, opened: Int, closed: Int, pressed: Int) -> Bool {
-  closed_in_time(scans, limits, opened, closed, scans.size)
+  has_opened(scans, limits, opened)
+    and closed_in_time(scans, limits, opened, closed, scans.size)
     and pressed > closed
     and is_reset_edge(scans, pressed)
     and every i in pressed..scans.size {
@@ -258,7 +280,8 @@ pub fn permit_needs_start(limits: Limits, capacity: LogCapacity, scans: [Scan]) 
   claim if result.fault == :reset_held and not is_overlong(scans, limits, scans.size - 1) {
     any opened in 0..scans.size {
       any closed in 0..scans.size {
-        closed_in_time(scans, limits, opened, closed, scans.size)
+        has_opened(scans, limits, opened)
+          and closed_in_time(scans, limits, opened, closed, scans.size)
           and any since in 0..scans.size { is_held_since(scans, closed, since, scans.size) }
       }
     }
@@ -303,8 +326,39 @@ pub fn permit_needs_start(limits: Limits, capacity: LogCapacity, scans: [Scan]) 
   answer
 }
 
-// Once both channels are open with no fault latched, closing them in time gives a permit if reset
-// is then pressed, and a fault if it has been down all along, or ever since a flicker.
+// The door was fully open in scan `full`, and no scan from then until `end` was badly timed.
+spec fn is_watched_since(scans: [Scan], limits: Limits, full: Int, end: Int) -> Bool {
+  full < end
+    and is_fully_open(scans, limits, full)
+    and every i in full..end { is_well_timed(scans, limits, i) }
+}
+
+// No machine starts until its door has been fully open since the last bad scan. This goes by what
+// the scans read, so no slip in what counts as open can hide behind it.
+pub fn permit_needs_opening(limits: Limits, capacity: LogCapacity, scans: [Scan]) -> Status {
+  claim if result.is_permitted {
+    any full in 0..scans.size { is_watched_since(scans, limits, full, scans.size) }
+  }
+
+  var interlock = power_up(limits, capacity)
+  var answer = Status { is_permitted: false, fault: none }
+  spec var last_full = 0
+  for n, scan in scans {
+    invariant remembers(interlock, limits, scans, n) and answer == status_of(interlock)
+    invariant if interlock.memory().stage
+        is :door_open | :closing | :awaiting_reset | :reset_held | :permitted {
+      is_watched_since(scans, limits, last_full, n)
+    }
+
+    answer = interlock.scan(scan)
+    spec last_full = if is_fully_open(scans, limits, n) { n } else { last_full }
+  }
+
+  answer
+}
+
+// Once the door has opened with no fault latched, closing it in time gives a permit if reset is
+// then pressed, and a fault if it has been down all along, or ever since a flicker.
 pub fn start_gives_permit(
   limits: Limits,
   capacity: LogCapacity,
@@ -314,7 +368,8 @@ pub fn start_gives_permit(
   pressed: Int,
   since: Int,
 ) -> List<Status> {
-  spec is_ready = closed_in_time(scans, limits, opened, closed, scans.size)
+  spec is_ready = has_opened(scans, limits, opened)
+    and closed_in_time(scans, limits, opened, closed, scans.size)
 
   claim result.size == scans.size
   claim if is_start(scans, limits, opened, closed, pressed) and not is_latched(result[opened]) {
@@ -362,7 +417,7 @@ spec fn disagreement_length(scans: [Scan], limits: Limits, i: Int) -> Duration {
 }
 
 spec fn clears_fault(scans: [Scan], limits: Limits, i: Int) -> Bool {
-  is_reset_edge(scans, i) and both_open(scans, limits, i) and is_well_timed(scans, limits, i)
+  is_reset_edge(scans, i) and is_fully_open(scans, limits, i)
 }
 
 spec fn reports(answers: [Status], i: Int, fault: Fault) -> Bool {
@@ -604,13 +659,11 @@ spec fn went_unwatched(scans: [Scan], most: Duration, first: Int, last: Int) -> 
 }
 
 spec fn is_unacknowledged(scans: [Scan], limits: Limits, since: Int, end: Int) -> Bool {
-  every i in since + 1..end {
-    not (is_reset_edge(scans, i) and both_open(scans, limits, i))
-  }
+  every i in since + 1..end { not clears_fault(scans, limits, i) }
 }
 
 // If the interlock can't tell what the door did between scans `first` and `last`, the machine stays
-// off with a fault, until someone presses reset in a later scan with the door open.
+// off with a fault, until someone presses reset in a later scan with the door fully open.
 pub fn lost_time_stops_motion(
   limits: Limits,
   capacity: LogCapacity,
@@ -648,8 +701,8 @@ spec fn describes(state: State, scans: [Scan], limits: Limits, i: Int, answer: S
   scan = scans.get(i) else return false
   is_stopped = not answer.is_permitted and answer.fault is none
   match state {
-    :awaiting_open => is_stopped and not both_open(scans, limits, i)
-    :door_open => is_stopped and both_open(scans, limits, i)
+    :awaiting_open => is_stopped and not has_opened(scans, limits, i)
+    :door_open => is_stopped and has_opened(scans, limits, i) and both_open(scans, limits, i)
     :closing => is_stopped and disagree(scans, limits, i)
     :awaiting_reset => is_stopped and both_closed(scans, limits, i) and scan.reset is :up
     :permitted => answer.is_permitted and both_closed(scans, limits, i) and reads_closed(scan)
@@ -665,13 +718,13 @@ spec fn describes(state: State, scans: [Scan], limits: Limits, i: Int, answer: S
 }
 
 // A state that waits for something moves on when that happens in scan i. Nothing but opening the
-// door gets past `awaiting_open`. For where an overlong press ends, see `door_is_followed`.
+// door fully gets past `awaiting_open`. For where an overlong press ends, see `door_is_followed`.
 spec fn waits_as_it_says(step: Step, scans: [Scan], limits: Limits, i: Int) -> Bool {
   scan = scans.get(i) else return false
   after = step.after
   match step.before {
     :awaiting_open => is_overlong(scans, limits, i)
-      or after == if both_open(scans, limits, i) { State.door_open } else { State.awaiting_open }
+      or after == if is_fully_open(scans, limits, i) { State.door_open } else { State.awaiting_open }
     :door_open | :closing => if both_closed(scans, limits, i) {
       after is :awaiting_reset | :reset_held
     }

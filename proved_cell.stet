@@ -64,6 +64,12 @@ spec fn Run.all_fit(self, since: Int, end: Int) -> Bool {
   0 <= since and end <= @turns.size and every i in since + 1..end { @turns[i].misfits.is_empty() }
 }
 
+// The door that these scans are of is fully open in turn i. Any scan that didn't fit came before
+// the time began.
+spec fn Run.is_fully_open(self, scans: [Scan], i: Int) -> Bool {
+  any first in 0..i + 1 { stood_open(scans, @limits, first, i) and @all_fit(first, i + 1) }
+}
+
 // Makes a cell as an integrator would.
 fn Run.power_up(self) -> Cell {
   proved require @is_consistent()
@@ -158,6 +164,65 @@ pub fn zone_permit_needs_start(run: Run) -> Bool {
   proof closing_is_no_flicker(scans, limits, :a, last_open, first_closed)
   proof closing_is_no_flicker(scans, limits, :b, last_open, first_closed)
   cell.permit(run.zone) is not none
+}
+
+// The door was fully open in turn `full`, and every scan from then until `end` fit and was well
+// timed.
+spec fn Run.is_watched_since(self, full: Int, end: Int) -> Bool {
+  full < end
+    and @is_fully_open(@scans, full)
+    and @all_fit(full, end)
+    and every i in full..end { is_well_timed(@scans, @limits, i) }
+}
+
+// No zone starts until each of its doors has been fully open since the last bad scan.
+pub fn zone_permit_needs_opening(run: Run) -> Bool {
+  proved require run.is_consistent()
+
+  claim if result {
+    any full in 0..run.turns.size { run.is_watched_since(full, run.turns.size) }
+  }
+
+  var cell = run.power_up()
+  spec var last_full = 0
+  for n in 0..run.turns.size {
+    invariant cell_remembers(cell.memory(), run, n)
+    invariant if cell.memory().fault is none
+        and cell.memory().doors[run.door - 1].stage is :door_open | :closing | :door_closed {
+      run.is_watched_since(last_full, n)
+    }
+
+    run.play(edit cell, n)
+    spec last_full = if run.is_fully_open(run.scans, n) { n } else { last_full }
+  }
+
+  cell.permit(run.zone) is not none
+}
+
+// A door with no fault becomes `door_open` just when it's fully open, and stays so just while it
+// counts as open. Any other door that counts as open is `awaiting_open`. This returns its state
+// before and after the last turn.
+pub fn door_opens_only_fully(run: Run) -> (State?, State?) {
+  proved require run.is_consistent() and not run.turns.is_empty()
+  spec last = run.turns.size - 1
+  spec counts_open = both_open(run.scans, run.limits, last)
+
+  claim if result.1?.fault is none {
+    (result.1 == :door_open)
+      == (run.is_fully_open(run.scans, last) or (result.0 == :door_open and counts_open))
+      and if counts_open { result.1 == :door_open or result.1 == :awaiting_open }
+  }
+
+  var cell = run.power_up()
+  for n in 0..run.turns.size - 1 {
+    invariant cell_remembers(cell.memory(), run, n)
+
+    run.play(edit cell, n)
+  }
+
+  before = cell.door_state(run.door)
+  run.play(edit cell, run.turns.size - 1)
+  (before, cell.door_state(run.door))
 }
 
 // Once a door shows `door_open`, closing it in time makes it `door_closed`, whatever the other
@@ -273,14 +338,12 @@ fn zone_status(cell: Cell, zone: Int) -> Status {
   Status { is_permitted: cell.permit(zone) is not none, fault: cell.zone_state(zone)?.state.fault }
 }
 
-// Turn i is well timed, and this door counts as open while the button of a zone that it guards
-// rises.
+// In turn i, this door is fully open while the button of a zone that it guards rises.
 spec fn Run.is_pressed_at(self, door: Int, i: Int) -> Bool {
   previous = @turns.get(i - 1)?.scan else return false
   scan = @turns.get(i)?.scan else return false
   scans = @door_scans.get(door - 1) else return false
-  is_well_timed(@scans, @limits, i)
-    and both_open(scans, @limits, i)
+  @is_fully_open(scans, i)
     and any zone in 0..@layout.zones.size {
       guards(@layout, door, zone + 1)
         and previous.resets.get(zone) == :up

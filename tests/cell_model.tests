@@ -39,6 +39,8 @@ data ModelDoor {
   split_since: Duration? = none,
   spell_since: Duration? = none,
   alike_since: Duration? = none,
+  open_since: Duration? = none,
+  is_fully_open: Bool = false,
   // The number of the scan in which it last became `door_closed`.
   closed_in: Int = 0,
 }
@@ -81,6 +83,7 @@ fn Model.fits(self, scan: CellScan) -> Bool {
 fn Model.scan(edit self, scan: CellScan) {
   if not @fits(scan) {
     if @fault is none { @fault = :scan_mismatch_fault }
+    for edit door in @doors { door.open_since = none }
     return
   }
 
@@ -105,7 +108,7 @@ fn Model.scan(edit self, scan: CellScan) {
     if now - since > longest_press { zone.overlong_in = number }
     if zone.up_in == number - 1 {
       zone.rose_in = number
-      if timing_fault is none { pressed_at.extend(zone.doors) }
+      pressed_at.extend(zone.doors)
     }
   }
 
@@ -116,7 +119,10 @@ fn Model.scan(edit self, scan: CellScan) {
     door.channel_b.add(now, channels.channel_b, @debounce_time)
     is_split = door.channel_a.counted != door.channel_b.counted
     is_open = not is_split and door.channel_a.counted is :open
-    is_pressed = is_open and pressed_at.has(index + 1)
+    is_seen_open = channels == open and timing_fault is none
+    door.open_since = if is_seen_open { door.open_since else now } else { none }
+    door.is_fully_open = door.open_since is some(first) and now - first >= @debounce_time
+    is_pressed = door.is_fully_open and pressed_at.has(index + 1)
     is_cleared = is_cleared or is_pressed
     if door.has_discrepancy {
       door.has_discrepancy = not is_pressed
@@ -138,7 +144,8 @@ fn Model.scan(edit self, scan: CellScan) {
     door.split_since = if is_split { door.split_since else now } else { none }
     is_on_its_way = door.sequence is :door_open | :closing
     if is_open {
-      door.sequence = :door_open
+      has_opened = door.is_fully_open or door.sequence is :door_open
+      door.sequence = if has_opened { :door_open } else { :awaiting_open }
     } else if is_split {
       door.sequence = if is_on_its_way { :closing } else { :awaiting_open }
     } else if is_on_its_way {
@@ -152,7 +159,7 @@ fn Model.scan(edit self, scan: CellScan) {
   } else if is_cleared {
     @fault = none
     for edit door in @doors {
-      if door.sequence is not :door_open { door.sequence = :awaiting_open }
+      door.sequence = if door.is_fully_open { :door_open } else { :awaiting_open }
     }
   }
 }
