@@ -4,19 +4,19 @@
 - Should a flicker stop a running machine? The debounce ticket says that a channel's earlier reading counts until the new one has lasted, which would let a machine run for up to 50 ms, and a scan or two, with its door open. SPEC.md and rule 2 forbid that, and the ticket doesn't name them, so they win: a scan that reads a channel open never has a permit. The machine then waits for a new press, and the door needn't be opened.
 
 ## Rules that must always hold
-Rules 1 to 12 hold for an interlock, and for each zone of a cell, with all its doors and its own button. So do rules 16 to 18. Rules 2 and 18 go by what each scan reads. The start sequence, a disagreement, the clearing of a fault and the door that an operator reads of go by the readings that count, after debouncing.
+Rules 1 to 12 hold for an interlock, and for each zone of a cell, with all its doors and its own button. So do rules 16 to 19. A stop, a spell and whether a door is fully open go by what each scan reads. From `door_open` on, the start sequence goes by the readings that count, after debouncing, as do a disagreement and the door that an operator reads of. README.md defines a spell and a fully open door.
 
-1. The machine never starts until both channels have opened, both have closed within the discrepancy time of each other, and someone has then pressed reset.
+1. The machine never starts until the door has been fully open, both channels have closed within the discrepancy time of each other, and someone has then pressed reset.
 2. The machine loses its permit in the very scan in which either channel opens, whatever the debounce time.
 3. A stuck or held reset button never starts the machine or clears a fault.
-4. Channels that disagree for too long are reported, and that fault stays until reset is pressed with both channels open.
+4. Channels that disagree for too long are reported, and that fault stays until reset is pressed with the door fully open.
 5. No caller can make a permit, or keep one past the next scan.
 6. A scan never touches the heap, and never crashes or hangs.
 7. The log holds as many changes as were asked for, never loses one without saying so, and never affects a decision.
 8. What an operator reads is true of the door, and no two states or faults read alike.
 9. After a stopped clock or a pause beyond the limits, there's no permit without a whole new start sequence.
 10. A reset that's down for longer than the longest press always leaves a fault and no permit.
-11. A proper start within the limits always gives a permit.
+11. A proper start within the limits always gives a permit. It begins with the door fully open, and has no scan that's too late in a spell.
 12. No setting can turn a check off: no time limit is more than 30 s, the debounce time is at most 50 ms, and at most 1,000 scans in a row may have one time.
 13. A zone has a permit only while all its doors are closed, each opened and closed in time, with its own reset pressed since.
 14. A zone's permit says which zone it's for. No caller can change that, or pass an interlock's permit as a zone's.
@@ -24,9 +24,11 @@ Rules 1 to 12 hold for an interlock, and for each zone of a cell, with all its d
 16. A flicker shorter than the debounce time never counts as a step toward a start.
 17. With a debounce time of 0, every reading counts in the scan that shows it, so every answer is as it would be without debouncing.
 18. Channels that read apart too late in a spell are always reported.
+19. No machine starts until each of its doors has been fully open since the last bad scan, which is one that doesn't fit or would raise fault 3, 4 or 5.
 
 ## Other rules
-- "Both have opened" means that both counted as open in one scan. An interlock that starts with the door open has seen that once the debounce time has passed. One that starts with it closed needs it opened first.
+- An interlock that starts with the door open has seen it fully open once the debounce time has passed. One that starts with it closed needs it opened first.
+- A flicker doesn't take a door out of `door_open`. A `closing` door whose channels both count as open again is `awaiting_open` until it's fully open.
 - Once the door has closed, a channel that counts as open even for one scan means that the whole door has to be opened again. That alone isn't a fault.
 - A press in a scan that reads a channel open starts nothing, then or later, even if the channel still counts as closed. With a debounce time, a running machine whose door opens passes through `awaiting_reset`, or `reset_held` if the button is down, and the log shows that.
 - A disagreement is timed from the first scan in which it counts to the first in which it doesn't, whether the door is opening or closing. So channels that agree again too late are a fault, even if no scan fell in between. Exactly the discrepancy time is still in time.
@@ -35,13 +37,12 @@ Rules 1 to 12 hold for an interlock, and for each zone of a cell, with all its d
 - Channels that trade places without agreeing are one disagreement, and the timer runs on.
 - A reset that's down in the very first scan is no edge. One that goes down in the scan in which the door closes is too early, and counts as held.
 - A press is timed from the first scan that shows the button down, even at power-up, and a step back counts as no time. Only a scan that shows it still down after more than the longest press makes it overlong.
-- An overlong press is fault 2 wherever the door stands, and takes a running machine's permit. The door is followed all the while, so on release the interlock stands where it would have anyway, except that a machine that was running waits for a new press. The log has none of the steps in between.
+- An overlong press is fault 2 wherever the door stands, and takes a running machine's permit. The door is followed all the while, so on release the interlock stands where it would have anyway, except that a machine that was running waits for a new press. The log has none of the steps in between, so a release can show `door_open` for a door that was fully open only earlier.
 - A held reset isn't latched. That fault ends when the button is released, or when a channel counts as open if the press isn't overlong yet.
 - One fault is reported at a time. Of faults 3, 4 and 5, the first raised stays until it's cleared. A discrepancy replaces any of them, and any latched fault comes before a held reset.
-- A scan that would raise fault 3, 4 or 5 clears no latched fault.
 - Exactly the longest pause is still in time, and the first scan is never late.
-- The press that clears a latched fault has to come while both channels still count as open, even if that scan reads them closed. It only clears the fault, and motion takes a second one after the door has closed.
-- Debouncing goes on behind every fault, and a pause counts toward the debounce time like any other time. So a door that was shut during a pause still counts as open for the debounce time after it.
+- The press that clears a latched fault has to begin in a scan in which the door is fully open. One that begins sooner, or in a flicker, clears nothing however long it lasts. It only clears the fault, and motion takes a second one after the door has closed.
+- Debouncing goes on behind every fault, and a pause counts toward the debounce time like any other time. So a door that was shut during a pause still counts as open for the debounce time after it, though it isn't fully open.
 - Time that goes backward withdraws the permit, since the discrepancy time can't be measured exactly then.
 - Nothing is saved, so a restart forgets a latched fault. The door still has to be opened, closed in time and reset.
 - An interlock's permit doesn't say which door it's for. A drive accepts the permit of another door's interlock, or of a spare one that was fed made-up scans.
@@ -51,7 +52,6 @@ A cell follows those too, except as README.md or these lines say:
 - A flicker at a closed door stops every zone that it guards. The door's state doesn't change, so those zones don't name it, and the log has only their entries.
 - A door that a zone shares stops that zone too, but a button starts, and fault 2 stops, only its own zone. A stuck button doesn't keep another zone's from clearing a fault.
 - A discrepancy hides the cell's fault only at its own door and that door's zones, and doesn't replace it. Disagreements and presses are still timed behind the cell's fault.
-- A door that's only half closed at the press that clears the cell's fault has to be opened again, like one that's closed.
 - A press in the scan that ends too long a disagreement clears the cell's fault, and leaves that door's new discrepancy for a second press.
 - After a scan that doesn't fit, the next is compared with the last that did, for its time and for whether a button rose. So one that comes more than the longest pause after that clears nothing.
 - The log's entries for a scan that doesn't fit have that scan's own time, whatever it is.

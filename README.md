@@ -53,7 +53,7 @@ A setting outside its range panics. Check one that comes from outside with its t
 
 | Code | Fault | Cause | To clear it |
 |-|-|-|-|
-| 1 | `discrepancy` | The channels disagreed for longer than the discrepancy time, or read apart too late in a [spell](#debouncing). | Open both channels and press reset. Then close the door and press it again. |
+| 1 | `discrepancy` | The channels disagreed for longer than the discrepancy time, or read apart too late in a [spell](#debouncing). | Open the door [fully](#debouncing) and press reset. Then close the door and press it again. |
 | 2 | `reset_held` | Reset has been down for longer than the longest press, or ever since the door closed properly, or since a channel that still counts as closed read open. | Release it. The sequence goes on from where the door stands, and a machine that was running needs a new press. |
 | 3 | `clock_went_back` | A scan's time was earlier than the one before. | As for 1. |
 | 4 | `clock_stopped` | More than `same_time_scans` scans in a row had the same time. | As for 1. |
@@ -63,7 +63,9 @@ A setting outside its range panics. Check one that comes from outside with its t
 ## Debouncing
 A mechanical switch bounces, and with no debounce time, a door that bounces open as it closes has to be opened again. Give one, as in `Interlock(500ms, debounce_time: 10ms)`, and each channel is debounced by itself. A new reading *counts* once every scan has shown it for at least that long, timed from the first of those scans. Until then the earlier reading counts, and at power-up that's closed. A reading that ends before it counts is a *flicker*.
 
-The start sequence, the timing of a disagreement and the clearing of faults go by the readings that count. A log entry has the scan in which the state changed, with the channels as that scan read them.
+A door is *fully open* once both channels have read open together in every scan for at least the debounce time, timed from the first of those scans. A scan that would raise fault 3, 4 or 5, or that doesn't fit a cell, is never one of them, and the time starts afresh with the next. Only in a scan in which it's fully open does a door become `door_open`, or a press clear a latched fault. Until then, a door whose channels both count as open is `awaiting_open`.
+
+From `door_open` on, the start sequence goes by the readings that count, as the timing of a disagreement does. A log entry has the scan in which the state changed, with the channels as that scan read them.
 
 **Debouncing never delays a stop.** A scan that reads either channel open has no permit, even if it's only a flicker. The state is then `awaiting_reset`, or `reset_held` if the button is down, until the channel counts as open. After a flicker the door needn't be opened, but the machine needs a new press.
 
@@ -124,9 +126,9 @@ Each door goes through `awaiting_open`, `door_open`, `closing` and `door_closed`
 
 | Fault | Belongs to | To clear it |
 |-|-|-|
-| 1 | Its door, and stops the zones that it guards. | Open both its channels, and press the button of any of those zones. |
+| 1 | Its door, and stops the zones that it guards. | Open it fully, and press the button of any of those zones. |
 | 2 | The zone whose button is overlong, or has been down ever since the last of its doors closed or one of them flickered. | Release it. |
-| 3 to 6 | The cell, and stops every zone. The first stays until it's cleared, even behind a discrepancy. | Press any zone's button, with any of that zone's doors fully open. Every door then has to be opened and closed again, and one that's open at the press counts as opened. |
+| 3 to 6 | The cell, and stops every zone. The first stays until it's cleared, even behind a discrepancy. | Press any zone's button, with any of that zone's doors fully open. Every door then has to be opened and closed again, and one that's fully open at the press counts as opened. |
 
 One press clears all that it can. A door shows its discrepancy, else the cell's fault, else its sequence. A zone shows the first of these that applies, and for 1 and 4 it names the door, the lowest-numbered in a tie:
 1. A discrepancy at one of its doors.
@@ -146,14 +148,15 @@ One press clears all that it can. A door shows its discrepancy, else the cell's 
 - In a cell, have each drive take a `ZonePermit` and check its `zone()`. A permit doesn't say which cell it's from.
 
 ## What's proved
-These hold for all settings and every run of scans from power-up. A *timing fault* is fault 3, 4 or 5. A *latched* fault is any but fault 2. An *overlong press* is one that a scan shows still down after more than the longest press. Channels are open, closed or disagree by the readings that [count](#debouncing), except where it says *read*. With a debounce time, that leaves [three gaps](#where-the-proofs-stop).
+These hold for all settings and every run of scans from power-up. A *timing fault* is fault 3, 4 or 5. A *latched* fault is any but fault 2. An *overlong press* is one that a scan shows still down after more than the longest press. Channels are open, closed or disagree by the readings that [count](#debouncing), except where it says *read*, *spell* or *fully open*. With a debounce time, that leaves [two gaps](#where-the-proofs-stop).
 
 ### For an interlock
 The claims are in proved.stet, guard_door.stet and logic/.
 - There's a permit only after a proper start:
-  - Both channels were open together, closed within the discrepancy time of each other, and have stayed closed.
+  - The door was fully open. Its channels then closed within the discrepancy time of each other, and have stayed closed.
   - Reset rose in a later scan. From that scan on, both channels have read closed, and no press has been overlong.
   - Since both were last open, the time has never gone backward, stood still for too many scans or jumped by more than the longest pause, and no scan has read them apart too late in a spell.
+- There's no permit unless the door has been fully open since the last scan with anything wrong with its time.
 - A proper start always gives a permit, unless a fault was still latched when the door began to close.
 - A scan that reads either channel open, or has any fault, leaves no permit, and only a new press brings one back.
 - A flicker never becomes the reading that counts. There's no permit unless each channel has read open, and later closed, for the whole debounce time. With a debounce time of 0, every reading counts at once.
@@ -162,10 +165,10 @@ The claims are in proved.stet, guard_door.stet and logic/.
 - An overlong press leaves a fault and no permit, whatever the door and the clock do. On release the interlock stands where it would have if the button had come up at once, except that a running machine waits for a new press.
 - A discrepancy fault is raised exactly when the channels have disagreed for too long, or read apart too late in a spell. All the time that went forward counts, even if the clock also went back. So no pattern of chatter hides a stuck switch, unless the channels read alike for the debounce time in between.
 - Each timing fault is raised exactly as its row above says, unless a discrepancy or an earlier timing fault is reported. Only a discrepancy replaces it.
-- A latched fault is cleared exactly when reset rises with both channels open, in a scan with nothing wrong with its time. If that scan also ends too long a disagreement, a timing fault becomes a discrepancy instead.
+- A latched fault is cleared exactly when reset rises with the door fully open. If that scan also ends too long a disagreement, a timing fault becomes a discrepancy instead.
 - No setting can hide a disagreement, a pause or a press of more than 30 s, or more than 1,000 scans with one time. Channels that read apart, with neither changing, are timed from the first scan that's 50 ms later, at the latest.
-- `state()` agrees with the latest scan and its answer. For instance, it's `door_open` exactly when both channels are open, no fault is latched and no press is overlong.
-- Doing what a state waits for leads on to the next step, unless that scan raises a fault, or it's a press while a channel reads open. Nothing but opening both channels leads on from `awaiting_open`.
+- `state()` agrees with the latest scan and its answer. For instance, it's `door_open` exactly when the door has been fully open with both channels open ever since, no fault is latched and no press is overlong.
+- Doing what a state waits for leads on to the next step, unless that scan raises a fault, or it's a press while a channel reads open. Nothing but opening the door fully leads on from `awaiting_open`.
 - The log starts empty, with room for exactly the number of changes that was asked for. It gets each change of state once, with the scan that caused it, and gives them back in order. It loses a change only when it's full, loses only the oldest, and then gives one `:gap` before the rest.
 - A new interlock has no permit, and any function that makes a `MotionPermit` has to prove that its interlock permits motion.
 - No public method but `scan` changes the state or a timer, and the log has no say in what `scan` decides. So all of this holds however the log is read.
@@ -173,8 +176,9 @@ The claims are in proved.stet, guard_door.stet and logic/.
 
 ### For a cell
 These hold for every layout. The claims are in proved_cell.stet, cell.stet and logic/.
-- A zone has a permit only after a proper start, as above, at each of its doors. That goes by the door's own discrepancy time and the zone's own button, and every scan since the door was last open has to have fit the cell. No flicker stands in for an opening or a closing.
-- A door that shows `door_open` and then closes in time is `door_closed`, so long as the scans fit and have no timing fault.
+- A zone has a permit only after a proper start, as above, at each of its doors. That goes by the door's own discrepancy time and the zone's own button, and every scan since the door was last fully open has to have fit the cell. No flicker stands in for an opening or a closing.
+- A door with no fault becomes `door_open` exactly when it's fully open, even in the scan that clears the cell's fault, and stays so just while both channels are open. Any other whose channels are both open is `awaiting_open`.
+- A door that shows `door_open` and then closes in time is `door_closed`, so long as the scans fit, have no timing fault and aren't too late in a spell.
 - A zone has a permit if its doors have all been `door_closed` since before its button rose and have read closed from that rise on, and no press of it has been overlong since.
 - A cell of just one door and one zone has the state, the fault and the permit that an interlock has, for scans that fit.
 - A door's discrepancy and the cell's fault are raised, kept and cleared in exactly the scans described above. While a door shows either, each zone that it guards has no permit, and shows that fault or a discrepancy.
@@ -186,15 +190,14 @@ These hold for every layout. The claims are in proved_cell.stet, cell.stet and l
 
 These are only tested. tests/cell_model.tests compares a cell with a slow model, on random layouts, debounce times and scans.
 - Once the cell's fault is cleared, every door has to be opened and closed again. The proofs alone would allow a door that was opened and closed after the last bad scan, but before the fault was cleared.
-- With more than one door or zone, exactly when a door shows `awaiting_open`, `door_open` or `closing`, and when a zone shows `reset_held` or `awaiting_reset`.
+- With more than one door or zone, exactly when a door shows `awaiting_open` or `closing`, and when a zone shows `reset_held` or `awaiting_reset`.
 - What a cell's log entries hold.
 - Bad layouts are refused, and no others.
 
 ### Where the proofs stop
 With a debounce time above 0, what counts can differ from what the door is doing:
-- A door that has shut still counts as open for the debounce time, and a press in that time clears a latched fault. That's so even if it shut during a pause, while the clock stood still or during scans that didn't fit. A second press then starts the machine, though the closing was never timed.
 - Flickers in separate spells don't add up, however many there are. So a channel that reads open only in such flickers can hide that the other is stuck closed. The machine stops, but there's no fault, and a press while both read closed starts it again.
-- A flicker can make a change count later. That can make the channels count as open together, or as closing in time, when without it they wouldn't have.
+- A channel that bounces as it closes counts as closed that much later. That can make the channels count as closing in time, when without it they wouldn't have.
 
 With any settings:
 - The proofs are about the scans that were given, from `Interlock.new` or `Cell.new` on. They can't show that your program does what "What your program has to do" asks.

@@ -374,9 +374,22 @@ test "a door that opens stops its zone at once, and is logged as it reads when i
 
 test "a scan that doesn't fit neither breaks a reading's run nor adds to its time" {
   var cell = running_debounced()
-  cell.feed(40, "occ")
+  cell.feed(40, "acc")
   cell.feed(9000, "cc")
-  (ms, state) = each((44, State.scan_mismatch_fault), (45, State.door_open))
+  (ms, state) = each((44, State.scan_mismatch_fault), (45, State.discrepancy_fault))
+  cell.feed(ms, "acc")
+
+  // If B came to count as open, it does so until it has read closed, which takes too long here.
+  for later in [46, 146] { cell.feed(later, "ccc") }
+  expect cell.door_state(1) == state
+}
+
+test "after a scan that doesn't fit, a door's time to be fully open starts afresh" {
+  var cell = running_debounced()
+  cell.hold(40, 50, "occ")
+  cell.feed(51, "cc")
+  (ms, state) = each((56, State.scan_mismatch_fault), (57, State.door_open))
+  cell.feed(52, "occ")
   cell.feed(ms, "occ", "R-")
   expect cell.door_state(1) == state
 }

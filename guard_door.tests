@@ -511,7 +511,7 @@ test "flickers don't add up to an opening" {
   expect interlock.play([(0, ""), (5, "AB"), (6, ""), (11, "AB"), (12, ""), (17, "AB")], 60) == ""
 }
 
-test "a disagreement is timed, and its fault cleared, by the readings that count" {
+test "a disagreement is timed by the readings that count, and cleared with the door fully open" {
   var in_time = debounced(), late = debounced()
   expect in_time.play([(0, ""), (20, "A"), (120, "AB")], 220)
     == "5 door_open, 25 closing, 125 awaiting_reset"
@@ -520,10 +520,11 @@ test "a disagreement is timed, and its fault cleared, by the readings that count
   expect late.play(steps, 220) == "5 door_open, 25 closing, 126 discrepancy_fault, 210 door_open"
 }
 
-test "a flicker doesn't keep a press from clearing a fault, or restart a disagreement's timer" {
+test "a flicker puts off the clearing of a fault, but doesn't restart a disagreement's timer" {
+  (press, cleared) = each((215, ""), (216, ", 216 door_open"))
   var interlock = debounced()
-  steps = [(0, "A"), (50, "AB"), (55, "A"), (200, ""), (210, "ABR"), (211, "")]
-  expect interlock.play(steps, 220) == "106 discrepancy_fault, 210 door_open"
+  steps = [(0, "A"), (50, "AB"), (55, "A"), (200, ""), (210, "ABR"), (211, ""), (press, "R")]
+  expect interlock.play(steps, 220) == "106 discrepancy_fault{cleared}"
 }
 
 test "a closed door has to be opened again only if a channel comes to count as open" {
@@ -564,9 +565,21 @@ test "the log has the channels as they were read, and not as they count" {
 
 test "a step back counts as no time toward the debounce time, and takes none away" {
   var interlock = debounced()
-  for ms in [100, 103] { expect interlock.feed(ms, "") == stopped }
-  expect interlock.feed(0, "") == clock_fault
-  (ms, answer) = each((1, clock_fault), (2, stopped))
+  for ms in [100, 103] { expect interlock.feed(ms, "A") == stopped }
+  expect interlock.feed(0, "A") == clock_fault
+  (ms, answer) = each((1, clock_fault), (2, discrepancy))
+  expect interlock.feed(ms, "A") == clock_fault
+
+  // If B came to count as open, it does so until it has read closed, which takes too long here.
+  expect interlock.feed(3, "AB") == clock_fault
+  expect interlock.feed(103, "AB") == answer
+}
+
+test "after a step back, a door's time to be fully open starts afresh" {
+  var interlock = debounced()
+  for ms in [100, 110] { expect interlock.feed(ms, "") == stopped }
+  for ms in [0, 1] { expect interlock.feed(ms, "") == clock_fault }
+  (ms, answer) = each((5, clock_fault), (6, stopped))
   expect interlock.feed(ms, "R") == answer
 }
 

@@ -12,7 +12,7 @@ import ./guard_door {
 }
 import ./logic/cell_monitor { CellMonitor, DoorMonitor }
 import ./logic/monitor { Limits }
-import ./logic/timers { BounceTimer, PressTimer, ScanTimer, SpellTimer, SplitTimer }
+import ./logic/timers { BounceTimer, PressTimer, ScanTimer, SpellTimer, SplitTimer, StreakTimer }
 
 // Makes an interlock as an integrator would.
 fn power_up(limits: Limits, capacity: LogCapacity) -> Interlock {
@@ -142,16 +142,21 @@ spec fn is_well_timed(scans: [Scan], limits: Limits, i: Int) -> Bool {
   not went_back(scans, i) and not has_stopped(scans, limits, i) and not has_paused(scans, limits, i)
 }
 
-// Every scan from `first` to `last` was well timed and read both channels open, and they took at
-// least the debounce time.
-spec fn stood_open(scans: [Scan], limits: Limits, first: Int, last: Int) -> Bool {
-  0 <= first <= last < scans.size
-    and (every i in first..last + 1 { reads_open(scans[i]) and is_well_timed(scans, limits, i) })
-    and scans[last].at - scans[first].at >= limits.debounce_time
+// How long both channels have read open together in well-timed scans, if scan i is one of those.
+spec fn open_for(scans: [Scan], limits: Limits, i: Int) -> Duration? {
+  claim if result is some(time) {
+    0s <= time <= min(steady_for(scans, :a, i), steady_for(scans, :b, i))
+  }
+
+  if not (0 <= i < scans.size and reads_open(scans[i]) and is_well_timed(scans, limits, i)) {
+    return none
+  }
+
+  if open_for(scans, limits, i - 1) is some(so_far) { so_far + time_to(scans, i) } else { 0s }
 }
 
 spec fn is_fully_open(scans: [Scan], limits: Limits, i: Int) -> Bool {
-  any first in 0..i + 1 { stood_open(scans, limits, first, i) }
+  open_for(scans, limits, i) is some(time) and time >= limits.debounce_time
 }
 
 // The door is fully open in scan i, or was in an earlier one and has counted as open ever since.
@@ -262,6 +267,22 @@ pub proof fn no_debounce_counts_at_once(scans: [Scan], limits: Limits, wire: Wir
   claim counted(scans, limits, wire, i) == reading(scans[i], wire)
 }
 
+// Every scan from `first` to `last` was well timed and read both channels open.
+spec fn stood_open(scans: [Scan], limits: Limits, first: Int, last: Int) -> Bool {
+  0 <= first <= last < scans.size
+    and every i in first..last + 1 { reads_open(scans[i]) and is_well_timed(scans, limits, i) }
+}
+
+// What every law here means by "fully open", in terms of the scans alone.
+pub proof fn fully_open_is_as_read(scans: [Scan], limits: Limits, last: Int) {
+  claim is_fully_open(scans, limits, last) == any first in 0..last + 1 {
+    stood_open(scans, limits, first, last)
+      and time_between(scans, first, last) >= limits.debounce_time
+  }
+
+  open_for_is_longest(scans, limits, last)
+}
+
 // There's never a permit without the whole start sequence, and reset is only reported as held if it
 // has been down for too long, or ever since the door closed or flickered.
 pub fn permit_needs_start(limits: Limits, capacity: LogCapacity, scans: [Scan]) -> Status {
@@ -295,6 +316,11 @@ pub fn permit_needs_start(limits: Limits, capacity: LogCapacity, scans: [Scan]) 
   spec var held_since = 0
   for n, scan in scans {
     invariant remembers(interlock, limits, scans, n) and answer == status_of(interlock)
+    invariant if interlock.memory().stage is :door_open | :closing | :awaiting_reset | :reset_held
+        | :permitted {
+      has_opened(scans, limits, last_open)
+    }
+
     invariant match interlock.memory().stage {
       :door_open =>
         last_open == n - 1 and is_closing(interlock.memory().channels, scans, limits, last_open, n)
@@ -345,8 +371,8 @@ pub fn permit_needs_opening(limits: Limits, capacity: LogCapacity, scans: [Scan]
   spec var last_full = 0
   for n, scan in scans {
     invariant remembers(interlock, limits, scans, n) and answer == status_of(interlock)
-    invariant if interlock.memory().stage
-        is :door_open | :closing | :awaiting_reset | :reset_held | :permitted {
+    invariant if interlock.memory().stage is :door_open | :closing | :awaiting_reset | :reset_held
+        | :permitted {
       is_watched_since(scans, limits, last_full, n)
     }
 
@@ -368,8 +394,8 @@ pub fn start_gives_permit(
   pressed: Int,
   since: Int,
 ) -> List<Status> {
-  spec is_ready = has_opened(scans, limits, opened)
-    and closed_in_time(scans, limits, opened, closed, scans.size)
+  spec is_ready =
+    has_opened(scans, limits, opened) and closed_in_time(scans, limits, opened, closed, scans.size)
 
   claim result.size == scans.size
   claim if is_start(scans, limits, opened, closed, pressed) and not is_latched(result[opened]) {
@@ -386,6 +412,7 @@ pub fn start_gives_permit(
   for n, scan in scans {
     invariant remembers(interlock, limits, scans, n) and answers.size == n
     invariant if n > 0 { answers[n - 1] == status_of(interlock) }
+    invariant follows_opening(interlock, limits, scans, n)
     invariant if is_ready and n > opened and not is_latched(answers[opened]) {
       if n <= closed {
         interlock.memory().stage is :door_open | :closing
@@ -724,7 +751,8 @@ spec fn waits_as_it_says(step: Step, scans: [Scan], limits: Limits, i: Int) -> B
   after = step.after
   match step.before {
     :awaiting_open => is_overlong(scans, limits, i)
-      or after == if is_fully_open(scans, limits, i) { State.door_open } else { State.awaiting_open }
+      or after
+        == if is_fully_open(scans, limits, i) { State.door_open } else { State.awaiting_open }
     :door_open | :closing => if both_closed(scans, limits, i) {
       after is :awaiting_reset | :reset_held
     }
@@ -761,6 +789,7 @@ pub fn states_are_true(limits: Limits, capacity: LogCapacity, scans: [Scan]) -> 
   var interlock = power_up(limits, capacity)
   for n in 0..scans.size - 1 {
     invariant remembers(interlock, limits, scans, n)
+    invariant follows_opening(interlock, limits, scans, n)
     invariant if interlock.memory().stage is :awaiting_reset { scans[n - 1].reset is :up }
 
     _ = interlock.scan(scans[n])
@@ -790,6 +819,22 @@ proof fn steady_while_unchanged(scans: [Scan], wire: Wire, first: Int, middle: I
   if last > first {
     steady_while_unchanged(scans, wire, first, min(middle, last - 1), last - 1)
   }
+}
+
+proof fn open_for_is_longest(scans: [Scan], limits: Limits, last: Int) {
+  claim every first in 0..last + 1 {
+    if stood_open(scans, limits, first, last) {
+      open_for(scans, limits, last) is some(time) and time >= time_between(scans, first, last)
+    }
+  }
+
+  claim if open_for(scans, limits, last) is some(time) {
+    any first in 0..last + 1 {
+      stood_open(scans, limits, first, last) and time == time_between(scans, first, last)
+    }
+  }
+
+  if last > 0 { open_for_is_longest(scans, limits, last - 1) }
 }
 
 proof fn alike_since_apart(scans: [Scan], apart: Int, last: Int) {
@@ -857,6 +902,7 @@ spec fn remembers(interlock: Interlock, limits: Limits, scans: [Scan], n: Int) -
     and remembers_bounce(memory.channel_b, limits, scans, :b, n)
     and remembers_channels(memory.channels, limits, scans, n)
     and remembers_spell(memory.spell, limits, scans, n)
+    and memory.opening.lasted == open_for(scans, limits, n - 1)
     and remembers_reset(memory.reset, limits, scans, n)
     and if n == 0 { memory.stage is :awaiting_open }
 }
@@ -933,6 +979,12 @@ spec fn is_closing(
     and if opened + 1 < n { channels.split_for == scans[n - 1].at - scans[opened + 1].at }
 }
 
+// Unless a fault is latched, it's at `door_open` just when the door has opened.
+spec fn follows_opening(interlock: Interlock, limits: Limits, scans: [Scan], n: Int) -> Bool {
+  is_latched(status_of(interlock))
+    or (interlock.memory().stage is :door_open) == has_opened(scans, limits, n - 1)
+}
+
 // The two have seen the same door at the same times, and differ only by a button that's still down.
 spec fn are_twins(interlock: Interlock, twin: Interlock) -> Bool {
   one = interlock.memory()
@@ -943,6 +995,7 @@ spec fn are_twins(interlock: Interlock, twin: Interlock) -> Bool {
     and one.channel_b == other.channel_b
     and one.channels == other.channels
     and one.spell == other.spell
+    and one.opening == other.opening
     and one.reset.longest_press == other.reset.longest_press
     and one.reset.previous is :down
     and (one.stage == other.stage

@@ -64,10 +64,33 @@ spec fn Run.all_fit(self, since: Int, end: Int) -> Bool {
   0 <= since and end <= @turns.size and every i in since + 1..end { @turns[i].misfits.is_empty() }
 }
 
-// The door that these scans are of is fully open in turn i. Any scan that didn't fit came before
-// the time began.
+// As for an interlock, of the door that these scans are of. The time also starts afresh after a
+// scan that doesn't fit.
+spec fn Run.open_for(self, scans: [Scan], i: Int) -> Duration? {
+  claim (result is none) == (open_for(scans, @limits, i) is none)
+  claim if result is some(time) {
+    open_for(scans, @limits, i) is some(most) and 0s <= time <= most
+  }
+
+  if open_for(scans, @limits, i) is none { return none }
+  goes_on = i < @turns.size and @turns[i].misfits.is_empty()
+  if goes_on and @open_for(scans, i - 1) is some(so_far) { so_far + time_to(scans, i) } else { 0s }
+}
+
 spec fn Run.is_fully_open(self, scans: [Scan], i: Int) -> Bool {
-  any first in 0..i + 1 { stood_open(scans, @limits, first, i) and @all_fit(first, i + 1) }
+  @open_for(scans, i) is some(time) and time >= @limits.debounce_time
+}
+
+// What the cell's laws mean by "fully open", in terms of the scans alone.
+pub proof fn door_fully_open_is_as_read(run: Run, scans: [Scan], last: Int) {
+  require last < run.turns.size
+  claim run.is_fully_open(scans, last) == any first in 0..last + 1 {
+    stood_open(scans, run.limits, first, last)
+      and run.all_fit(first, last + 1)
+      and time_between(scans, first, last) >= run.limits.debounce_time
+  }
+
+  door_open_for_is_longest(run, scans, last)
 }
 
 // Makes a cell as an integrator would.
@@ -143,6 +166,11 @@ pub fn zone_permit_needs_start(run: Run) -> Bool {
     }
 
     invariant if cell.memory().fault is none
+        and cell.memory().doors[run.door - 1].stage is :door_open | :closing | :door_closed {
+      has_opened(scans, limits, last_open)
+    }
+
+    invariant if cell.memory().fault is none
         and cell.memory().zones[run.zone - 1].stage is :permitted {
       first_closed < press < n
         and is_reset_edge(scans, press)
@@ -209,7 +237,7 @@ pub fn door_opens_only_fully(run: Run) -> (State?, State?) {
 
   claim if result.1?.fault is none {
     (result.1 == :door_open)
-      == (run.is_fully_open(run.scans, last) or (result.0 == :door_open and counts_open))
+        == (run.is_fully_open(run.scans, last) or (result.0 == :door_open and counts_open))
       and if counts_open { result.1 == :door_open or result.1 == :awaiting_open }
   }
 
@@ -343,12 +371,11 @@ spec fn Run.is_pressed_at(self, door: Int, i: Int) -> Bool {
   previous = @turns.get(i - 1)?.scan else return false
   scan = @turns.get(i)?.scan else return false
   scans = @door_scans.get(door - 1) else return false
-  @is_fully_open(scans, i)
-    and any zone in 0..@layout.zones.size {
-      guards(@layout, door, zone + 1)
-        and previous.resets.get(zone) == :up
-        and scan.resets.get(zone) == :down
-    }
+  @is_fully_open(scans, i) and any zone in 0..@layout.zones.size {
+    guards(@layout, door, zone + 1)
+      and previous.resets.get(zone) == :up
+      and scan.resets.get(zone) == :down
+  }
 }
 
 // Whether the door should have a discrepancy after n turns.
@@ -396,8 +423,7 @@ pub fn cell_faults_latch(run: Run) -> Faults {
     invariant cell.memory().fault?.fault == run.cell_fault(n)
     invariant all_doors_remember(cell.memory(), run, n)
 
-    spec before = after_misfits(cell.memory(), run.turns[n].misfits.size)
-    proof turn_reaches_every_door(before, run, n)
+    proof turn_reaches_every_door(cell.memory(), run, n)
     run.play(edit cell, n)
   }
 
@@ -473,32 +499,60 @@ spec fn cell_remembers(memory: CellMonitor, run: Run, n: Int) -> Bool {
       previous = memory.zones[zone].reset.previous
       if n == 0 { previous is :down } else { run.turns[n - 1].scan.resets.get(zone) == previous }
     })
+    and not memory.has_missed_scan
     and remembers_time(memory.clock, run.limits, run.scans, n)
     and memory.debounce_time == run.limits.debounce_time
-    and door_remembers(memory.doors[run.door - 1], run.limits, run.scans, n)
+    and door_remembers(memory.doors[run.door - 1], run, run.scans, n)
     and remembers_channels(memory.doors[run.door - 1].channels, run.limits, run.scans, n)
     and remembers_spell(memory.doors[run.door - 1].spell, run.limits, run.scans, n)
     and remembers_reset(memory.zones[run.zone - 1].reset, run.limits, run.scans, n)
     and if n == 0 { memory.doors[run.door - 1].stage is :awaiting_open }
 }
 
-spec fn door_remembers(door: DoorMonitor, limits: Limits, scans: [Scan], n: Int) -> Bool {
-  remembers_bounce(door.channel_a, limits, scans, :a, n)
-    and remembers_bounce(door.channel_b, limits, scans, :b, n)
+spec fn door_remembers(door: DoorMonitor, run: Run, scans: [Scan], n: Int) -> Bool {
+  remembers_bounce(door.channel_a, run.limits, scans, :a, n)
+    and remembers_bounce(door.channel_b, run.limits, scans, :b, n)
+    and door.opening.lasted == run.open_for(scans, n - 1)
 }
 
 spec fn all_doors_remember(memory: CellMonitor, run: Run, n: Int) -> Bool {
-  run.door_scans.size == memory.door_count and every door, scans in run.door_scans {
-    door_remembers(memory.doors[door], run.limits, scans, n)
+  run.door_scans.size == memory.door_count
+    and every door, scans in run.door_scans { door_remembers(memory.doors[door], run, scans, n) }
+}
+
+proof fn door_open_for_is_longest(run: Run, scans: [Scan], last: Int) {
+  require last < run.turns.size
+  claim every first in 0..last + 1 {
+    if stood_open(scans, run.limits, first, last) and run.all_fit(first, last + 1) {
+      run.open_for(scans, last) is some(time) and time >= time_between(scans, first, last)
+    }
   }
+
+  claim if run.open_for(scans, last) is some(time) {
+    any first in 0..last + 1 {
+      stood_open(scans, run.limits, first, last)
+        and run.all_fit(first, last + 1)
+        and time == time_between(scans, first, last)
+    }
+  }
+
+  if last > 0 { door_open_for_is_longest(run, scans, last - 1) }
+}
+
+proof fn doors_share_the_clock(run: Run, door: Int, n: Int) {
+  require run.is_consistent() and 0 <= door < run.door_scans.size and 0 <= n < run.turns.size
+  claim same_time_run(run.door_scans[door], n) == same_time_run(run.scans, n)
+
+  if n > 0 { doors_share_the_clock(run, door, n - 1) }
 }
 
 // Turn n's scan debounces every door, and clears the cell's fault just if it's a press at one.
-proof fn turn_reaches_every_door(memory: CellMonitor, run: Run, n: Int) {
+proof fn turn_reaches_every_door(start: CellMonitor, run: Run, n: Int) {
   require run.is_consistent() and 0 <= n < run.turns.size
-  require cell_remembers(memory, run, n)
-  require all_doors_remember(memory, run, n)
+  require cell_remembers(start, run, n)
+  require all_doors_remember(start, run, n)
 
+  spec memory = after_misfits(start, run.turns[n].misfits.size)
   spec scan = run.turns[n].scan
 
   claim all_doors_remember(memory.after(scan), run, n + 1)
@@ -512,7 +566,9 @@ proof fn turn_reaches_every_door(memory: CellMonitor, run: Run, n: Int) {
   }
 
   prove every door in 0..memory.door_count {
-    door_remembers(memory.after(scan).doors[door], run.limits, run.door_scans[door], n + 1)
+    door_remembers(memory.after(scan).doors[door], run, run.door_scans[door], n + 1)
+  } by {
+    doors_share_the_clock(run, door, n)
   }
 
   prove every door in 0..memory.door_count {
@@ -535,6 +591,8 @@ spec fn mirrors(memory: CellMonitor, interlock: Interlock) -> Bool {
     and door.channel_b == single.channel_b
     and door.channels == single.channels
     and door.spell == single.spell
+    and door.opening == single.opening
+    and not memory.has_missed_scan
     and zone.reset == single.reset
     and single.stage
       == if door.stage is :discrepancy_fault { door.stage } else { memory.fault else sequence }

@@ -5,7 +5,7 @@ import ./layout { ValidLayout, most_doors, most_zones }
 import ./monitor {
   Button, Channel, DebounceTime, Door, LongestPress, State, door_position, next_stage,
 }
-import ./timers { BounceTimer, PressTimer, ScanTimer, SpellTimer, SplitTimer }
+import ./timers { BounceTimer, PressTimer, ScanTimer, SpellTimer, SplitTimer, StreakTimer }
 
 pub data Channels { channel_a: Channel, channel_b: Channel }
 
@@ -21,13 +21,15 @@ pub type DoorMonitor {
   pub readonly channel_b: BounceTimer = BounceTimer(),
   pub readonly channels: SplitTimer,
   pub readonly spell: SpellTimer = SpellTimer(),
+  // As an interlock's, and it also starts afresh after a scan that doesn't fit.
+  pub readonly opening: StreakTimer = StreakTimer(),
 }
   claim @stage is :awaiting_open | :door_open | :closing | :door_closed | :discrepancy_fault
 
 pub type ZoneMonitor {
   pub readonly is_guarded_by: [Bool; most_doors] = [false; most_doors],
-  // A zone follows an interlock's sequence, as if it had one door that's open until all its doors
-  // are `door_closed`.
+  // A zone follows an interlock's sequence, as if it had one door that's fully open until all its
+  // doors are `door_closed`.
   pub readonly stage: State = :door_open,
   pub readonly reset: PressTimer,
 }
@@ -44,6 +46,8 @@ pub type CellMonitor {
   pub readonly debounce_time: DebounceTime,
   // The cell's latched fault. While there is one, it's shown in place of the sequences.
   pub readonly fault: State? = none,
+  // Whether the latest scan didn't fit, so that nobody knows what the doors and buttons did in it.
+  pub readonly has_missed_scan: Bool = false,
 } where door_count <= most_doors and zone_count <= most_zones
   claim @fault is none
     or @fault
@@ -68,12 +72,14 @@ pub fn CellMonitor.new(
   claim result.door_count == layout.discrepancy_times.size
     and result.zone_count == layout.zones.size
   claim result.clock == clock and result.debounce_time == debounce_time and result.fault is none
+  claim not result.has_missed_scan
   claim every door, time in layout.discrepancy_times {
     result.doors[door].stage is :awaiting_open
       and result.doors[door].channel_a == BounceTimer()
       and result.doors[door].channel_b == BounceTimer()
       and result.doors[door].channels == SplitTimer(time)
       and result.doors[door].spell == SpellTimer()
+      and result.doors[door].opening == StreakTimer()
   }
 
   claim every zone, numbers in layout.zones {
@@ -208,25 +214,31 @@ pub fn CellMonitor.after(self, scan: CellScan) -> CellMonitor {
   claim if @fits(scan) {
     result.clock == @clock.after(scan.at)
       and result.fault == @fault_after(scan)
+      and not result.has_missed_scan
       and (every door in 0..@door_count { result.doors[door] == @door_after(door, scan) })
       and every zone in 0..@zone_count {
         result.zones[zone] == @zone_after(zone, result.doors, scan)
       }
   }
 
-  if not @fits(scan) {
-    return CellMonitor { ..self, fault: @fault else :scan_mismatch_fault }
-  }
+  if not @fits(scan) { return @after_misfit() }
 
   var doors = @doors, zones = @zones
   for door in 0..@door_count { doors[door] = @door_after(door, scan) }
   for zone in 0..@zone_count { zones[zone] = @zone_after(zone, doors, scan) }
-  CellMonitor { ..self, doors, zones, clock: @clock.after(scan.at), fault: @fault_after(scan) }
+  CellMonitor {
+    ..self,
+    doors,
+    zones,
+    clock: @clock.after(scan.at),
+    fault: @fault_after(scan),
+    has_missed_scan: false,
+  }
 }
 
 // Nothing is read from a scan that doesn't fit, not even its time.
 pub fn CellMonitor.after_misfit(self) -> CellMonitor {
-  CellMonitor { ..self, fault: @fault else :scan_mismatch_fault }
+  CellMonitor { ..self, fault: @fault else :scan_mismatch_fault, has_missed_scan: true }
 }
 
 // The cell's first fault stays until it's cleared, even behind a discrepancy.
@@ -237,32 +249,25 @@ fn CellMonitor.fault_after(self, scan: CellScan) -> State? {
   if any door in 0..@door_count { @is_acknowledged(door, scan) } { none } else { @fault }
 }
 
-// Whether a well-timed scan shows a press, while this door counts as open, in a zone that it
-// guards.
+// Whether a scan shows a press, while this door is fully open, in a zone that it guards.
 pub fn CellMonitor.is_acknowledged(self, door: Size, scan: CellScan) -> Bool {
   require @fits(scan), door < @door_count
 
   elapsed = @clock.elapsed(scan.at)
-  (channel_a, channel_b) = @debounced(door, scan)
-  @clock.fault(scan.at) is none
-    and door_position(channel_a.counted, channel_b.counted) is :open
-    and any zone in 0..@zone_count {
-      @zones[zone].is_guarded_by[door]
-        and @zones[zone].reset.press(scan.resets[zone], elapsed) is :edge
-    }
+  @opening_after(door, scan).has_lasted(@debounce_time) and any zone in 0..@zone_count {
+    @zones[zone].is_guarded_by[door]
+      and @zones[zone].reset.press(scan.resets[zone], elapsed) is :edge
+  }
 }
 
 fn Channels.position(self) -> Door { door_position(@channel_a, @channel_b) }
 
-// A door's two channels, once they've taken this scan.
-fn CellMonitor.debounced(self, door: Size, scan: CellScan) -> (BounceTimer, BounceTimer) {
+fn CellMonitor.opening_after(self, door: Size, scan: CellScan) -> StreakTimer {
   require @fits(scan), door < @door_count
 
-  elapsed = @clock.elapsed(scan.at)
-  (
-    @doors[door].channel_a.after(scan.doors[door].channel_a, elapsed, @debounce_time),
-    @doors[door].channel_b.after(scan.doors[door].channel_b, elapsed, @debounce_time),
-  )
+  so_far = if @has_missed_scan { StreakTimer() } else { @doors[door].opening }
+  is_seen_open = scan.doors[door].position() is :open and @clock.fault(scan.at) is none
+  so_far.after(is_seen_open, @clock.elapsed(scan.at))
 }
 
 fn CellMonitor.door_after(self, door: Size, scan: CellScan) -> DoorMonitor {
@@ -270,31 +275,34 @@ fn CellMonitor.door_after(self, door: Size, scan: CellScan) -> DoorMonitor {
 
   DoorMonitor { stage, channels, .. } = @doors[door]
   elapsed = @clock.elapsed(scan.at)
-  (channel_a, channel_b) = @debounced(door, scan)
+  channel_a = @doors[door].channel_a.after(scan.doors[door].channel_a, elapsed, @debounce_time)
+  channel_b = @doors[door].channel_b.after(scan.doors[door].channel_b, elapsed, @debounce_time)
   position = door_position(channel_a.counted, channel_b.counted)
   spell = @doors[door].spell.after(scan.doors[door].position(), elapsed, @debounce_time)
-  has_discrepancy = spell.is_overdue(channels.discrepancy_time, @debounce_time)
-    or if stage is :discrepancy_fault {
-      not @is_acknowledged(door, scan)
-    } else {
-      channels.is_overdue(elapsed)
-    }
+  opening = @opening_after(door, scan)
+  has_discrepancy = if stage is :discrepancy_fault {
+    not @is_acknowledged(door, scan)
+  } else {
+    channels.is_overdue(elapsed) or spell.is_overdue(channels.discrepancy_time, @debounce_time)
+  }
 
   // Nothing that a door did before the cell's fault is cleared counts toward a start.
   so_far = if @fault is none { stage } else { State.awaiting_open }
+  next = next_door_stage(so_far, opening.has_lasted(@debounce_time), position)
   DoorMonitor {
-    stage: if has_discrepancy { :discrepancy_fault } else { next_door_stage(so_far, position) },
+    stage: if has_discrepancy { :discrepancy_fault } else { next },
     channel_a,
     channel_b,
     channels: channels.after(position, elapsed),
     spell,
+    opening,
   }
 }
 
 // A door follows an interlock's sequence, up to where that waits for reset. The button and the
 // scan's own readings only matter from there on, so they're left to its zones.
-fn next_door_stage(stage: State, position: Door) -> State {
-  next = next_stage(stage, position, reads_closed: false, press: :up)
+fn next_door_stage(stage: State, is_fully_open: Bool, position: Door) -> State {
+  next = next_stage(stage, is_fully_open, position, reads_closed: false, press: :up)
   if next is :awaiting_reset { :door_closed } else { next }
 }
 
@@ -319,9 +327,10 @@ fn CellMonitor.zone_after(
 
   elapsed = @clock.elapsed(scan.at)
   press = reset.press(scan.resets[zone], elapsed)
+  position = if is_closed { Door.closed } else { Door.open }
   ZoneMonitor {
     is_guarded_by,
-    stage: next_stage(stage, if is_closed { :closed } else { :open }, reads_closed, press),
+    stage: next_stage(stage, is_fully_open: not is_closed, position, reads_closed, press),
     reset: reset.after(scan.resets[zone], elapsed),
   }
 }

@@ -1,6 +1,6 @@
 // The state machine that watches the door. It's a plain value, and each scan gives a new one.
 
-import ./timers { BounceTimer, Press, PressTimer, ScanTimer, SpellTimer, SplitTimer }
+import ./timers { BounceTimer, Press, PressTimer, ScanTimer, SpellTimer, SplitTimer, StreakTimer }
 
 // One of the door's two switch channels. A broken wire should read as open.
 pub type Channel = open | closed
@@ -72,6 +72,10 @@ pub type Monitor {
   pub readonly channel_b: BounceTimer = BounceTimer(),
   pub readonly channels: SplitTimer,
   pub readonly spell: SpellTimer = SpellTimer(),
+  // Times the well-timed scans in a row that read both channels open. The door is fully open once
+  // they've lasted the debounce time. What counts as open won't do for that, since it lags the
+  // door.
+  pub readonly opening: StreakTimer = StreakTimer(),
   pub readonly reset: PressTimer,
 }
   // An overlong press ends a permit for good, and doesn't just hide it until the release.
@@ -98,6 +102,11 @@ pub fn Monitor.after(self, scan: Scan) -> Monitor {
   door = door_position(channel_a.counted, channel_b.counted)
   reading = door_position(scan.channel_a, scan.channel_b)
   spell = @spell.after(reading, elapsed, @debounce_time)
+  timing_fault = @clock.fault(scan.at)
+  opening = @opening.after(reading is :open and timing_fault is none, elapsed)
+  is_fully_open = opening.has_lasted(@debounce_time)
+  is_overdue =
+    @channels.is_overdue(elapsed) or spell.is_overdue(@channels.discrepancy_time, @debounce_time)
   press = @reset.press(scan.reset, elapsed)
   Monitor {
     ..self,
@@ -106,9 +115,10 @@ pub fn Monitor.after(self, scan: Scan) -> Monitor {
     channel_b,
     channels: @channels.after(door, elapsed),
     spell,
+    opening,
     reset: @reset.after(scan.reset, elapsed),
-    stage: @latched_fault(scan.at, elapsed, spell, door, press)
-      else next_stage(@stage, door, reading is :closed, press),
+    stage: @latched_fault(is_overdue, timing_fault, clears: is_fully_open and press is :edge)
+      else next_stage(@stage, is_fully_open, door, reading is :closed, press),
   }
 }
 
@@ -122,34 +132,29 @@ pub table door_position(channel_a: Channel, channel_b: Channel) -> Door {
 
 // The latched fault that holds after this scan, if any. A discrepancy replaces a timing fault, and
 // otherwise the first fault stays until it's cleared.
-fn Monitor.latched_fault(
-  self,
-  now: Duration,
-  elapsed: Duration,
-  spell: SpellTimer,
-  door: Door,
-  press: Press,
-) -> State? {
-  if spell.is_overdue(@channels.discrepancy_time, @debounce_time) { return :discrepancy_fault }
-  is_overdue = @channels.is_overdue(elapsed)
+fn Monitor.latched_fault(self, is_overdue: Bool, timing_fault: State?, clears: Bool) -> State? {
   if is_overdue and @stage is not :discrepancy_fault { return :discrepancy_fault }
-
-  timing_fault = @clock.fault(now)
-  clears = door is :open and press is :edge and timing_fault is none
   if @stage.is_latched() and not clears { @stage } else { timing_fault }
 }
 
 // The start sequence, for a scan that leaves no latched fault. The first row that matches wins.
-// `door` goes by the readings that count, and `reads_closed` by this scan's own. A permit needs
-// both, so that debouncing never delays a stop.
-pub table next_stage(stage: State, door: Door, reads_closed: Bool, press: Press) -> State {
-  _                      | :open   | _    | _         => :door_open
-  :door_open or :closing | :split  | _    | _         => :closing
-  _                      | :split  | _    | _         => :awaiting_open
-  :awaiting_open         | :closed | _    | _         => :awaiting_open
-  :permitted             | :closed | _    | :overlong => :reset_held
-  :permitted             | :closed | true | _         => :permitted
-  :awaiting_reset        | :closed | true | :edge     => :permitted
-  _                      | :closed | _    | :up       => :awaiting_reset
-  _                      | :closed | _    | _         => :reset_held
+// It begins only with the door fully open. From there `door` goes by the readings that count, and
+// `reads_closed` by this scan's own. A permit needs both, so that debouncing never delays a stop.
+pub table next_stage(
+  stage: State,
+  is_fully_open: Bool,
+  door: Door,
+  reads_closed: Bool,
+  press: Press,
+) -> State {
+  _                      | true | _               | _    | _         => :door_open
+  :door_open             | _    | :open           | _    | _         => :door_open
+  :door_open or :closing | _    | :split          | _    | _         => :closing
+  _                      | _    | :open or :split | _    | _         => :awaiting_open
+  :awaiting_open         | _    | :closed         | _    | _         => :awaiting_open
+  :permitted             | _    | :closed         | _    | :overlong => :reset_held
+  :permitted             | _    | :closed         | true | _         => :permitted
+  :awaiting_reset        | _    | :closed         | true | :edge     => :permitted
+  _                      | _    | :closed         | _    | :up       => :awaiting_reset
+  _                      | _    | :closed         | _    | _         => :reset_held
 }
