@@ -433,3 +433,33 @@ test "doors that shut during scans that didn't fit have to be opened before a pr
     expect cell.zones() == "scan_mismatch_fault, scan_mismatch_fault"
   }
 }
+
+const one_door = Layout { discrepancy_times: [100ms], zones: [[1]] }
+
+test "a button that's held through scans that don't fit clears nothing" {
+  var cell = Cell(one_door)
+  for ms in 0..=1000 {
+    is_down = 101 <= ms <= 950 or ms == 960
+    cell.feed(ms, if 100 <= ms <= 899 { "oo" } else { "o" }, if is_down { "R" } else { "-" })
+    expect cell.zones() == if 100 <= ms <= 959 { "scan_mismatch_fault" } else { "door_open at 1" }
+  }
+}
+
+test "a button that goes down in a scan that doesn't fit clears no discrepancy" {
+  var cell = Cell(one_door)
+  for ms in [0, 101] { cell.feed(ms, "a", "-") }
+  for doors in ["oo", "o"] { cell.feed(110, doors, "R") }
+  expect cell.zones() == "discrepancy_fault at 1"
+}
+
+test "a press is timed from the first scan that fits and shows it, and on through any that don't" {
+  (earlier, state) = each(("--", "door_open at 1"), ("-R", "reset_held"))
+  var cell = Cell(Layout { ..one_door, zones: [[1], [1]] }, longest_press: 200ms)
+  cell.feed(0, "o", earlier)
+  cell.feed(50, "oo", "-R")
+  cell.feed(100, "o", "-R")
+  cell.feed(300, "o", "RR")
+  expect cell.zones() == "door_open at 1, {state}"
+  cell.feed(301, "o", "-R")
+  expect cell.zones() == "door_open at 1, reset_held"
+}
