@@ -366,12 +366,13 @@ fn zone_status(cell: Cell, zone: Int) -> Status {
   Status { is_permitted: cell.permit(zone) is not none, fault: cell.zone_state(zone)?.state.fault }
 }
 
-// In turn i, this door is fully open while the button of a zone that it guards rises.
+// In turn i, this door is fully open while the button of a zone that it guards rises. No button is
+// seen to rise across a scan that doesn't fit.
 spec fn Run.is_pressed_at(self, door: Int, i: Int) -> Bool {
   previous = @turns.get(i - 1)?.scan else return false
   scan = @turns.get(i)?.scan else return false
   scans = @door_scans.get(door - 1) else return false
-  @is_fully_open(scans, i) and any zone in 0..@layout.zones.size {
+  @is_fully_open(scans, i) and @all_fit(i - 1, i + 1) and any zone in 0..@layout.zones.size {
     guards(@layout, door, zone + 1)
       and previous.resets.get(zone) == :up
       and scan.resets.get(zone) == :down
@@ -428,6 +429,33 @@ pub fn cell_faults_latch(run: Run) -> Faults {
   }
 
   Faults { door: cell.door_state(run.door)?.fault, zone: zone_status(cell, run.zone) }
+}
+
+// Two scans in a row fit, and some button was up in the first and down in the second.
+spec fn shows_fresh_press(memory: CellMonitor, first: CellScan, second: CellScan) -> Bool {
+  first.doors.size == memory.door_count
+    and second.doors.size == memory.door_count
+    and first.resets.size == memory.zone_count
+    and second.resets.size == memory.zone_count
+    and any zone in 0..memory.zone_count {
+      first.resets[zone] is :up and second.resets[zone] is :down
+    }
+}
+
+// Whatever a cell has been through, nothing but a press that it saw happen clears a door's fault.
+// This takes any two scans, so it doesn't depend on how `Run` treats those that don't fit.
+pub fn clearing_needs_fresh_press(
+  edit cell: Cell,
+  door: Int,
+  first: CellScan,
+  second: CellScan,
+) -> Bool {
+  claim if result { shows_fresh_press(cell.memory(), first, second) }
+
+  cell.scan(first)
+  had_fault = cell.door_state(door)?.fault is not none
+  cell.scan(second)
+  had_fault and cell.door_state(door)?.fault is none
 }
 
 // Chatter can't hide a stuck switch in a cell either, whatever scans that don't fit come between.

@@ -63,6 +63,8 @@ data Model {
   fault: State? = none,
   // The time of every scan that fit, and so the number of the latest.
   times: List<Duration> = [],
+  // The number of the latest of those that was followed by one that didn't fit.
+  misfit_after: Int = -1,
   now: Duration = 0s,
 }
 
@@ -84,6 +86,7 @@ fn Model.scan(edit self, scan: CellScan) {
   if not @fits(scan) {
     if @fault is none { @fault = :scan_mismatch_fault }
     for edit door in @doors { door.open_since = none }
+    @misfit_after = @times.size
     return
   }
 
@@ -106,7 +109,7 @@ fn Model.scan(edit self, scan: CellScan) {
     since = zone.down_since else now
     zone.down_since = since
     if now - since > longest_press { zone.overlong_in = number }
-    if zone.up_in == number - 1 {
+    if zone.up_in == number - 1 and @misfit_after != number - 1 {
       zone.rose_in = number
       pressed_at.extend(zone.doors)
     }
