@@ -53,7 +53,7 @@ A cell follows those too, except as README.md or these lines say:
 - A door that a zone shares stops that zone too, but a button starts, and fault 2 stops, only its own zone. A stuck button doesn't keep another zone's from clearing a fault.
 - A discrepancy hides the cell's fault only at its own door and that door's zones, and doesn't replace it. Disagreements and presses are still timed behind the cell's fault.
 - A press in the scan that ends too long a disagreement clears the cell's fault, and leaves that door's new discrepancy for a second press.
-- After a scan that doesn't fit, the next is compared with the last that did, for its time and for whether a button rose. So one that comes more than the longest pause after that clears nothing.
+- After a scan that doesn't fit, the next is compared with the last that did, for its time and for how long a press has lasted. So one that comes more than the longest pause after that is a bad scan too. A button that's down in it is no fresh press, whatever it read before.
 - The log's entries for a scan that doesn't fit have that scan's own time, whatever it is.
 - Each door's or zone's entry counts as one change toward the log's capacity, so a gap can fall within a scan's entries.
 - A zone's permit doesn't say which cell it's for.

@@ -130,7 +130,9 @@ Each door goes through `awaiting_open`, `door_open`, `closing` and `door_closed`
 | 2 | The zone whose button is overlong, or has been down ever since the last of its doors closed or one of them flickered. | Release it. |
 | 3 to 6 | The cell, and stops every zone. The first stays until it's cleared, even behind a discrepancy. | Press any zone's button, with any of that zone's doors fully open. Every door then has to be opened and closed again, and one that's fully open at the press counts as opened. |
 
-One press clears all that it can. A door shows its discrepancy, else the cell's fault, else its sequence. A zone shows the first of these that applies, and for 1 and 4 it names the door, the lowest-numbered in a tie:
+One press clears all that it can. A button that's down in the first scan that fits, after one that didn't, is no fresh press, and clears nothing.
+
+A door shows its discrepancy, else the cell's fault, else its sequence. A zone shows the first of these that applies, and for 1 and 4 it names the door, the lowest-numbered in a tie:
 1. A discrepancy at one of its doors.
 2. The cell's fault.
 3. An overlong press.
@@ -182,7 +184,7 @@ These hold for every layout. The claims are in proved_cell.stet, cell.stet and l
 - A zone has a permit if its doors have all been `door_closed` since before its button rose and have read closed from that rise on, and no press of it has been overlong since.
 - A cell of just one door and one zone has the state, the fault and the permit that an interlock has, for scans that fit.
 - A door's discrepancy and the cell's fault are raised, kept and cleared in exactly the scans described above. While a door shows either, each zone that it guards has no permit, and shows that fault or a discrepancy.
-- A button that was already down never starts its zone or clears a latched fault. An overlong press leaves its zone with a fault and no permit.
+- A button that was already down never starts its zone or clears a latched fault. Nothing clears one but a button that rose between two scans in a row that both fit. An overlong press leaves its zone with a fault and no permit.
 - A zone names a door only when it shows a discrepancy, `awaiting_open`, `door_open` or `closing`, and always then. It names the lowest-numbered of its doors in that state, and none of its doors is in a state that [comes first](#a-cell-of-several-doors-and-zones).
 - A new cell has no permit. Any function that makes a `ZonePermit` has to prove that its zone is permitted, and `permit(zone)` gives one that says that zone.
 - The log gets one entry for each door that changed and then each zone, in number order, and keeps them as an interlock's does.

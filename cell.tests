@@ -181,6 +181,9 @@ test "a scan that doesn't fit neither replaces a fault, clears it, nor releases 
   cell.expect_everywhere(:clock_fault)
   cell.feed(60, "oooo", "RR")
   cell.feed(70, "ooo", "RR")
+  cell.expect_everywhere(:clock_fault)
+  cell.feed(80, "ooo", "R-")
+  cell.feed(90, "ooo", "RR")
   expect cell.doors() == "door_open, door_open, door_open"
 }
 
@@ -226,6 +229,7 @@ test "a discrepancy hides the cell's fault only at its own door and zones" {
   cell.feed(150, "")
   expect cell.doors() == "discrepancy_fault, scan_mismatch_fault, scan_mismatch_fault"
   expect cell.zones() == "discrepancy_fault at 1, scan_mismatch_fault"
+  cell.feed(155, "oao")
   cell.feed(160, "oao", "-R")
   expect cell.doors() == "discrepancy_fault, awaiting_open, door_open"
 }

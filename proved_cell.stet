@@ -454,6 +454,13 @@ pub fn clearing_needs_fresh_press(
 
   cell.scan(first)
   had_fault = cell.door_state(door)?.fault is not none
+  spec between = cell.memory()
+  prove every other in 0..between.door_count {
+    if between.fits(second) and between.is_acknowledged(other, second) {
+      shows_fresh_press(between, first, second)
+    }
+  }
+
   cell.scan(second)
   had_fault and cell.door_state(door)?.fault is none
 }

@@ -249,9 +249,12 @@ fn CellMonitor.fault_after(self, scan: CellScan) -> State? {
   if any door in 0..@door_count { @is_acknowledged(door, scan) } { none } else { @fault }
 }
 
-// Whether a scan shows a press, while this door is fully open, in a zone that it guards.
+// Whether a scan shows a fresh press, while this door is fully open, in a zone that it guards.
 pub fn CellMonitor.is_acknowledged(self, door: Size, scan: CellScan) -> Bool {
   require @fits(scan), door < @door_count
+
+  // A button that seems to rise may have gone down in any of the scans that didn't fit.
+  if @has_missed_scan { return false }
 
   elapsed = @clock.elapsed(scan.at)
   @opening_after(door, scan).has_lasted(@debounce_time) and any zone in 0..@zone_count {
