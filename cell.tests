@@ -467,3 +467,52 @@ test "a press is timed from the first scan that fits and shows it, and on throug
   cell.feed(301, "o", "-R")
   expect cell.zones() == "door_open at 1, reset_held"
 }
+
+test "the log says which door's flicker stopped the machine" {
+  capacity = each(256, 3, 2)
+  layout = Layout { discrepancy_times: [100ms, 100ms, 100ms], zones: [[1, 2, 3], [3]] }
+  var cell = Cell(layout, log_capacity: capacity, debounce_time: 5ms)
+  cell.hold(0, 19, "ooo")
+  cell.hold(20, 49, "ccc")
+  cell.feed(50, "ccc", "RR")
+  _ = cell.read_log()
+  for ms in 51..=400 {
+    cell.feed(ms, if ms is 200 | 201 | 300 { "ccb" } else { "ccc" })
+    expect cell.doors() == "door_closed, door_closed, door_closed"
+  }
+
+  expect cell.read_log() == [
+    if capacity == 2 {
+      "(older changes were overwritten)"
+    } else {
+      "200ms: door 3: still door_closed (A open, B closed)"
+    },
+    "200ms: zone 1: permitted -> awaiting_reset (reset up)",
+    "200ms: zone 2: permitted -> awaiting_reset (reset up)",
+  ]
+}
+
+test "each door that reads open as its zone stops is logged, in order among the others" {
+  var cell = running_debounced()
+  cell.hold(40, 44, "acc")
+  _ = cell.read_log()
+  cell.feed(45, "aob")
+  expect cell.read_log() == [
+    "45ms: door 1: door_closed -> awaiting_open (A closed, B open)",
+    "45ms: door 2: still door_closed (A open, B open)",
+    "45ms: door 3: still door_closed (A open, B closed)",
+    "45ms: zone 1: awaiting_reset -> awaiting_open at door 1 (reset up)",
+    "45ms: zone 2: permitted -> awaiting_reset (reset up)",
+  ]
+}
+
+test "a door isn't logged for a stop in a zone that it doesn't guard" {
+  var cell = running_debounced()
+  cell.feed(40, "acc")
+  _ = cell.read_log()
+  cell.feed(41, "aca")
+  expect cell.read_log() == [
+    "41ms: door 3: still door_closed (A closed, B open)",
+    "41ms: zone 2: permitted -> awaiting_reset (reset up)",
+  ]
+}
