@@ -10,6 +10,7 @@ import ./guard_door {
   Cell, CellScan, Channel, Channels, Fault, Interlock, Layout, LogCapacity, Scan, State, Status,
   ValidLayout,
 }
+import ./logic/cell_change { Transition }
 import ./logic/cell_monitor { CellMonitor, DoorMonitor }
 import ./logic/monitor { Limits }
 import ./logic/timers { BounceTimer, PressTimer, ScanTimer, SpellTimer, SplitTimer, StreakTimer }

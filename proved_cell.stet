@@ -477,6 +477,27 @@ pub fn door_chatter_is_reported(run: Run, began: Int) -> Faults {
   cell_faults_latch(run)
 }
 
+// No stop goes unexplained. If a scan takes a zone's permit, the log's entries for that scan have
+// one for each of the zone's doors that read a channel open, with its number and what it read.
+// `Cell.scan` claims that it logs just what `door_change` gives.
+pub fn stop_is_explained(edit cell: Cell, scan: CellScan, door: Int, zone: Int) -> Bool {
+  spec before = (old cell).memory()
+
+  claim if result and before.guards(door - 1, zone - 1) and before.fits(scan) {
+    channels = scan.doors[door - 1]
+    entry = Transition { before, scan, after: cell.memory() }.door_change(door - 1)
+    channels == shut
+      or (entry is some(:door(change))
+        and change.at == scan.at
+        and change.door == door
+        and change.channels == channels)
+  }
+
+  had_permit = cell.permit(zone) is not none
+  cell.scan(scan)
+  had_permit and cell.permit(zone) is none
+}
+
 pub data Reading { state: State, has_permit: Bool }
 
 // One door in one zone has the state, and so the fault and the permit, that an interlock has.

@@ -194,12 +194,18 @@ fn Model.zone_state(self, number: Int) -> ZoneState {
 }
 
 fn changes(before: Model, scan: CellScan, after: Model) -> List<CellChange> {
-  var found = List<CellChange>()
+  var found = List<CellChange>(), in_stopped_zone = Set<Int>()
+  for index, zone in before.zones {
+    (was, now) = (before.zone_state(index + 1).state, after.zone_state(index + 1).state)
+    if was is :permitted and now is not :permitted { in_stopped_zone.extend(zone.doors) }
+  }
+
   for door in 1..=before.doors.size {
     (was, now) = (before.door_state(door), after.door_state(door))
     channels = if before.fits(scan) { scan.doors[door - 1] } else { none }
     change = DoorChange { at: scan.at, door, before: was, after: now, channels }
-    if now != was { found.push(:door(change)) }
+    is_to_blame = in_stopped_zone.has(door) and channels != closed and now is :door_closed
+    if now != was or is_to_blame { found.push(:door(change)) }
   }
 
   for zone in 1..=before.zones.size {
