@@ -1,13 +1,13 @@
 # Notes
 
 ## Open questions
-- Should a flicker stop a running machine? The debounce ticket says that a channel's earlier reading counts until the new one has lasted, which would let a machine run for up to 50 ms, and a scan or two, with its door open. SPEC.md and rule 2 forbid that, and the ticket doesn't name them, so they win: a scan that reads a channel open never has a permit. The machine then waits for a new press, and the door needn't be opened.
+None.
 
 ## Rules that must always hold
 Rules 1 to 12 hold for an interlock, and for each zone of a cell, with all its doors and its own button. So do rules 16 to 19. A stop, a spell and whether a door is fully open go by what each scan reads. From `door_open` on, the start sequence goes by the readings that count, after debouncing, as do a disagreement and the door that an operator reads of. README.md defines a spell and a fully open door.
 
 1. The machine never starts until the door has been fully open, both channels have closed within the discrepancy time of each other, and someone has then pressed reset.
-2. The machine loses its permit in the very scan in which either channel opens, whatever the debounce time.
+2. The machine loses its permit in the very scan in which either channel opens, whatever the debounce time. Even after a flicker it needs a new press.
 3. A stuck or held reset button never starts the machine or clears a fault.
 4. Channels that disagree for too long are reported, and that fault stays until reset is pressed with the door fully open.
 5. No caller can make a permit, or keep one past the next scan.
@@ -49,7 +49,7 @@ Rules 1 to 12 hold for an interlock, and for each zone of a cell, with all its d
 
 A cell follows those too, except as README.md or these lines say:
 - A zone may list its doors in any order. The door that it names is still the lowest-numbered.
-- A flicker at a closed door stops every zone that it guards. The door's state doesn't change, so those zones don't name it, and the log has only their entries.
+- A flicker at a closed door stops every zone that it guards. The door's state doesn't change, so those zones don't name it, and only the log does. A door that really opens gets the same `still door_closed` entry first, since nothing tells the two apart yet. A flicker while its zones are already stopped isn't logged.
 - A door that a zone shares stops that zone too, but a button starts, and fault 2 stops, only its own zone. A stuck button doesn't keep another zone's from clearing a fault.
 - A discrepancy hides the cell's fault only at its own door and that door's zones, and doesn't replace it. Disagreements and presses are still timed behind the cell's fault.
 - A press in the scan that ends too long a disagreement clears the cell's fault, and leaves that door's new discrepancy for a second press.

@@ -118,11 +118,13 @@ fn main() {
 | `permit(zone)` | Returns a `ZonePermit` if the latest scan permitted motion in that zone. Its `zone()` says which. |
 | `door_state(door)` | Returns the door's `State`, whose `fault` is its fault. |
 | `zone_state(zone)` | Returns the zone's `state`, and the `door` that it names, if any. |
-| `take_log_entry()` | As for an interlock. Each scan records every door whose state changed, and then every zone whose state or named door changed, in number order. An entry has the door's channels or the zone's button, if the scan fit. |
+| `take_log_entry()` | As for an interlock. Each scan records every door whose state changed or that stopped a zone, and then every zone whose state or named door changed, in number order. An entry has the door's channels or the zone's button, if the scan fit. |
 
 An unknown number gives no permit and no state. A layout panics if it has a count or a time out of range, a zone with no door, a door in no zone, or a list with a repeated or unknown door. Check one that comes from outside with `ValidLayout.of(layout)`, which is none if it's bad.
 
-Each door goes through `awaiting_open`, `door_open`, `closing` and `door_closed`. A zone starts when its own button rises in a later scan than the one in which the last of its doors became `door_closed`, and stops in the scan in which any of them reads a channel open. A flicker leaves the door `door_closed`. Doors that stayed closed needn't be opened again. A cell shares `State` and `Fault` with the interlock, which never shows `door_closed` or fault 6.
+Each door goes through `awaiting_open`, `door_open`, `closing` and `door_closed`. A zone starts when its own button rises in a later scan than the one in which the last of its doors became `door_closed`, and stops in the scan in which any of them reads a channel open. Doors that stayed closed needn't be opened again. A cell shares `State` and `Fault` with the interlock, which never shows `door_closed` or fault 6.
+
+A flicker leaves the door `door_closed`, so look in the log for the failing switch. In a scan that takes a zone's permit, each of its doors that reads a channel open and stays `door_closed` gets one entry, with that as both states: `200ms: door 3: still door_closed (A open, B closed)`.
 
 | Fault | Belongs to | To clear it |
 |-|-|-|
@@ -187,13 +189,14 @@ These hold for every layout. The claims are in proved_cell.stet, cell.stet and l
 - A button that was already down never starts its zone or clears a latched fault. Nothing clears one but a button that rose between two scans in a row that both fit. An overlong press leaves its zone with a fault and no permit.
 - A zone names a door only when it shows a discrepancy, `awaiting_open`, `door_open` or `closing`, and always then. It names the lowest-numbered of its doors in that state, and none of its doors is in a state that [comes first](#a-cell-of-several-doors-and-zones).
 - A new cell has no permit. Any function that makes a `ZonePermit` has to prove that its zone is permitted, and `permit(zone)` gives one that says that zone.
-- The log gets one entry for each door that changed and then each zone, in number order, and keeps them as an interlock's does.
+- The log gets one entry for each door that changed or stopped a zone, and then for each zone that changed, in number order, and keeps them as an interlock's does.
+- A scan that fits and takes a zone's permit logs each of that zone's doors that read a channel open, with the time, its number and what it read.
 - Only `scan` changes a state, the log has no say in it, and a scan always ends and never panics.
 
 These are only tested. tests/cell_model.tests compares a cell with a slow model, on random layouts, debounce times and scans.
 - Once the cell's fault is cleared, every door has to be opened and closed again. The proofs alone would allow a door that was opened and closed after the last bad scan, but before the fault was cleared.
 - With more than one door or zone, exactly when a door shows `awaiting_open` or `closing`, and when a zone shows `reset_held` or `awaiting_reset`.
-- What a cell's log entries hold.
+- What else a cell's log entries hold.
 - Bad layouts are refused, and no others.
 
 ### Where the proofs stop

@@ -83,7 +83,7 @@ pub fn Cell.scan(edit self, scan: CellScan) {
   // The log has no say in the decision, so the laws hold whenever it's read, or if it never is.
   claim @monitor == (old @monitor).after(scan)
 
-  // Each change is logged once, the doors' and then the zones', and nothing else is.
+  // Each door's entry is logged once, and then each zone's, and nothing else is.
   claim @log.contents() == Transition { before: old @monitor, scan, after: @monitor }.logged(
     (old @log).contents(),
     @monitor.door_count + @monitor.zone_count,

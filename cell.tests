@@ -368,6 +368,7 @@ test "a door that opens stops its zone at once, and is logged as it reads when i
   cell.feed(40, "acc")
   cell.hold(41, 46, "occ")
   expect cell.read_log() == [
+    "40ms: door 1: still door_closed (A closed, B open)",
     "40ms: zone 1: permitted -> awaiting_reset (reset up)",
     "45ms: door 1: door_closed -> awaiting_open (A open, B open)",
     "45ms: zone 1: awaiting_reset -> awaiting_open at door 1 (reset up)",

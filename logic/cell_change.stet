@@ -6,7 +6,8 @@ import ./monitor { Button, State }
 
 pub type CellChange = door(DoorChange) | zone(ZoneChange)
 
-// `channels` is none if the scan didn't fit the cell.
+// `channels` is none if the scan didn't fit the cell. Both states are `door_closed` for a door that
+// stopped a zone by reading open before that counted.
 pub data DoorChange { at: Duration, door: Int, before: State, after: State, channels: Channels? }
 
 // `door` is the one that the zone names now, if any. `reset` is none if the scan didn't fit.
@@ -32,7 +33,13 @@ pub CellChange is Logged {
     match self {
       :door(DoorChange { at, door, before, after, channels }) => {
         inputs = channels.map(read => " (A {read.channel_a.name}, B {read.channel_b.name})") else ""
-        "{at}: door {door}: {before.name} -> {after.name}{inputs}"
+        states = if after == before {
+          "still {after.name}"
+        } else {
+          "{before.name} -> {after.name}"
+        }
+
+        "{at}: door {door}: {states}{inputs}"
       }
       :zone(ZoneChange { at, zone, before, after, door, reset }) => {
         place = door.map(number => " at door {number}") else ""
@@ -47,16 +54,43 @@ pub CellChange is Logged {
 pub data Transition { before: CellMonitor, scan: CellScan, after: CellMonitor }
   where before.door_count == after.door_count and before.zone_count == after.zone_count
 
-// The entry for the door at this index, if its state changed.
+// The entry for the door at this index, if its state changed or it stopped a zone.
 pub fn Transition.door_change(self, door: Size) -> CellChange? {
   require door < @before.door_count
-  claim (result is none) == (@before.door_state(door) == @after.door_state(door))
+  claim (result is not none)
+    == (@before.door_state(door) != @after.door_state(door)
+      or (@after.door_state(door) is :door_closed
+        and @reads_open(door)
+        and any zone in 0..@before.zone_count {
+          @before.guards(door, zone)
+            and @before.zone_state(zone).state is :permitted
+            and @after.zone_state(zone).state is not :permitted
+        }))
 
   before = @before.door_state(door)
   after = @after.door_state(door)
-  if after == before { return none }
+  if after == before and not (after is :door_closed and @stops_a_zone(door)) { return none }
   channels = if @before.fits(@scan) { @scan.doors[door] } else { none }
   :door(DoorChange { at: @scan.at, door: door + 1, before, after, channels })
+}
+
+// Whether the scan reads either of this door's channels open.
+fn Transition.reads_open(self, door: Size) -> Bool {
+  require door < @before.door_count
+
+  @before.fits(@scan) and @scan.doors[door].position() is not :closed
+}
+
+// This is asked of every closed door in every scan, so it looks at the zones' stages, which is much
+// quicker than working out their states.
+fn Transition.stops_a_zone(self, door: Size) -> Bool {
+  require door < @before.door_count
+
+  @reads_open(door) and any zone in 0..@before.zone_count {
+    @before.zones[zone].is_guarded_by[door]
+      and @before.zones[zone].stage is :permitted
+      and @after.zones[zone].stage is not :permitted
+  }
 }
 
 // The entry for the zone at this index, if its state or the door that it names changed.

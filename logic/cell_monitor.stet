@@ -263,7 +263,7 @@ pub fn CellMonitor.is_acknowledged(self, door: Size, scan: CellScan) -> Bool {
   }
 }
 
-fn Channels.position(self) -> Door { door_position(@channel_a, @channel_b) }
+internal fn Channels.position(self) -> Door { door_position(@channel_a, @channel_b) }
 
 fn CellMonitor.opening_after(self, door: Size, scan: CellScan) -> StreakTimer {
   require @fits(scan), door < @door_count
