@@ -175,3 +175,40 @@ END
 build
 
 [ "$(tmp/main)" = 1200000 ] || { echo "The largest debounced cell gave the wrong permits"; exit 1; }
+
+# The same cell, with every door chattering as slowly as a spell allows: A reads open in every 51st
+# of a million scans from 204 on. The first of those that's more than 30,050 ms later is at 30,294.
+cat > src/main.stet <<END
+import acme/guard_door { Button, Cell, CellScan, Channels, Layout }
+
+fn main() {
+  layout = Layout {
+    discrepancy_times: List.filled(16, 30s),
+    zones: List.filled(8, List.filled_by(16, index => index + 1)),
+  }
+
+  var cell = Cell(layout, debounce_time: 50ms)
+  for n in 0..1_000_000 {
+    doors = List.filled(16, Channels {
+      channel_a: if n < 60 or (n >= 204 and n % 51 == 0) { :open } else { :closed },
+      channel_b: if n < 60 { :open } else { :closed },
+    })
+
+    is_pressed = n == 120 or (n > 40_000 and n % 2 == 0)
+    resets = List.filled(8, if is_pressed { Button.down } else { Button.up })
+    cell.scan(CellScan { at: n * 1ms, doors, resets })
+    while cell.take_log_entry() is some(entry) {
+      if n > 120 { Console.print("{entry}") }
+    }
+  }
+}
+END
+build
+
+tmp/main > printed
+{
+  seq -f "204ms: door %g: still door_closed (A open, B closed)" 16
+  seq -f "204ms: zone %g: permitted -> awaiting_reset (reset up)" 8
+  seq -f "30.294s: door %g: door_closed -> discrepancy_fault (A open, B closed)" 16
+  seq -f "30.294s: zone %g: awaiting_reset -> discrepancy_fault at door 1 (reset up)" 8
+} | diff - printed
