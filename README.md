@@ -163,7 +163,7 @@ The claims are in proved.stet, guard_door.stet and logic/.
 - There's no permit unless the door has been fully open since the last scan with anything wrong with its time.
 - A proper start always gives a permit, unless a fault was still latched when the door began to close.
 - A scan that reads either channel open, or has any fault, leaves no permit, and only a new press brings one back.
-- A flicker never becomes the reading that counts. There's no permit unless each channel has read open, and later closed, for the whole debounce time. With a debounce time of 0, every reading counts at once.
+- A flicker never becomes the reading that counts. There's no permit unless each channel has read open, and later closed, for the whole debounce time. With a debounce time of 0, every reading counts at once, a spell is just a disagreement, and an open door is fully open in any scan with nothing wrong with its time.
 - A reset button that was already down never starts the machine or clears a latched fault.
 - Unless a fault is latched, reset is reported as held in just two cases. One is an overlong press. In the other, the door closed in time and has stayed closed, and the button has been down ever since it closed, or since a later scan that read a channel open.
 - An overlong press leaves a fault and no permit, whatever the door and the clock do. On release the interlock stands where it would have if the button had come up at once, except that a running machine waits for a new press.

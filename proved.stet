@@ -73,6 +73,8 @@ spec fn disagree(scans: [Scan], limits: Limits, i: Int) -> Bool {
 
 // The time that's known to have passed since the channels began to read alike, if scan i does.
 spec fn alike_for(scans: [Scan], i: Int) -> Duration {
+  claim result >= 0s
+
   if 0 < i < scans.size and not reads_apart(scans[i - 1]) {
     alike_for(scans, i - 1) + time_to(scans, i)
   } else {
@@ -266,6 +268,17 @@ pub proof fn flicker_never_counts(scans: [Scan], limits: Limits, wire: Wire, i: 
 pub proof fn no_debounce_counts_at_once(scans: [Scan], limits: Limits, wire: Wire, i: Int) {
   require limits.debounce_time == 0s and 0 <= i < scans.size
   claim counted(scans, limits, wire, i) == reading(scans[i], wire)
+}
+
+// Nor do spells and full openings add anything then. A spell is just a disagreement, and a door is
+// fully open in any well-timed scan that reads it open.
+pub proof fn no_debounce_adds_no_rule(scans: [Scan], limits: Limits, i: Int) {
+  require limits.debounce_time == 0s and 0 <= i < scans.size
+  claim spell_length(scans, limits, i) == disagreement_length(scans, limits, i)
+  claim is_fully_open(scans, limits, i)
+    == (both_open(scans, limits, i) and is_well_timed(scans, limits, i))
+
+  if i > 0 { no_debounce_adds_no_rule(scans, limits, i - 1) }
 }
 
 // Every scan from `first` to `last` was well timed and read both channels open.
