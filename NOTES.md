@@ -49,7 +49,7 @@ Rules 1 to 12 hold for an interlock, and for each zone of a cell, with all its d
 
 A cell follows those too, except as README.md or these lines say:
 - A zone may list its doors in any order. The door that it names is still the lowest-numbered.
-- A flicker at a closed door stops every zone that it guards. The door's state doesn't change, so those zones don't name it, and only the log does. A door that really opens gets the same `still door_closed` entry first, since nothing tells the two apart yet. A flicker while its zones are already stopped isn't logged.
+- A flicker at a closed door stops every zone that it guards. The door's state doesn't change, so those zones don't name it, and only the log does. With a debounce time, a door that really opens gets the same `still door_closed` entry first, since nothing tells the two apart yet. A flicker while its zones are already stopped isn't logged.
 - A door that a zone shares stops that zone too, but a button starts, and fault 2 stops, only its own zone. A stuck button doesn't keep another zone's from clearing a fault.
 - A discrepancy hides the cell's fault only at its own door and that door's zones, and doesn't replace it. Disagreements and presses are still timed behind the cell's fault.
 - A press in the scan that ends too long a disagreement clears the cell's fault, and leaves that door's new discrepancy for a second press.

@@ -75,7 +75,7 @@ To choose the time:
 - Make it at least as long as your switches bounce, by their data sheet or as measured, with a margin for wear. Leave it at 0 for switches that don't bounce.
 - Go no higher than you need. A door counts as open or closed that much later, a discrepancy is reported that much later, and a press before the door counts as closed is too early.
 - Allow for your scans. Any time above 0 takes at least two scans, and with a scan every 10 ms, 1 ms and 10 ms do the same.
-- Leave room in the discrepancy time, since a channel that bounces for longer than the other counts later by that much.
+- Leave room in the discrepancy time, since a channel that bounces for longer than the other counts later by that much, and all of the bouncing is one spell.
 
 ## A cell of several doors and zones
 A cell has 1 to 16 doors and 1 to 8 zones, each numbered from 1. Each zone has a reset button and a permit of its own, and lists the doors that guard it. A door may guard several zones.

@@ -60,7 +60,8 @@ pub fn Transition.door_change(self, door: Size) -> CellChange? {
   claim (result is not none)
     == (@before.door_state(door) != @after.door_state(door)
       or (@after.door_state(door) is :door_closed
-        and @reads_open(door)
+        and @before.fits(@scan)
+        and (@scan.doors[door].channel_a is :open or @scan.doors[door].channel_b is :open)
         and any zone in 0..@before.zone_count {
           @before.guards(door, zone)
             and @before.zone_state(zone).state is :permitted
@@ -74,19 +75,13 @@ pub fn Transition.door_change(self, door: Size) -> CellChange? {
   :door(DoorChange { at: @scan.at, door: door + 1, before, after, channels })
 }
 
-// Whether the scan reads either of this door's channels open.
-fn Transition.reads_open(self, door: Size) -> Bool {
-  require door < @before.door_count
-
-  @before.fits(@scan) and @scan.doors[door].position() is not :closed
-}
-
-// This is asked of every closed door in every scan, so it looks at the zones' stages, which is much
-// quicker than working out their states.
+// Whether this door reads a channel open as one of its zones loses its permit. It's asked of every
+// closed door in every scan, so it goes by the zones' stages, which are quicker than their states.
 fn Transition.stops_a_zone(self, door: Size) -> Bool {
   require door < @before.door_count
 
-  @reads_open(door) and any zone in 0..@before.zone_count {
+  if not @before.fits(@scan) or @scan.doors[door].position() is :closed { return false }
+  any zone in 0..@before.zone_count {
     @before.zones[zone].is_guarded_by[door]
       and @before.zones[zone].stage is :permitted
       and @after.zones[zone].stage is not :permitted
