@@ -310,13 +310,7 @@ pub fn zone_start_gives_permit(run: Run, pressed: Int) -> ZoneStart {
     is_closed = doors.all(door => cell.door_state(door) == :door_closed)
     doors_read_closed = doors.all(door => run.turns[n].scan.doors.get(door - 1) == shut)
     prove if doors_read_closed { cell.memory().shows_closed(run.turns[n].scan, run.zone - 1) }
-    prove if is_closed {
-      every door in 0..cell.memory().door_count {
-        if cell.memory().guards(door, run.zone - 1) {
-          cell.memory().doors[door].stage is :door_closed
-        }
-      }
-    }
+    proof listed_doors_are_closed(cell, doors, run.zone)
 
     prove if is_closed { cell.memory().zones[run.zone - 1].stage is not :door_open }
     if n + 1 >= pressed and not is_closed { stayed_closed = false }
@@ -593,6 +587,20 @@ proof fn door_open_for_is_longest(run: Run, scans: [Scan], last: Int) {
   }
 
   if last > 0 { door_open_for_is_longest(run, scans, last - 1) }
+}
+
+proof fn listed_doors_are_closed(cell: Cell, doors: [Int], zone: Int) {
+  spec memory = cell.memory()
+
+  require every door in 0..memory.door_count {
+    if memory.guards(door, zone - 1) { doors.has(door + 1) }
+  }
+
+  claim if doors.all(door => cell.door_state(door) == :door_closed) {
+    every door in 0..memory.door_count {
+      if memory.guards(door, zone - 1) { memory.doors[door].stage is :door_closed }
+    }
+  }
 }
 
 proof fn doors_share_the_clock(run: Run, door: Int, n: Int) {
