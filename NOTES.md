@@ -1,30 +1,19 @@
 # Notes
 
-## Open questions
-None.
-
 ## Rules that must always hold
-Rules 1 to 12 hold for an interlock, and for each zone of a cell, with all its doors and its own button. So do rules 16 to 19. A stop, a spell and whether a door is fully open go by what each scan reads. From `door_open` on, the start sequence goes by the readings that count, after debouncing, as do a disagreement and the door that an operator reads of. README.md defines a spell and a fully open door.
+A *machine* is an interlock, or one zone of a cell with all its doors and its own button. A *bad scan* is one that doesn't fit its cell, or would raise fault 3, 4 or 5. README.md defines a flicker, a spell and a fully open door.
 
-1. The machine never starts until the door has been fully open, both channels have closed within the discrepancy time of each other, and someone has then pressed reset.
-2. The machine loses its permit in the very scan in which either channel opens, whatever the debounce time. Even after a flicker it needs a new press.
-3. A stuck or held reset button never starts the machine or clears a fault.
-4. Channels that disagree for too long are reported, and that fault stays until reset is pressed with the door fully open.
-5. No caller can make a permit, or keep one past the next scan.
-6. A scan never touches the heap, and never crashes or hangs.
-7. The log holds as many changes as were asked for, never loses one without saying so, and never affects a decision.
-8. What an operator reads is true of the door, and no two states or faults read alike.
-9. After a stopped clock or a pause beyond the limits, there's no permit without a whole new start sequence.
-10. A reset that's down for longer than the longest press always leaves a fault and no permit.
-11. A proper start within the limits always gives a permit. It begins with the door fully open, and has no scan that's too late in a spell.
-12. No setting can turn a check off: no time limit is more than 30 s, the debounce time is at most 50 ms, and at most 1,000 scans in a row may have one time.
-13. A zone has a permit only while all its doors are closed, each opened and closed in time, with its own reset pressed since.
-14. A zone's permit says which zone it's for. No caller can change that, or pass an interlock's permit as a zone's.
-15. One door in one zone permits and faults exactly as an interlock does.
-16. A flicker shorter than the debounce time never counts as a step toward a start.
-17. With a debounce time of 0, every reading counts in the scan that shows it, so every answer is as it would be without debouncing.
-18. Channels that read apart too late in a spell are always reported.
-19. No machine starts until each of its doors has been fully open since the last bad scan, which is one that doesn't fit or would raise fault 3, 4 or 5.
+1. A machine has a permit only after a whole start sequence. Each of its doors has been fully open since the last bad scan, has then closed both channels within the discrepancy time of each other, and has stayed closed. Its reset has been pressed since. No flicker counts as one of those steps.
+2. A proper start within the limits always gives a permit. It begins with the door fully open, and has no scan that's too late in a spell.
+3. A machine loses its permit in the very scan that reads a channel open, whatever the debounce time. Even after a flicker it needs a new press.
+4. Channels that disagree for too long, or read apart too late in a spell, are always reported. That fault stays until reset is pressed with the door fully open.
+5. A stuck or held reset button never starts a machine or clears a fault. One that's down for longer than the longest press always leaves a fault and no permit.
+6. No caller can make a permit, keep one past the next scan, change the zone that one is for, or pass an interlock's permit as a zone's.
+7. No setting can turn a check off: no time limit is more than 30 s, the debounce time is at most 50 ms, and at most 1,000 scans in a row may have one time.
+8. One door in one zone permits and faults exactly as an interlock does.
+9. What an operator reads is true of the door as its readings count, and no two states or faults read alike.
+10. The log holds as many changes as were asked for, never loses one without saying so, and never affects a decision.
+11. A scan never touches the heap, and never crashes or hangs.
 
 ## Other rules
 - An interlock that starts with the door open has seen it fully open once the debounce time has passed. One that starts with it closed needs it opened first.
