@@ -193,7 +193,7 @@ These hold for every layout. The claims are in proved_cell.stet, cell.stet and l
 - A scan that fits and takes a zone's permit logs each of that zone's doors that read a channel open, with the time, its number and what it read.
 - Only `scan` changes a state, the log has no say in it, and a scan always ends and never panics.
 
-These are only tested. tests/cell_model.tests compares a cell with a slow model, on random layouts, debounce times and scans.
+These are only tested. test/cell_model.tests compares a cell with a slow model, on random layouts, debounce times and scans.
 - Once the cell's fault is cleared, every door has to be opened and closed again. The proofs alone would allow a door that was opened and closed after the last bad scan, but before the fault was cleared.
 - With more than one door or zone, exactly when a door shows `awaiting_open` or `closing`, and when a zone shows `reset_held` or `awaiting_reset`.
 - What else a cell's log entries hold.
