@@ -6,7 +6,7 @@
 
 // `Cell is Machine` has to name the type itself, and guard_door.stet has only an alias for it.
 import ../cell as cell_module { Cell }
-import ../guard_door { Button, CellScan, Channels, ZoneState }
+import ../guard_door { Button, CellScan, Channels, Interlock, Scan, Status, ZoneState }
 
 fn decode(signals: Str, button_count: Int) -> (List<Channels>, List<Button>) {
   (letters, buttons) = signals.cut(' ')
@@ -52,6 +52,21 @@ pub fn Machine.play(edit self, steps: [(Int, Str)], last: Int) -> Text {
   changes.join("; ")
 }
 
+Interlock is Machine {
+  // This also expects the answer and the permit to agree with the state.
+  fn feed(edit self, ms: Int, signals: Str) -> Status {
+    (doors, resets) = decode(signals, button_count: 1)
+    expect doors.size == 1 and resets.size == 1
+    Channels { channel_a, channel_b } = doors[0]
+    answer = @scan(Scan { at: ms * 1ms, channel_a, channel_b, reset: resets[0] })
+    expect answer == Status { is_permitted: @state() is :permitted, fault: @state().fault }
+    expect (@permit() is not none) == answer.is_permitted
+    answer
+  }
+
+  fn shown(self) -> Text { @state().name }
+}
+
 Cell is Machine {
   fn feed(edit self, ms: Int, signals: Str) -> () {
     var zone_count = 0
@@ -91,6 +106,10 @@ pub fn Logger.read_log(edit self) -> List<Text> {
   var lines = List<Text>()
   while @take_log_line() is some(line) { lines.push(line) }
   lines
+}
+
+Interlock is Logger {
+  fn take_log_line(edit self) -> Text? { @take_log_entry().map(entry => "{entry}") }
 }
 
 Cell is Logger {
