@@ -145,3 +145,12 @@ test "a flicker stops just its door's zones, which then need only a new press" {
   cell.feed(60, "ccc RR")
   expect zone_states(cell) == "permitted, permitted"
 }
+
+test "a channel that bounces as it closes counts later, which can bring the other within the time" {
+  var steady = Pair {}, bouncing = Pair {}
+  rest = [(121, "c"), (150, "c R"), (151, "c")]
+  expect steady.play([(0, "o"), (20, "a")] + rest, 300)
+    == "5 door_open; 25 closing; 126 discrepancy_fault"
+  expect bouncing.play([(0, "o"), (20, "a"), (22, "o"), (23, "a")] + rest, 300)
+    == "5 door_open; 28 closing; 126 awaiting_reset; 150 permitted"
+}

@@ -210,3 +210,23 @@ test "a cell's log holds 256 changes by default" {
   expect lines.size == if is_overfull { 257 } else { 256 }
   expect lines.has("(older changes were overwritten)") == is_overfull
 }
+
+test "the log prints each time exactly, even one that's negative or under a millisecond" {
+  closed = Scan { at: 1us, channel_a: :closed, channel_b: :closed, reset: :up }
+  var interlock = Interlock(100ms)
+  for scan in [
+    Scan { at: -1500us, channel_a: :open, channel_b: :open, reset: :up },
+    closed,
+    Scan { ..closed, at: 1s, reset: :down },
+    Scan { ..closed, at: 90s },
+  ] {
+    _ = interlock.scan(scan)
+  }
+
+  expect interlock.read_log() == [
+    "-1.5ms: awaiting_open -> door_open (A open, B open, reset up)",
+    "0.001ms: door_open -> awaiting_reset (A closed, B closed, reset up)",
+    "1s: awaiting_reset -> permitted (A closed, B closed, reset down)",
+    "90s: permitted -> scan_pause_fault (A closed, B closed, reset up)",
+  ]
+}

@@ -83,3 +83,17 @@ test "after a scan that doesn't fit, a door's time to be fully open starts afres
   cell.feed(ms, "occ R-")
   expect cell.door_state(1) == state
 }
+
+test "a scan that comes too long after the last one that fit is no part of a full opening" {
+  (press, cleared) = each((1205, ""), (1206, "; 1206 door_open at 1"))
+  var cell = Cell(one_door, debounce_time: 5ms)
+  expect cell.play([(0, "o"), (101, "oo"), (1200, "o"), (press, "o R"), (press + 1, "o")], 1300)
+    == "5 door_open at 1; 101 scan_mismatch_fault{cleared}"
+}
+
+test "the first scan that fits is never late, even after one that didn't fit" {
+  var cell = Cell(one_door, debounce_time: 5ms)
+  expect cell.play([(0, "")], 0) == "0 scan_mismatch_fault"
+  expect cell.play([(60_000, "o"), (60_005, "o R"), (60_006, "o")], 60_100)
+    == "60005 door_open at 1"
+}

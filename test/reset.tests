@@ -1,8 +1,8 @@
 // Fault 2, for a button that's down too early or for too long.
 
-import guard_door { Cell, Interlock }
+import guard_door { Cell, Interlock, Layout }
 import ./fixtures {
-  clock_fault, debounced_interlock, discrepancy, permitted, reset_held, started_cell,
+  clock_fault, debounced_interlock, discrepancy, one_door, permitted, reset_held, started_cell,
   started_debounced_cell, started_interlock, stopped, three_doors,
 }
 import ./helpers { Logger, Machine, zone_states }
@@ -120,4 +120,25 @@ test "a latched fault comes before an overlong press" {
   var interlock = closing_with_stuck_reset()
   (ms, fault) = each((411, discrepancy), (309, clock_fault))
   expect interlock.feed(ms, "c R") == fault
+}
+
+test "a release shows `door_open` in a flicker, if the door was fully open behind the press" {
+  var interlock = Interlock(100ms, longest_press: 200ms, debounce_time: 5ms)
+  _ = interlock.play([(0, "o R"), (300, "a"), (301, "o")], 400)
+  expect interlock.read_log() == [
+    "5ms: awaiting_open -> door_open (A open, B open, reset down)",
+    "201ms: door_open -> reset_held (A open, B open, reset down)",
+    "300ms: reset_held -> door_open (A closed, B open, reset up)",
+  ]
+}
+
+test "a stuck button doesn't keep another zone's from clearing a fault, and is still held after" {
+  var cell =
+    Cell(Layout { ..one_door, zones: [[1], [1]] }, longest_press: 200ms, debounce_time: 5ms)
+  expect cell.play([(0, "o R-")], 299)
+    == "5 door_open at 1, door_open at 1; 201 reset_held, door_open at 1"
+  expect cell.play([(300, "oo R-"), (301, "o R-")], 309)
+    == "300 scan_mismatch_fault, scan_mismatch_fault"
+  expect cell.play([(310, "o RR"), (311, "o R-"), (400, "o")], 500)
+    == "310 reset_held, door_open at 1; 400 door_open at 1, door_open at 1"
 }

@@ -5,7 +5,7 @@ import ./fixtures {
   cell_left_open, clock_fault, clock_stopped, debounced_interlock, discrepancy, expect_everywhere,
   pair_left_open, permitted, scan_pause, started_cell, started_interlock, stopped,
 }
-import ./helpers { Machine, door_states, zone_states }
+import ./helpers { Logger, Machine, door_states, zone_states }
 
 test "time that goes backward is a latched fault" {
   var interlock = started_interlock()
@@ -164,4 +164,17 @@ test "a door that's not fully open as the cell's fault is cleared has to be open
     expect door_states(cell) == "door_open, awaiting_open"
     expect zone_states(cell) == "door_open at 1, awaiting_open at 2"
   }
+}
+
+test "a pause behind an interlock's discrepancy leaves no trace" {
+  var interlock = debounced_interlock()
+  expect interlock.play([(0, "o"), (20, "a"), (150, "o")], 200)
+    == "5 door_open; 25 closing; 126 discrepancy_fault"
+  expect interlock.play([(9000, "o"), (9010, "o R"), (9011, "o")], 9100) == "9010 door_open"
+  expect interlock.read_log() == [
+    "5ms: awaiting_open -> door_open (A open, B open, reset up)",
+    "25ms: door_open -> closing (A closed, B open, reset up)",
+    "126ms: closing -> discrepancy_fault (A closed, B open, reset up)",
+    "9.01s: discrepancy_fault -> door_open (A open, B open, reset down)",
+  ]
 }
