@@ -215,6 +215,6 @@ The compiler checks that `scan`, `permit`, `state`, `door_state`, `zone_state` a
 
 The compiler also checks that no caller can make a permit, look inside one, get one from a port, keep one past the next scan (even in a list or a record), copy or rebuild an interlock or a cell, or decode any of them from JSON. Nor can one change a permit's zone, or pass one kind of permit as the other. test/misuse.sh tries each.
 
-A setting outside its range is a caller's mistake, which is checked at run time and panics. test/readme.sh tries each end of each range, and runs the examples above and the largest cell, from a project of its own.
+A setting outside its range is a caller's mistake, which is checked at run time and panics. test/ranges.sh tries each end of each range, test/readme.sh runs the examples above, and test/largest_cell.stet runs the largest cell.
 
 The settings' defaults and the ends of their ranges, how the log's entries print, the faults' codes and messages, and the states' descriptions are only tested, each against its exact value.
