@@ -3,11 +3,12 @@
 // Call `Cell.scan` once in every control scan. A zone is permitted only after each of its doors has
 // opened and closed in time, and its own reset has then been pressed.
 
-import ./logic/cell_change { CellChange, Transition, blank_change }
+import ./logic/cell_change { CellChange, Transition, blank_cell_change }
 import ./logic/cell_monitor { CellMonitor, CellScan, ZoneState }
 import ./logic/change_log { ChangeLog, Contents, Entry, LogCapacity }
 import ./logic/layout { ValidLayout }
-import ./logic/monitor { DebounceTime, LongestPause, LongestPress, SameTimeScans, State }
+import ./logic/settings { DebounceTime, LongestPause, LongestPress, SameTimeScans }
+import ./logic/states { State }
 import ./logic/timers { ScanTimer }
 
 // Evidence that a cell permits motion in one zone now, for a drive's functions to take as a
@@ -55,7 +56,7 @@ pub fn Cell.new(
       longest_press,
       debounce_time,
     ),
-    log: ChangeLog(log_capacity, blank_change),
+    log: ChangeLog(log_capacity, blank_cell_change),
   }
 }
 

@@ -13,28 +13,32 @@ must terminate
 import ./cell
 import ./logic/cell_change
 import ./logic/cell_monitor { CellMonitor }
-import ./logic/change_log { ChangeLog, Contents, blank_change }
+import ./logic/change_log { ChangeLog, Contents }
+import ./logic/inputs
+import ./logic/interlock_change { blank_interlock_change }
+import ./logic/interlock_monitor { InterlockMonitor, Limits }
 import ./logic/layout
-import ./logic/monitor { Limits, Monitor }
+import ./logic/settings
+import ./logic/states
 
 // The laws in proved.stet are about `new` and then `scan`, so nothing else may start or step a
 // monitor.
-claim never uses Monitor.new except [Interlock.new]
-claim never uses Monitor.after except [Interlock.scan]
+claim never uses InterlockMonitor.new except [Interlock.new]
+claim never uses InterlockMonitor.after except [Interlock.scan]
 claim never uses CellMonitor.new except [Cell.new]
 claim never uses CellMonitor.after except [Cell.scan]
 
-pub type Channel = monitor.Channel
-pub type Button = monitor.Button
-pub type Scan = monitor.Scan
-pub type DiscrepancyTime = monitor.DiscrepancyTime
-pub type SameTimeScans = monitor.SameTimeScans
-pub type LongestPause = monitor.LongestPause
-pub type LongestPress = monitor.LongestPress
-pub type DebounceTime = monitor.DebounceTime
-pub type Fault = monitor.Fault
-pub type State = monitor.State
-pub type Change = change_log.Change
+pub type Channel = inputs.Channel
+pub type Button = inputs.Button
+pub type Scan = interlock_monitor.Scan
+pub type DiscrepancyTime = settings.DiscrepancyTime
+pub type SameTimeScans = settings.SameTimeScans
+pub type LongestPause = settings.LongestPause
+pub type LongestPress = settings.LongestPress
+pub type DebounceTime = settings.DebounceTime
+pub type Fault = states.Fault
+pub type State = states.State
+pub type Change = interlock_change.Change
 pub type LogEntry = change_log.Entry<Change>
 pub type LogCapacity = change_log.LogCapacity
 
@@ -42,7 +46,7 @@ pub type Cell = cell.Cell
 pub type ZonePermit = cell.ZonePermit
 pub type Layout = layout.Layout
 pub type ValidLayout = layout.ValidLayout
-pub type Channels = cell_monitor.Channels
+pub type Channels = inputs.Channels
 pub type CellScan = cell_monitor.CellScan
 pub type ZoneState = cell_monitor.ZoneState
 pub type CellChange = cell_change.CellChange
@@ -63,7 +67,7 @@ unique type Permitting { interlock: read Interlock }
   claim @interlock.state() is :permitted
 
 // It's unique so that nobody can keep a copy that still permits motion after the door has opened.
-pub unique type Interlock { monitor: Monitor, log: ChangeLog<Change> }
+pub unique type Interlock { monitor: InterlockMonitor, log: ChangeLog<Change> }
   // The laws in proved.stet are about runs of scans, so no other call may affect a decision.
   claim every pub method except [scan] { @monitor == old @monitor }
 
@@ -81,7 +85,10 @@ pub fn Interlock.new(
   claim result.log.contents() == Contents<Change> { capacity: log_capacity }
 
   limits = Limits { discrepancy_time, same_time_scans, longest_pause, longest_press, debounce_time }
-  Interlock { monitor: Monitor(limits), log: ChangeLog(log_capacity, blank_change) }
+  Interlock {
+    monitor: InterlockMonitor(limits),
+    log: ChangeLog(log_capacity, blank_interlock_change),
+  }
 }
 
 // Takes in one control scan, and says whether motion is permitted until the next.
@@ -148,4 +155,4 @@ pub fn Interlock.take_log_entry(edit self) -> LogEntry? {
 }
 
 // For the invariants in proved.stet.
-internal spec fn Interlock.memory(self) -> Monitor { @monitor }
+internal spec fn Interlock.memory(self) -> InterlockMonitor { @monitor }

@@ -12,7 +12,7 @@ import ./guard_door {
 }
 import ./logic/cell_change { Transition }
 import ./logic/cell_monitor { CellMonitor, DoorMonitor }
-import ./logic/monitor { Limits }
+import ./logic/interlock_monitor { Limits }
 import ./logic/timers { BounceTimer, PressTimer, ScanTimer, SpellTimer, SplitTimer, StreakTimer }
 
 // Makes an interlock as an integrator would.

@@ -1,8 +1,9 @@
 // What a cell's log says of a scan.
 
-import ./cell_monitor { CellMonitor, CellScan, Channels }
+import ./cell_monitor { CellMonitor, CellScan }
 import ./change_log { Contents, Logged }
-import ./monitor { Button, State }
+import ./inputs { Button, Channels }
+import ./states { State }
 
 pub type CellChange = door(DoorChange) | zone(ZoneChange)
 
@@ -20,7 +21,7 @@ pub data ZoneChange {
   reset: Button?,
 }
 
-pub const blank_change = CellChange.door(DoorChange {
+pub const blank_cell_change = CellChange.door(DoorChange {
   at: 0s,
   door: 1,
   before: :awaiting_open,

@@ -1,13 +1,12 @@
 // The state machine that watches a cell. It's a plain value, and each scan gives a new one.
 // Its arrays count from 0, so door 1 is at index 0. The slots past the counts are never used.
 
+import ./inputs { Button, Channels, Position, door_position }
+import ./interlock_monitor { next_stage }
 import ./layout { ValidLayout, most_doors, most_zones }
-import ./monitor {
-  Button, Channel, DebounceTime, Door, LongestPress, State, door_position, next_stage,
-}
+import ./settings { DebounceTime, LongestPress }
+import ./states { State }
 import ./timers { BounceTimer, PressTimer, ScanTimer, SpellTimer, SplitTimer, StreakTimer }
-
-pub data Channels { channel_a: Channel, channel_b: Channel }
 
 // What one control scan read of a cell: every door, and every zone's button, in number order.
 pub data CellScan { at: Duration, doors: [Channels], resets: [Button] }
@@ -263,8 +262,6 @@ pub fn CellMonitor.is_acknowledged(self, door: Size, scan: CellScan) -> Bool {
   }
 }
 
-internal fn Channels.position(self) -> Door { door_position(@channel_a, @channel_b) }
-
 fn CellMonitor.opening_after(self, door: Size, scan: CellScan) -> StreakTimer {
   require @fits(scan), door < @door_count
 
@@ -304,7 +301,7 @@ fn CellMonitor.door_after(self, door: Size, scan: CellScan) -> DoorMonitor {
 
 // A door follows an interlock's sequence, up to where that waits for reset. The button and the
 // scan's own readings only matter from there on, so they're left to its zones.
-fn next_door_stage(stage: State, is_fully_open: Bool, position: Door) -> State {
+fn next_door_stage(stage: State, is_fully_open: Bool, position: Position) -> State {
   next = next_stage(stage, is_fully_open, position, reads_closed: false, press: :up)
   if next is :awaiting_reset { :door_closed } else { next }
 }
@@ -330,7 +327,7 @@ fn CellMonitor.zone_after(
 
   elapsed = @clock.elapsed(scan.at)
   press = reset.press(scan.resets[zone], elapsed)
-  position = if is_closed { Door.closed } else { Door.open }
+  position = if is_closed { Position.closed } else { Position.open }
   ZoneMonitor {
     is_guarded_by,
     stage: next_stage(stage, is_fully_open: not is_closed, position, reads_closed, press),

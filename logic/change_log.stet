@@ -1,25 +1,7 @@
 // The commissioning log: a queue of state changes whose memory is all set aside at the start.
 
-import ./monitor { Scan, State }
-
 // A kind of change that a log can hold, and how it's printed there.
 pub trait Logged: Plain { line(self) -> Text uses nothing }
-
-// A change of an interlock's state, with the scan that caused it.
-pub data Change { scan: Scan, before: State, after: State }
-
-pub const blank_change = Change {
-  scan: Scan { at: 0s, channel_a: :open, channel_b: :open, reset: :up },
-  before: :awaiting_open,
-  after: :awaiting_open,
-}
-
-pub Change is Logged {
-  fn line(self) -> Text {
-    inputs = "A {@scan.channel_a.name}, B {@scan.channel_b.name}, reset {@scan.reset.name}"
-    "{@scan.at}: {@before.name} -> {@after.name} ({inputs})"
-  }
-}
 
 // A `gap` stands where unread changes were overwritten, so that a reader can't overlook the loss.
 pub type Entry<C> = change(C) | gap

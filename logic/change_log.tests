@@ -1,8 +1,10 @@
+import ./interlock_change { Change, blank_interlock_change }
+
 type SmallCapacity = Int where 1 <= it <= 4
 type Step = record(Change) | read_one
 
 test "the ring agrees with a plain list" (capacity: SmallCapacity, steps: List<Step>) {
-  var log = ChangeLog(capacity, blank_change), unread = List<Change>(), has_lost = false
+  var log = ChangeLog(capacity, blank_interlock_change), unread = List<Change>(), has_lost = false
   for step in steps + List.filled(capacity + 2, Step.read_one) {
     match step {
       :record(change) => {

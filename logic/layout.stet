@@ -1,6 +1,6 @@
 // Which doors and zones a cell has.
 
-import ./monitor { DiscrepancyTime }
+import ./settings { DiscrepancyTime }
 
 pub const most_doors = 16
 pub const most_zones = 8

@@ -1,10 +1,9 @@
 // What's timed from scan to scan: the scans themselves, a reset button, and a door's two channels.
 // Each is a plain value, and each scan gives a new one.
 
-import ./monitor {
-  Button, Channel, DebounceTime, DiscrepancyTime, Door, LongestPause, LongestPress, SameTimeScans,
-  State,
-}
+import ./inputs { Button, Channel, Position }
+import ./settings { DebounceTime, DiscrepancyTime, LongestPause, LongestPress, SameTimeScans }
+import ./states { State }
 
 pub type ScanTimer {
   pub readonly same_time_scans: SameTimeScans,
@@ -107,7 +106,7 @@ pub fn SplitTimer.new(discrepancy_time: DiscrepancyTime) -> SplitTimer {
   SplitTimer { discrepancy_time }
 }
 
-pub fn SplitTimer.after(self, door: Door, elapsed: Duration) -> SplitTimer {
+pub fn SplitTimer.after(self, door: Position, elapsed: Duration) -> SplitTimer {
   SplitTimer { ..self, split_for: if door is :split { @split_time(elapsed) } else { none } }
 }
 
@@ -150,7 +149,7 @@ pub fn SpellTimer.new() -> SpellTimer { SpellTimer {} }
 
 pub fn SpellTimer.after(
   self,
-  reading: Door,
+  reading: Position,
   elapsed: Duration,
   debounce_time: DebounceTime,
 ) -> SpellTimer {

@@ -1,29 +1,13 @@
-// The state machine that watches the door. It's a plain value, and each scan gives a new one.
+// The state machine that watches an interlock. It's a plain value, and each scan gives a new one.
 
+import ./inputs { Button, Channel, Position, door_position }
+import ./settings { DebounceTime, DiscrepancyTime, LongestPause, LongestPress, SameTimeScans }
+import ./states { State }
 import ./timers { BounceTimer, Press, PressTimer, ScanTimer, SpellTimer, SplitTimer, StreakTimer }
-
-// One of the door's two switch channels. A broken wire should read as open.
-pub type Channel = open | closed
-pub type Button = up | down
 
 // What one control scan read. `at` is the time since any fixed start, such as power-up, on a clock
 // that doesn't go backward.
 pub data Scan { at: Duration, channel_a: Channel, channel_b: Channel, reset: Button }
-
-// The longest that the channels may disagree.
-pub type DiscrepancyTime = Duration where 0s <= it <= 30s
-
-// How many scans in a row may have the same time.
-pub type SameTimeScans = Int where 1 <= it <= 1000
-
-// The longest that a scan may come after the one before.
-pub type LongestPause = Duration where 0s < it <= 30s
-
-// The longest that reset may stay down.
-pub type LongestPress = Duration where 0s < it <= 30s
-
-// How long a channel's new reading has to last before it counts.
-pub type DebounceTime = Duration where 0s <= it <= 50ms
 
 // What the integrator has set.
 pub data Limits {
@@ -34,36 +18,7 @@ pub data Limits {
   debounce_time: DebounceTime,
 }
 
-// The codes go to operator panels and manuals, so a fault has to keep its own.
-pub table Fault   | code: u8 | message: Str {
-  discrepancy     | 1        | "the channels disagreed for too long"
-  reset_held      | 2        | "the reset button is held down"
-  clock_went_back | 3        | "the time went backward"
-  clock_stopped   | 4        | "the clock has stopped"
-  scan_pause      | 5        | "the scans were too far apart"
-  scan_mismatch   | 6        | "the scan doesn't fit the cell"
-}
-
-pub table State       | fault: Fault?    | description: Str {
-  awaiting_open       | none             | "waiting for both channels to open"
-  door_open           | none             | "door open"
-  closing             | none             | "waiting for the second channel to close"
-  awaiting_reset      | none             | "waiting for reset"
-  permitted           | none             | "motion permitted"
-  reset_held          | :reset_held      | "waiting for reset to be released"
-  discrepancy_fault   | :discrepancy     | "discrepancy fault"
-  clock_fault         | :clock_went_back | "clock fault"
-  clock_stopped_fault | :clock_stopped   | "clock stopped fault"
-  scan_pause_fault    | :scan_pause      | "scan pause fault"
-  // Only a cell shows these two.
-  door_closed         | none             | "door closed"
-  scan_mismatch_fault | :scan_mismatch   | "scan mismatch fault"
-}
-
-// Every fault but a held reset stays until it's cleared.
-fn State.is_latched(self) -> Bool { @fault is some(fault) and fault is not :reset_held }
-
-pub type Monitor {
+pub type InterlockMonitor {
   // Where the door's sequence stands. It goes on behind an overlong press, which `state` reports.
   pub readonly stage: State = :awaiting_open,
   pub readonly clock: ScanTimer,
@@ -82,8 +37,8 @@ pub type Monitor {
   claim if @stage is :permitted { @reset.pressed_for <= @reset.longest_press }
   claim @stage is not :door_closed | :scan_mismatch_fault
 
-pub fn Monitor.new(limits: Limits) -> Monitor {
-  Monitor {
+pub fn InterlockMonitor.new(limits: Limits) -> InterlockMonitor {
+  InterlockMonitor {
     clock: ScanTimer(limits.same_time_scans, limits.longest_pause),
     debounce_time: limits.debounce_time,
     channels: SplitTimer(limits.discrepancy_time),
@@ -91,11 +46,11 @@ pub fn Monitor.new(limits: Limits) -> Monitor {
   }
 }
 
-pub fn Monitor.state(self) -> State {
+pub fn InterlockMonitor.state(self) -> State {
   if @reset.is_overlong() and not @stage.is_latched() { :reset_held } else { @stage }
 }
 
-pub fn Monitor.after(self, scan: Scan) -> Monitor {
+pub fn InterlockMonitor.after(self, scan: Scan) -> InterlockMonitor {
   elapsed = @clock.elapsed(scan.at)
   channel_a = @channel_a.after(scan.channel_a, elapsed, @debounce_time)
   channel_b = @channel_b.after(scan.channel_b, elapsed, @debounce_time)
@@ -108,7 +63,7 @@ pub fn Monitor.after(self, scan: Scan) -> Monitor {
   is_overdue =
     @channels.is_overdue(elapsed) or spell.is_overdue(@channels.discrepancy_time, @debounce_time)
   press = @reset.press(scan.reset, elapsed)
-  Monitor {
+  InterlockMonitor {
     ..self,
     clock: @clock.after(scan.at),
     channel_a,
@@ -122,17 +77,14 @@ pub fn Monitor.after(self, scan: Scan) -> Monitor {
   }
 }
 
-pub type Door = open | split | closed
-
-pub table door_position(channel_a: Channel, channel_b: Channel) -> Door {
-  :open   | :open   => :open
-  :closed | :closed => :closed
-  _       | _       => :split
-}
-
 // The latched fault that holds after this scan, if any. A discrepancy replaces a timing fault, and
 // otherwise the first fault stays until it's cleared.
-fn Monitor.latched_fault(self, is_overdue: Bool, timing_fault: State?, clears: Bool) -> State? {
+fn InterlockMonitor.latched_fault(
+  self,
+  is_overdue: Bool,
+  timing_fault: State?,
+  clears: Bool,
+) -> State? {
   if is_overdue and @stage is not :discrepancy_fault { return :discrepancy_fault }
   if @stage.is_latched() and not clears { @stage } else { timing_fault }
 }
@@ -143,7 +95,7 @@ fn Monitor.latched_fault(self, is_overdue: Bool, timing_fault: State?, clears: B
 pub table next_stage(
   stage: State,
   is_fully_open: Bool,
-  door: Door,
+  door: Position,
   reads_closed: Bool,
   press: Press,
 ) -> State {
