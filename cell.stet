@@ -7,9 +7,8 @@ import ./logic/cell_change { CellChange, Transition, blank_cell_change }
 import ./logic/cell_monitor { CellMonitor, CellScan, ZoneState }
 import ./logic/change_log { ChangeLog, Contents, Entry, LogCapacity }
 import ./logic/layout { ValidLayout }
-import ./logic/settings { DebounceTime, LongestPause, LongestPress, SameTimeScans }
+import ./logic/settings { DebounceTime, LongestPause, LongestPress, SameTimeScans, Settings }
 import ./logic/states { State }
-import ./logic/timers { ScanTimer }
 
 // Evidence that a cell permits motion in one zone now, for a drive's functions to take as a
 // parameter. Only this module can seal one. It borrows its cell, so it can't be kept past the next
@@ -46,18 +45,15 @@ pub fn Cell.new(
 ) -> Cell {
   claim every zone: Int { result.permit(zone) is none }
   claim result.log.contents() == Contents<CellChange> { capacity: log_capacity }
-  claim result.monitor
-    == CellMonitor(layout, ScanTimer(same_time_scans, longest_pause), longest_press, debounce_time)
+  claim result.monitor == CellMonitor(layout, Settings {
+    same_time_scans,
+    longest_pause,
+    longest_press,
+    debounce_time,
+  })
 
-  Cell {
-    monitor: CellMonitor(
-      layout,
-      ScanTimer(same_time_scans, longest_pause),
-      longest_press,
-      debounce_time,
-    ),
-    log: ChangeLog(log_capacity, blank_cell_change),
-  }
+  settings = Settings { same_time_scans, longest_pause, longest_press, debounce_time }
+  Cell { monitor: CellMonitor(layout, settings), log: ChangeLog(log_capacity, blank_cell_change) }
 }
 
 // Takes in one control scan, which decides each zone's permit until the next.

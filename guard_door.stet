@@ -16,9 +16,9 @@ import ./logic/cell_monitor { CellMonitor }
 import ./logic/change_log { ChangeLog, Contents }
 import ./logic/inputs
 import ./logic/interlock_change { blank_interlock_change }
-import ./logic/interlock_monitor { InterlockMonitor, Limits }
+import ./logic/interlock_monitor { InterlockMonitor }
 import ./logic/layout
-import ./logic/settings
+import ./logic/settings { Settings }
 import ./logic/states
 
 // The laws in proved.stet are about `new` and then `scan`, so nothing else may start or step a
@@ -84,9 +84,9 @@ pub fn Interlock.new(
   claim result.permit() is none
   claim result.log.contents() == Contents<Change> { capacity: log_capacity }
 
-  limits = Limits { discrepancy_time, same_time_scans, longest_pause, longest_press, debounce_time }
+  settings = Settings { same_time_scans, longest_pause, longest_press, debounce_time }
   Interlock {
-    monitor: InterlockMonitor(limits),
+    monitor: InterlockMonitor(discrepancy_time, settings),
     log: ChangeLog(log_capacity, blank_interlock_change),
   }
 }

@@ -7,13 +7,21 @@
 part proved_cell
 
 import ./guard_door {
-  Cell, CellScan, Channel, Channels, Fault, Interlock, Layout, LogCapacity, Scan, State, Status,
-  ValidLayout,
+  Cell, CellScan, Channel, Channels, DebounceTime, DiscrepancyTime, Fault, Interlock, Layout,
+  LogCapacity, LongestPause, LongestPress, SameTimeScans, Scan, State, Status, ValidLayout,
 }
 import ./logic/cell_change { Transition }
 import ./logic/cell_monitor { CellMonitor, DoorMonitor }
-import ./logic/interlock_monitor { Limits }
 import ./logic/timers { BounceTimer, PressTimer, ScanTimer, SpellTimer, SplitTimer, StreakTimer }
+
+// What the integrator has set.
+pub data Limits {
+  discrepancy_time: DiscrepancyTime,
+  same_time_scans: SameTimeScans,
+  longest_pause: LongestPause,
+  longest_press: LongestPress,
+  debounce_time: DebounceTime,
+}
 
 // Makes an interlock as an integrator would.
 fn power_up(limits: Limits, capacity: LogCapacity) -> Interlock {

@@ -4,7 +4,7 @@
 import ./inputs { Button, Channels, Position, door_position }
 import ./interlock_monitor { next_stage }
 import ./layout { ValidLayout, most_doors, most_zones }
-import ./settings { DebounceTime, LongestPress }
+import ./settings { DebounceTime, Settings }
 import ./states { State }
 import ./timers { BounceTimer, PressTimer, ScanTimer, SpellTimer, SplitTimer, StreakTimer }
 
@@ -62,16 +62,12 @@ pub type CellMonitor {
     }
   }
 
-pub fn CellMonitor.new(
-  layout: ValidLayout,
-  clock: ScanTimer,
-  longest_press: LongestPress,
-  debounce_time: DebounceTime,
-) -> CellMonitor {
+pub fn CellMonitor.new(layout: ValidLayout, settings: Settings) -> CellMonitor {
   claim result.door_count == layout.discrepancy_times.size
     and result.zone_count == layout.zones.size
-  claim result.clock == clock and result.debounce_time == debounce_time and result.fault is none
-  claim not result.has_missed_scan
+  claim result.clock == ScanTimer(settings.same_time_scans, settings.longest_pause)
+  claim result.debounce_time == settings.debounce_time
+  claim result.fault is none and not result.has_missed_scan
   claim every door, time in layout.discrepancy_times {
     result.doors[door].stage is :awaiting_open
       and result.doors[door].channel_a == BounceTimer()
@@ -83,7 +79,7 @@ pub fn CellMonitor.new(
 
   claim every zone, numbers in layout.zones {
     result.zones[zone].stage is :door_open
-      and result.zones[zone].reset == PressTimer(longest_press)
+      and result.zones[zone].reset == PressTimer(settings.longest_press)
       and every door in 0..most_doors {
         result.zones[zone].is_guarded_by[door] == numbers.has(door + 1)
       }
@@ -92,7 +88,7 @@ pub fn CellMonitor.new(
   var doors = [DoorMonitor { channels: SplitTimer(0s) }; most_doors]
   for door, time in layout.discrepancy_times { doors[door].channels = SplitTimer(time) }
 
-  var zones = [ZoneMonitor { reset: PressTimer(longest_press) }; most_zones]
+  var zones = [ZoneMonitor { reset: PressTimer(settings.longest_press) }; most_zones]
   for zone, numbers in layout.zones { zones[zone].is_guarded_by = door_set(numbers) }
 
   CellMonitor {
@@ -100,8 +96,8 @@ pub fn CellMonitor.new(
     zone_count: layout.zones.size,
     doors,
     zones,
-    clock,
-    debounce_time,
+    clock: ScanTimer(settings.same_time_scans, settings.longest_pause),
+    debounce_time: settings.debounce_time,
   }
 }
 

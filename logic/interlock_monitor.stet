@@ -1,22 +1,13 @@
 // The state machine that watches an interlock. It's a plain value, and each scan gives a new one.
 
 import ./inputs { Button, Channel, Position, door_position }
-import ./settings { DebounceTime, DiscrepancyTime, LongestPause, LongestPress, SameTimeScans }
+import ./settings { DebounceTime, DiscrepancyTime, Settings }
 import ./states { State }
 import ./timers { BounceTimer, Press, PressTimer, ScanTimer, SpellTimer, SplitTimer, StreakTimer }
 
 // What one control scan read. `at` is the time since any fixed start, such as power-up, on a clock
 // that doesn't go backward.
 pub data Scan { at: Duration, channel_a: Channel, channel_b: Channel, reset: Button }
-
-// What the integrator has set.
-pub data Limits {
-  discrepancy_time: DiscrepancyTime,
-  same_time_scans: SameTimeScans,
-  longest_pause: LongestPause,
-  longest_press: LongestPress,
-  debounce_time: DebounceTime,
-}
 
 pub type InterlockMonitor {
   // Where the door's sequence stands. It goes on behind an overlong press, which `state` reports.
@@ -37,12 +28,15 @@ pub type InterlockMonitor {
   claim if @stage is :permitted { @reset.pressed_for <= @reset.longest_press }
   claim @stage is not :door_closed | :scan_mismatch_fault
 
-pub fn InterlockMonitor.new(limits: Limits) -> InterlockMonitor {
+pub fn InterlockMonitor.new(
+  discrepancy_time: DiscrepancyTime,
+  settings: Settings,
+) -> InterlockMonitor {
   InterlockMonitor {
-    clock: ScanTimer(limits.same_time_scans, limits.longest_pause),
-    debounce_time: limits.debounce_time,
-    channels: SplitTimer(limits.discrepancy_time),
-    reset: PressTimer(limits.longest_press),
+    clock: ScanTimer(settings.same_time_scans, settings.longest_pause),
+    debounce_time: settings.debounce_time,
+    channels: SplitTimer(discrepancy_time),
+    reset: PressTimer(settings.longest_press),
   }
 }
 

@@ -14,3 +14,11 @@ pub type LongestPress = Duration where 0s < it <= 30s
 
 // How long a channel's new reading has to last before it counts.
 pub type DebounceTime = Duration where 0s <= it <= 50ms
+
+// What's set once for an interlock or a whole cell. A discrepancy time is set for each door.
+pub data Settings {
+  same_time_scans: SameTimeScans,
+  longest_pause: LongestPause,
+  longest_press: LongestPress,
+  debounce_time: DebounceTime,
+}
