@@ -11,8 +11,9 @@ import ./guard_door {
   LogCapacity, LongestPause, LongestPress, SameTimeScans, Scan, State, Status, ValidLayout,
 }
 import ./logic/cell_change { Transition }
-import ./logic/cell_monitor { CellMonitor, DoorMonitor }
-import ./logic/timers { BounceTimer, PressTimer, ScanTimer, SpellTimer, SplitTimer, StreakTimer }
+import ./logic/cell_monitor { CellMonitor }
+import ./logic/door_timers { DoorTimers }
+import ./logic/timers { BounceTimer, PressTimer, ScanTimer, SpellTimer }
 
 // What the integrator has set.
 pub data Limits {
@@ -345,9 +346,9 @@ pub fn permit_needs_start(limits: Limits, capacity: LogCapacity, scans: [Scan]) 
 
     invariant match interlock.memory().stage {
       :door_open =>
-        last_open == n - 1 and is_closing(interlock.memory().channels, scans, limits, last_open, n)
+        last_open == n - 1 and is_closing(interlock.memory().door, scans, limits, last_open, n)
       :closing =>
-        last_open < n - 1 and is_closing(interlock.memory().channels, scans, limits, last_open, n)
+        last_open < n - 1 and is_closing(interlock.memory().door, scans, limits, last_open, n)
       :awaiting_reset =>
         closed_in_time(scans, limits, last_open, first_closed, n) and scans[n - 1].reset is :up
       :reset_held => closed_in_time(scans, limits, last_open, first_closed, n)
@@ -438,7 +439,7 @@ pub fn start_gives_permit(
     invariant if is_ready and n > opened and not is_latched(answers[opened]) {
       if n <= closed {
         interlock.memory().stage is :door_open | :closing
-          and is_closing(interlock.memory().channels, scans, limits, opened, n)
+          and is_closing(interlock.memory().door, scans, limits, opened, n)
       } else if pressed < n and is_start(scans, limits, opened, closed, pressed) {
         interlock.memory().stage is :permitted
       } else if is_held_since(scans, closed, since, n) {
@@ -506,7 +507,7 @@ pub fn faults_latch(limits: Limits, capacity: LogCapacity, scans: [Scan]) -> Lis
   for n, scan in scans {
     invariant remembers(interlock, limits, scans, n) and answers.size == n
     invariant if n > 0 { answers[n - 1] == status_of(interlock) }
-    invariant if interlock.memory().channels.split_for is some(length) {
+    invariant if interlock.memory().door.disagreement.lasted is some(length) {
       length == disagreement_length(scans, limits, n - 1)
         and (interlock.state() is :discrepancy_fault or length <= limits.discrepancy_time)
     }
@@ -548,7 +549,7 @@ pub fn stuck_switch_is_reported(
   var answer = Status { is_permitted: false, fault: none }
   for n, scan in scans {
     invariant remembers(interlock, limits, scans, n) and answer == status_of(interlock)
-    invariant if interlock.memory().channels.split_for is some(length) {
+    invariant if interlock.memory().door.disagreement.lasted is some(length) {
       length >= 0s
         and (interlock.state() is :discrepancy_fault or length <= limits.discrepancy_time)
         and if is_stuck(scans, limits, stuck, n) { length >= scans[n - 1].at - scans[stuck].at }
@@ -919,12 +920,9 @@ proof fn closing_is_no_flicker(
 spec fn remembers(interlock: Interlock, limits: Limits, scans: [Scan], n: Int) -> Bool {
   memory = interlock.memory()
   remembers_time(memory.clock, limits, scans, n)
-    and memory.debounce_time == limits.debounce_time
-    and remembers_bounce(memory.channel_a, limits, scans, :a, n)
-    and remembers_bounce(memory.channel_b, limits, scans, :b, n)
-    and remembers_channels(memory.channels, limits, scans, n)
-    and remembers_spell(memory.spell, limits, scans, n)
-    and memory.opening.lasted == open_for(scans, limits, n - 1)
+    and remembers_readings(memory.door, limits, scans, n)
+    and remembers_discrepancy(memory.door, limits, scans, n)
+    and memory.door.opening.lasted == open_for(scans, limits, n - 1)
     and remembers_reset(memory.reset, limits, scans, n)
     and if n == 0 { memory.stage is :awaiting_open }
 }
@@ -939,6 +937,12 @@ spec fn remembers_time(clock: ScanTimer, limits: Limits, scans: [Scan], n: Int) 
       clock.previous == scans[n - 1].at
         and clock.same_time_count == min(same_time_run(scans, n - 1), limits.same_time_scans + 1)
     }
+}
+
+spec fn remembers_readings(door: DoorTimers, limits: Limits, scans: [Scan], n: Int) -> Bool {
+  door.debounce_time == limits.debounce_time
+    and remembers_bounce(door.bounce_a, limits, scans, :a, n)
+    and remembers_bounce(door.bounce_b, limits, scans, :b, n)
 }
 
 spec fn remembers_bounce(
@@ -957,10 +961,11 @@ spec fn remembers_bounce(
     }
 }
 
-spec fn remembers_channels(channels: SplitTimer, limits: Limits, scans: [Scan], n: Int) -> Bool {
+spec fn remembers_discrepancy(door: DoorTimers, limits: Limits, scans: [Scan], n: Int) -> Bool {
   0 <= n <= scans.size
-    and channels.discrepancy_time == limits.discrepancy_time
-    and (channels.split_for is not none) == (n > 0 and disagree(scans, limits, n - 1))
+    and door.discrepancy_time == limits.discrepancy_time
+    and (door.disagreement.lasted is not none) == (n > 0 and disagree(scans, limits, n - 1))
+    and remembers_spell(door.spell, limits, scans, n)
 }
 
 spec fn remembers_spell(spell: SpellTimer, limits: Limits, scans: [Scan], n: Int) -> Bool {
@@ -985,20 +990,16 @@ spec fn remembers_reset(reset: PressTimer, limits: Limits, scans: [Scan], n: Int
 }
 
 // Both channels were open in scan `opened`, and the timer has run for any scans since.
-spec fn is_closing(
-  channels: SplitTimer,
-  scans: [Scan],
-  limits: Limits,
-  opened: Int,
-  n: Int,
-) -> Bool {
+spec fn is_closing(door: DoorTimers, scans: [Scan], limits: Limits, opened: Int, n: Int) -> Bool {
   0 <= opened < n <= scans.size
     and both_open(scans, limits, opened)
     and (every i in opened + 1..n { disagree(scans, limits, i) })
     and (every i in opened..n {
       is_well_timed(scans, limits, i) and not is_late_in_spell(scans, limits, i)
     })
-    and if opened + 1 < n { channels.split_for == scans[n - 1].at - scans[opened + 1].at }
+    and if opened + 1 < n {
+      door.disagreement.lasted == scans[n - 1].at - scans[opened + 1].at
+    }
 }
 
 // Unless a fault is latched, it's at `door_open` just when the door has opened.
@@ -1012,12 +1013,7 @@ spec fn are_twins(interlock: Interlock, twin: Interlock) -> Bool {
   one = interlock.memory()
   other = twin.memory()
   one.clock == other.clock
-    and one.debounce_time == other.debounce_time
-    and one.channel_a == other.channel_a
-    and one.channel_b == other.channel_b
-    and one.channels == other.channels
-    and one.spell == other.spell
-    and one.opening == other.opening
+    and one.door == other.door
     and one.reset.longest_press == other.reset.longest_press
     and one.reset.previous is :down
     and (one.stage == other.stage

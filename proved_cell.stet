@@ -155,9 +155,9 @@ pub fn zone_permit_needs_start(run: Run) -> Bool {
     invariant if cell.memory().fault is none {
       door = cell.memory().doors[run.door - 1]
       match door.stage {
-        :door_open => last_open == n - 1 and is_closing(door.channels, scans, limits, last_open, n)
+        :door_open => last_open == n - 1 and is_closing(door.timers, scans, limits, last_open, n)
         :closing => last_open < n - 1
-          and is_closing(door.channels, scans, limits, last_open, n)
+          and is_closing(door.timers, scans, limits, last_open, n)
           and run.all_fit(last_open, n)
         :door_closed =>
           closed_in_time(scans, limits, last_open, first_closed, n) and run.all_fit(last_open, n)
@@ -273,7 +273,7 @@ pub fn closing_in_time_closes(run: Run, opened: Int, closed: Int) -> List<State?
       cell.memory().fault is none
         and if n <= closed {
           door.stage is :door_open | :closing
-            and is_closing(door.channels, scans, run.limits, opened, n)
+            and is_closing(door.timers, scans, run.limits, opened, n)
         } else {
           door.stage is :door_closed
         }
@@ -409,7 +409,7 @@ pub fn cell_faults_latch(run: Run) -> Faults {
   var cell = run.power_up()
   for n in 0..run.turns.size {
     invariant cell_remembers(cell.memory(), run, n)
-    invariant if cell.memory().doors[run.door - 1].channels.split_for is some(length) {
+    invariant if cell.memory().doors[run.door - 1].timers.disagreement.lasted is some(length) {
       length == disagreement_length(run.scans, run.limits, n - 1)
     }
 
@@ -450,7 +450,8 @@ pub fn clearing_needs_fresh_press(
   had_fault = cell.door_state(door)?.fault is not none
   spec between = cell.memory()
   prove every other in 0..between.door_count {
-    if between.fits(second) and between.is_acknowledged(other, second) {
+    if between.fits(second)
+        and between.clears_fault(other, between.after(second).doors[other].timers, second) {
       shows_fresh_press(between, first, second)
     }
   }
@@ -551,23 +552,21 @@ spec fn cell_remembers(memory: CellMonitor, run: Run, n: Int) -> Bool {
     })
     and not memory.has_missed_scan
     and remembers_time(memory.clock, run.limits, run.scans, n)
-    and memory.debounce_time == run.limits.debounce_time
-    and door_remembers(memory.doors[run.door - 1], run, run.scans, n)
-    and remembers_channels(memory.doors[run.door - 1].channels, run.limits, run.scans, n)
-    and remembers_spell(memory.doors[run.door - 1].spell, run.limits, run.scans, n)
+    and door_remembers(memory.doors[run.door - 1].timers, run, run.scans, n)
+    and remembers_discrepancy(memory.doors[run.door - 1].timers, run.limits, run.scans, n)
     and remembers_reset(memory.zones[run.zone - 1].reset, run.limits, run.scans, n)
     and if n == 0 { memory.doors[run.door - 1].stage is :awaiting_open }
 }
 
-spec fn door_remembers(door: DoorMonitor, run: Run, scans: [Scan], n: Int) -> Bool {
-  remembers_bounce(door.channel_a, run.limits, scans, :a, n)
-    and remembers_bounce(door.channel_b, run.limits, scans, :b, n)
+spec fn door_remembers(door: DoorTimers, run: Run, scans: [Scan], n: Int) -> Bool {
+  remembers_readings(door, run.limits, scans, n)
     and door.opening.lasted == run.open_for(scans, n - 1)
 }
 
 spec fn all_doors_remember(memory: CellMonitor, run: Run, n: Int) -> Bool {
-  run.door_scans.size == memory.door_count
-    and every door, scans in run.door_scans { door_remembers(memory.doors[door], run, scans, n) }
+  run.door_scans.size == memory.door_count and every door, scans in run.door_scans {
+    door_remembers(memory.doors[door].timers, run, scans, n)
+  }
 }
 
 proof fn door_open_for_is_longest(run: Run, scans: [Scan], last: Int) {
@@ -621,7 +620,8 @@ proof fn turn_reaches_every_door(start: CellMonitor, run: Run, n: Int) {
 
   claim all_doors_remember(memory.after(scan), run, n + 1)
   claim every door in 0..memory.door_count {
-    memory.is_acknowledged(door, scan) == run.is_pressed_at(door + 1, n)
+    memory.clears_fault(door, memory.after(scan).doors[door].timers, scan)
+      == run.is_pressed_at(door + 1, n)
   }
 
   claim if memory.fault is not none {
@@ -630,13 +630,14 @@ proof fn turn_reaches_every_door(start: CellMonitor, run: Run, n: Int) {
   }
 
   prove every door in 0..memory.door_count {
-    door_remembers(memory.after(scan).doors[door], run, run.door_scans[door], n + 1)
+    door_remembers(memory.after(scan).doors[door].timers, run, run.door_scans[door], n + 1)
   } by {
     doors_share_the_clock(run, door, n)
   }
 
   prove every door in 0..memory.door_count {
-    memory.is_acknowledged(door, scan) == run.is_pressed_at(door + 1, n)
+    memory.clears_fault(door, memory.after(scan).doors[door].timers, scan)
+      == run.is_pressed_at(door + 1, n)
   }
 }
 
@@ -650,12 +651,7 @@ spec fn mirrors(memory: CellMonitor, interlock: Interlock) -> Bool {
     and memory.zone_count == 1
     and zone.is_guarded_by[0]
     and memory.clock == single.clock
-    and memory.debounce_time == single.debounce_time
-    and door.channel_a == single.channel_a
-    and door.channel_b == single.channel_b
-    and door.channels == single.channels
-    and door.spell == single.spell
-    and door.opening == single.opening
+    and door.timers == single.door
     and not memory.has_missed_scan
     and zone.reset == single.reset
     and single.stage

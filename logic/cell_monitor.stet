@@ -1,12 +1,13 @@
 // The state machine that watches a cell. It's a plain value, and each scan gives a new one.
 // Its arrays count from 0, so door 1 is at index 0. The slots past the counts are never used.
 
-import ./inputs { Button, Channels, Position, door_position }
+import ./door_timers { DoorTimers }
+import ./inputs { Button, Channels, Position }
 import ./interlock_monitor { next_stage }
 import ./layout { ValidLayout, most_doors, most_zones }
-import ./settings { DebounceTime, Settings }
+import ./settings { Settings }
 import ./states { State }
-import ./timers { BounceTimer, PressTimer, ScanTimer, SpellTimer, SplitTimer, StreakTimer }
+import ./timers { PressTimer, ScanTimer }
 
 // What one control scan read of a cell: every door, and every zone's button, in number order.
 pub data CellScan { at: Duration, doors: [Channels], resets: [Button] }
@@ -14,15 +15,7 @@ pub data CellScan { at: Duration, doors: [Channels], resets: [Button] }
 // What a zone shows. `door` is the number of the door that the state is about, if there is one.
 pub data ZoneState { state: State, door: Int? = none }
 
-pub type DoorMonitor {
-  pub readonly stage: State = :awaiting_open,
-  pub readonly channel_a: BounceTimer = BounceTimer(),
-  pub readonly channel_b: BounceTimer = BounceTimer(),
-  pub readonly channels: SplitTimer,
-  pub readonly spell: SpellTimer = SpellTimer(),
-  // As an interlock's, and it also starts afresh after a scan that doesn't fit.
-  pub readonly opening: StreakTimer = StreakTimer(),
-}
+pub type DoorMonitor { pub readonly stage: State = :awaiting_open, pub readonly timers: DoorTimers }
   claim @stage is :awaiting_open | :door_open | :closing | :door_closed | :discrepancy_fault
 
 pub type ZoneMonitor {
@@ -42,7 +35,6 @@ pub type CellMonitor {
   pub readonly doors: [DoorMonitor; most_doors],
   pub readonly zones: [ZoneMonitor; most_zones],
   pub readonly clock: ScanTimer,
-  pub readonly debounce_time: DebounceTime,
   // The cell's latched fault. While there is one, it's shown in place of the sequences.
   pub readonly fault: State? = none,
   // Whether the latest scan didn't fit, so that nobody knows what the doors and buttons did in it.
@@ -66,15 +58,10 @@ pub fn CellMonitor.new(layout: ValidLayout, settings: Settings) -> CellMonitor {
   claim result.door_count == layout.discrepancy_times.size
     and result.zone_count == layout.zones.size
   claim result.clock == ScanTimer(settings.same_time_scans, settings.longest_pause)
-  claim result.debounce_time == settings.debounce_time
   claim result.fault is none and not result.has_missed_scan
   claim every door, time in layout.discrepancy_times {
     result.doors[door].stage is :awaiting_open
-      and result.doors[door].channel_a == BounceTimer()
-      and result.doors[door].channel_b == BounceTimer()
-      and result.doors[door].channels == SplitTimer(time)
-      and result.doors[door].spell == SpellTimer()
-      and result.doors[door].opening == StreakTimer()
+      and result.doors[door].timers == DoorTimers(time, settings.debounce_time)
   }
 
   claim every zone, numbers in layout.zones {
@@ -85,8 +72,10 @@ pub fn CellMonitor.new(layout: ValidLayout, settings: Settings) -> CellMonitor {
       }
   }
 
-  var doors = [DoorMonitor { channels: SplitTimer(0s) }; most_doors]
-  for door, time in layout.discrepancy_times { doors[door].channels = SplitTimer(time) }
+  var doors = [DoorMonitor { timers: DoorTimers(0s, 0s) }; most_doors]
+  for door, time in layout.discrepancy_times {
+    doors[door].timers = DoorTimers(time, settings.debounce_time)
+  }
 
   var zones = [ZoneMonitor { reset: PressTimer(settings.longest_press) }; most_zones]
   for zone, numbers in layout.zones { zones[zone].is_guarded_by = door_set(numbers) }
@@ -97,7 +86,6 @@ pub fn CellMonitor.new(layout: ValidLayout, settings: Settings) -> CellMonitor {
     doors,
     zones,
     clock: ScanTimer(settings.same_time_scans, settings.longest_pause),
-    debounce_time: settings.debounce_time,
   }
 }
 
@@ -204,11 +192,10 @@ pub spec fn CellMonitor.shows_closed(self, scan: CellScan, zone: Int) -> Bool {
 
 pub fn CellMonitor.after(self, scan: CellScan) -> CellMonitor {
   claim result.door_count == @door_count and result.zone_count == @zone_count
-  claim result.debounce_time == @debounce_time
   claim if not @fits(scan) { result == @after_misfit() }
   claim if @fits(scan) {
     result.clock == @clock.after(scan.at)
-      and result.fault == @fault_after(scan)
+      and result.fault == @fault_after(result.doors, scan)
       and not result.has_missed_scan
       and (every door in 0..@door_count { result.doors[door] == @door_after(door, scan) })
       and every zone in 0..@zone_count {
@@ -226,7 +213,7 @@ pub fn CellMonitor.after(self, scan: CellScan) -> CellMonitor {
     doors,
     zones,
     clock: @clock.after(scan.at),
-    fault: @fault_after(scan),
+    fault: @fault_after(doors, scan),
     has_missed_scan: false,
   }
 }
@@ -236,63 +223,48 @@ pub fn CellMonitor.after_misfit(self) -> CellMonitor {
   CellMonitor { ..self, fault: @fault else :scan_mismatch_fault, has_missed_scan: true }
 }
 
-// The cell's first fault stays until it's cleared, even behind a discrepancy.
-fn CellMonitor.fault_after(self, scan: CellScan) -> State? {
+// The cell's first fault stays until it's cleared, even behind a discrepancy. `doors` have already
+// taken this scan.
+fn CellMonitor.fault_after(self, doors: [DoorMonitor; most_doors], scan: CellScan) -> State? {
   require @fits(scan)
 
   if @fault is none { return @clock.fault(scan.at) }
-  if any door in 0..@door_count { @is_acknowledged(door, scan) } { none } else { @fault }
+  is_cleared = any door in 0..@door_count { @clears_fault(door, doors[door].timers, scan) }
+  if is_cleared { none } else { @fault }
 }
 
 // Whether a scan shows a fresh press, while this door is fully open, in a zone that it guards.
-pub fn CellMonitor.is_acknowledged(self, door: Size, scan: CellScan) -> Bool {
+// `timers` are the door's, and have already taken the scan.
+pub fn CellMonitor.clears_fault(self, door: Size, timers: DoorTimers, scan: CellScan) -> Bool {
   require @fits(scan), door < @door_count
 
   // A button that seems to rise may have gone down in any of the scans that didn't fit.
   if @has_missed_scan { return false }
 
   elapsed = @clock.elapsed(scan.at)
-  @opening_after(door, scan).has_lasted(@debounce_time) and any zone in 0..@zone_count {
+  timers.is_fully_open() and any zone in 0..@zone_count {
     @zones[zone].is_guarded_by[door]
       and @zones[zone].reset.press(scan.resets[zone], elapsed) is :edge
   }
 }
 
-fn CellMonitor.opening_after(self, door: Size, scan: CellScan) -> StreakTimer {
-  require @fits(scan), door < @door_count
-
-  so_far = if @has_missed_scan { StreakTimer() } else { @doors[door].opening }
-  is_seen_open = scan.doors[door].position() is :open and @clock.fault(scan.at) is none
-  so_far.after(is_seen_open, @clock.elapsed(scan.at))
-}
-
 fn CellMonitor.door_after(self, door: Size, scan: CellScan) -> DoorMonitor {
   require @fits(scan), door < @door_count
 
-  DoorMonitor { stage, channels, .. } = @doors[door]
-  elapsed = @clock.elapsed(scan.at)
-  channel_a = @doors[door].channel_a.after(scan.doors[door].channel_a, elapsed, @debounce_time)
-  channel_b = @doors[door].channel_b.after(scan.doors[door].channel_b, elapsed, @debounce_time)
-  position = door_position(channel_a.counted, channel_b.counted)
-  spell = @doors[door].spell.after(scan.doors[door].position(), elapsed, @debounce_time)
-  opening = @opening_after(door, scan)
+  DoorMonitor { stage, timers: previous } = @doors[door]
+  known = if @has_missed_scan { previous.after_missed_scan() } else { previous }
+  is_well_timed = @clock.fault(scan.at) is none
+  timers = known.after(scan.doors[door], @clock.elapsed(scan.at), is_well_timed)
   has_discrepancy = if stage is :discrepancy_fault {
-    not @is_acknowledged(door, scan)
+    not @clears_fault(door, timers, scan)
   } else {
-    channels.is_overdue(elapsed) or spell.is_overdue(channels.discrepancy_time, @debounce_time)
+    timers.is_overdue
   }
 
   // Nothing that a door did before the cell's fault is cleared counts toward a start.
   so_far = if @fault is none { stage } else { State.awaiting_open }
-  next = next_door_stage(so_far, opening.has_lasted(@debounce_time), position)
-  DoorMonitor {
-    stage: if has_discrepancy { :discrepancy_fault } else { next },
-    channel_a,
-    channel_b,
-    channels: channels.after(position, elapsed),
-    spell,
-    opening,
-  }
+  next = next_door_stage(so_far, timers.is_fully_open(), timers.position())
+  DoorMonitor { stage: if has_discrepancy { :discrepancy_fault } else { next }, timers }
 }
 
 // A door follows an interlock's sequence, up to where that waits for reset. The button and the

@@ -1,9 +1,10 @@
 // The state machine that watches an interlock. It's a plain value, and each scan gives a new one.
 
-import ./inputs { Button, Channel, Position, door_position }
-import ./settings { DebounceTime, DiscrepancyTime, Settings }
+import ./door_timers { DoorTimers }
+import ./inputs { Button, Channel, Channels, Position }
+import ./settings { DiscrepancyTime, Settings }
 import ./states { State }
-import ./timers { BounceTimer, Press, PressTimer, ScanTimer, SpellTimer, SplitTimer, StreakTimer }
+import ./timers { Press, PressTimer, ScanTimer }
 
 // What one control scan read. `at` is the time since any fixed start, such as power-up, on a clock
 // that doesn't go backward.
@@ -13,15 +14,7 @@ pub type InterlockMonitor {
   // Where the door's sequence stands. It goes on behind an overlong press, which `state` reports.
   pub readonly stage: State = :awaiting_open,
   pub readonly clock: ScanTimer,
-  pub readonly debounce_time: DebounceTime,
-  pub readonly channel_a: BounceTimer = BounceTimer(),
-  pub readonly channel_b: BounceTimer = BounceTimer(),
-  pub readonly channels: SplitTimer,
-  pub readonly spell: SpellTimer = SpellTimer(),
-  // Times the well-timed scans in a row that read both channels open. The door is fully open once
-  // they've lasted the debounce time. What counts as open won't do for that, since it lags the
-  // door.
-  pub readonly opening: StreakTimer = StreakTimer(),
+  pub readonly door: DoorTimers,
   pub readonly reset: PressTimer,
 }
   // An overlong press ends a permit for good, and doesn't just hide it until the release.
@@ -34,8 +27,7 @@ pub fn InterlockMonitor.new(
 ) -> InterlockMonitor {
   InterlockMonitor {
     clock: ScanTimer(settings.same_time_scans, settings.longest_pause),
-    debounce_time: settings.debounce_time,
-    channels: SplitTimer(discrepancy_time),
+    door: DoorTimers(discrepancy_time, settings.debounce_time),
     reset: PressTimer(settings.longest_press),
   }
 }
@@ -46,28 +38,22 @@ pub fn InterlockMonitor.state(self) -> State {
 
 pub fn InterlockMonitor.after(self, scan: Scan) -> InterlockMonitor {
   elapsed = @clock.elapsed(scan.at)
-  channel_a = @channel_a.after(scan.channel_a, elapsed, @debounce_time)
-  channel_b = @channel_b.after(scan.channel_b, elapsed, @debounce_time)
-  door = door_position(channel_a.counted, channel_b.counted)
-  reading = door_position(scan.channel_a, scan.channel_b)
-  spell = @spell.after(reading, elapsed, @debounce_time)
   timing_fault = @clock.fault(scan.at)
-  opening = @opening.after(reading is :open and timing_fault is none, elapsed)
-  is_fully_open = opening.has_lasted(@debounce_time)
-  is_overdue =
-    @channels.is_overdue(elapsed) or spell.is_overdue(@channels.discrepancy_time, @debounce_time)
+  channels = Channels { channel_a: scan.channel_a, channel_b: scan.channel_b }
+  door = @door.after(channels, elapsed, is_well_timed: timing_fault is none)
   press = @reset.press(scan.reset, elapsed)
+  clears = door.is_fully_open() and press is :edge
   InterlockMonitor {
-    ..self,
+    stage: @latched_fault(door.is_overdue, timing_fault, clears) else next_stage(
+      @stage,
+      door.is_fully_open(),
+      door.position(),
+      channels.position() is :closed,
+      press,
+    ),
     clock: @clock.after(scan.at),
-    channel_a,
-    channel_b,
-    channels: @channels.after(door, elapsed),
-    spell,
-    opening,
+    door,
     reset: @reset.after(scan.reset, elapsed),
-    stage: @latched_fault(is_overdue, timing_fault, clears: is_fully_open and press is :edge)
-      else next_stage(@stage, is_fully_open, door, reading is :closed, press),
   }
 }
 

@@ -96,30 +96,6 @@ pub fn BounceTimer.after(
   BounceTimer { counted: reading }
 }
 
-pub type SplitTimer {
-  pub readonly discrepancy_time: DiscrepancyTime,
-  // How long the channels had disagreed by the previous scan, if they did in it.
-  pub readonly split_for: Duration? = none,
-}
-
-pub fn SplitTimer.new(discrepancy_time: DiscrepancyTime) -> SplitTimer {
-  SplitTimer { discrepancy_time }
-}
-
-pub fn SplitTimer.after(self, door: Position, elapsed: Duration) -> SplitTimer {
-  SplitTimer { ..self, split_for: if door is :split { @split_time(elapsed) } else { none } }
-}
-
-// This doesn't ask whether the channels agree by now, since they may have agreed too late.
-pub fn SplitTimer.is_overdue(self, elapsed: Duration) -> Bool {
-  @split_time(elapsed) > @discrepancy_time
-}
-
-// How long a disagreement in the previous scan has lasted by now.
-fn SplitTimer.split_time(self, elapsed: Duration) -> Duration {
-  if @split_for is some(so_far) { so_far + elapsed } else { 0s }
-}
-
 // Times something that has been so in every scan, from the first of those scans.
 pub type StreakTimer {
   // How long it had been so by the previous scan, if it was in it.
@@ -129,8 +105,12 @@ pub type StreakTimer {
 pub fn StreakTimer.new() -> StreakTimer { StreakTimer {} }
 
 pub fn StreakTimer.after(self, is_so: Bool, elapsed: Duration) -> StreakTimer {
-  if not is_so { return StreakTimer() }
-  StreakTimer { lasted: if @lasted is some(so_far) { so_far + elapsed } else { 0s } }
+  StreakTimer { lasted: if is_so { @length_by_now(elapsed) } else { none } }
+}
+
+// How long the previous scan's streak has lasted by now, which is no time if there was none.
+pub fn StreakTimer.length_by_now(self, elapsed: Duration) -> Duration {
+  if @lasted is some(so_far) { so_far + elapsed } else { 0s }
 }
 
 pub fn StreakTimer.has_lasted(self, time: Duration) -> Bool {
