@@ -955,9 +955,9 @@ spec fn remembers_bounce(
   0 <= n <= scans.size
     and timer.counted == counted(scans, limits, wire, n - 1)
     and if n > 0 and reading(scans[n - 1], wire) != timer.counted {
-      timer.changed_for == steady_for(scans, wire, n - 1)
+      timer.change.lasted == steady_for(scans, wire, n - 1)
     } else {
-      timer.changed_for is none
+      timer.change.lasted is none
     }
 }
 

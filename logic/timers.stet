@@ -72,30 +72,6 @@ pub fn PressTimer.press(self, button: Button, elapsed: Duration) -> Press {
 
 pub fn PressTimer.is_overlong(self) -> Bool { @pressed_for > @longest_press }
 
-// Debounces one channel.
-pub type BounceTimer {
-  // The reading that counts.
-  pub readonly counted: Channel = :closed,
-  // How long the other reading had lasted by the previous scan, if that scan showed it.
-  pub readonly changed_for: Duration? = none,
-}
-
-pub fn BounceTimer.new() -> BounceTimer { BounceTimer {} }
-
-pub fn BounceTimer.after(
-  self,
-  reading: Channel,
-  elapsed: Duration,
-  debounce_time: DebounceTime,
-) -> BounceTimer {
-  if reading != @counted {
-    changed_for = if @changed_for is some(so_far) { so_far + elapsed } else { 0s }
-    if changed_for < debounce_time { return BounceTimer { ..self, changed_for } }
-  }
-
-  BounceTimer { counted: reading }
-}
-
 // Times something that has been so in every scan, from the first of those scans.
 pub type StreakTimer {
   // How long it had been so by the previous scan, if it was in it.
@@ -115,6 +91,27 @@ pub fn StreakTimer.length_by_now(self, elapsed: Duration) -> Duration {
 
 pub fn StreakTimer.has_lasted(self, time: Duration) -> Bool {
   @lasted is some(so_far) and so_far >= time
+}
+
+// Debounces one channel.
+pub type BounceTimer {
+  // The reading that counts.
+  pub readonly counted: Channel = :closed,
+  // Times the scans in a row that show the other reading.
+  pub readonly change: StreakTimer = StreakTimer(),
+}
+
+pub fn BounceTimer.new() -> BounceTimer { BounceTimer {} }
+
+pub fn BounceTimer.after(
+  self,
+  reading: Channel,
+  elapsed: Duration,
+  debounce_time: DebounceTime,
+) -> BounceTimer {
+  change = @change.after(reading != @counted, elapsed)
+  if change.has_lasted(debounce_time) { return BounceTimer { counted: reading } }
+  BounceTimer { ..self, change }
 }
 
 // Times a spell, which begins when the channels read apart, and ends once they've read alike for
