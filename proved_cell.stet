@@ -171,7 +171,7 @@ pub fn zone_permit_needs_start(run: Run) -> Bool {
     }
 
     invariant if cell.memory().fault is none
-        and cell.memory().zones[run.zone - 1].stage is :permitted {
+        and cell.memory().zones[run.zone - 1].stage == :permitted {
       first_closed < press < n
         and is_reset_edge(scans, press)
         and every i in press..n { reads_closed(scans[i]) and not is_overlong(scans, limits, i) }
@@ -186,7 +186,7 @@ pub fn zone_permit_needs_start(run: Run) -> Bool {
       n
     }
 
-    spec press = if before.zones[run.zone - 1].stage is :permitted { press } else { n }
+    spec press = if before.zones[run.zone - 1].stage == :permitted { press } else { n }
   }
 
   proof closing_is_no_flicker(scans, limits, :a, last_open, first_closed)
@@ -300,9 +300,9 @@ pub fn zone_start_gives_permit(run: Run, pressed: Int) -> ZoneStart {
       stage = cell.memory().zones[run.zone - 1].stage
       cell.memory().fault is none
         and (if n == pressed and run.scans[n - 1].reset is :up {
-          stage is :awaiting_reset | :permitted
+          stage is some(:awaiting_reset | :permitted)
         })
-        and if run.is_pressed(pressed, n) { stage is :permitted }
+        and if run.is_pressed(pressed, n) { stage == :permitted }
     }
 
     run.play(edit cell, n)
@@ -312,7 +312,7 @@ pub fn zone_start_gives_permit(run: Run, pressed: Int) -> ZoneStart {
     prove if doors_read_closed { cell.memory().shows_closed(run.turns[n].scan, run.zone - 1) }
     proof listed_doors_are_closed(cell, doors, run.zone)
 
-    prove if is_closed { cell.memory().zones[run.zone - 1].stage is not :door_open }
+    prove if is_closed { cell.memory().zones[run.zone - 1].stage is not none }
     if n + 1 >= pressed and not is_closed { stayed_closed = false }
     if n >= pressed and not doors_read_closed { stayed_closed = false }
   }
@@ -646,7 +646,7 @@ spec fn mirrors(memory: CellMonitor, interlock: Interlock) -> Bool {
   single = interlock.memory()
   door = memory.doors[0]
   zone = memory.zones[0]
-  sequence = if door.stage is :door_closed { zone.stage } else { door.stage }
+  sequence = zone.stage else door.stage
   memory.door_count == 1
     and memory.zone_count == 1
     and zone.is_guarded_by[0]

@@ -84,8 +84,8 @@ fn Transition.stops_a_zone(self, door: Size) -> Bool {
   if not @before.fits(@scan) or @scan.doors[door].position() is :closed { return false }
   any zone in 0..@before.zone_count {
     @before.zones[zone].is_guarded_by[door]
-      and @before.zones[zone].stage is :permitted
-      and @after.zones[zone].stage is not :permitted
+      and @before.zones[zone].stage == :permitted
+      and @after.zones[zone].stage != :permitted
   }
 }
 

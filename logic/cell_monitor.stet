@@ -2,9 +2,9 @@
 // Its arrays count from 0, so door 1 is at index 0. The slots past the counts are never used.
 
 import ./door_timers { DoorTimers }
-import ./inputs { Button, Channels, Position }
-import ./interlock_monitor { next_stage }
+import ./inputs { Button, Channels }
 import ./layout { ValidLayout, most_doors, most_zones }
+import ./sequence { next_door_stage, next_reset_stage }
 import ./settings { Settings }
 import ./states { State }
 import ./timers { PressTimer, ScanTimer }
@@ -20,14 +20,14 @@ pub type DoorMonitor { pub readonly stage: State = :awaiting_open, pub readonly 
 
 pub type ZoneMonitor {
   pub readonly is_guarded_by: [Bool; most_doors] = [false; most_doors],
-  // A zone follows an interlock's sequence, as if it had one door that's fully open until all its
-  // doors are `door_closed`.
-  pub readonly stage: State = :door_open,
+  // Where the button's half of the sequence stands. It's none until all the doors are
+  // `door_closed`.
+  pub readonly stage: State? = none,
   pub readonly reset: PressTimer,
 }
-  claim @stage is :door_open | :awaiting_reset | :reset_held | :permitted
+  claim @stage is none | some(:awaiting_reset | :reset_held | :permitted)
   // An overlong press ends a permit for good, and doesn't just hide it until the release.
-  claim if @stage is :permitted { @reset.pressed_for <= @reset.longest_press }
+  claim if @stage == :permitted { @reset.pressed_for <= @reset.longest_press }
 
 pub type CellMonitor {
   pub readonly door_count: Size,
@@ -49,7 +49,7 @@ pub type CellMonitor {
   }
 
   claim every zone in 0..@zone_count {
-    (@zones[zone].stage is :door_open) == any door in 0..@door_count {
+    (@zones[zone].stage is none) == any door in 0..@door_count {
       @zones[zone].is_guarded_by[door] and @doors[door].stage is not :door_closed
     }
   }
@@ -65,7 +65,7 @@ pub fn CellMonitor.new(layout: ValidLayout, settings: Settings) -> CellMonitor {
   }
 
   claim every zone, numbers in layout.zones {
-    result.zones[zone].stage is :door_open
+    result.zones[zone].stage is none
       and result.zones[zone].reset == PressTimer(settings.longest_press)
       and every door in 0..most_doors {
         result.zones[zone].is_guarded_by[door] == numbers.has(door + 1)
@@ -127,13 +127,19 @@ pub fn CellMonitor.zone_state(self, zone: Size) -> ZoneState {
     }
   }
 
-  if @first_door(zone, :discrepancy_fault) is some(discrepancy) { return discrepancy }
+  if @first_door(zone, :discrepancy_fault) is some(door) {
+    return ZoneState { state: :discrepancy_fault, door }
+  }
+
   if @fault is some(fault) { return ZoneState { state: fault } }
   if @zones[zone].reset.is_overlong() { return ZoneState { state: :reset_held } }
-  @first_door(zone, :awaiting_open)
-    else @first_door(zone, :door_open)
-    else @first_door(zone, :closing)
-    else ZoneState { state: @zones[zone].stage }
+  if @zones[zone].stage is some(state) { return ZoneState { state } }
+  if @first_door(zone, :awaiting_open) is some(door) {
+    return ZoneState { state: :awaiting_open, door }
+  }
+
+  if @first_door(zone, :door_open) is some(door) { return ZoneState { state: :door_open, door } }
+  ZoneState { state: :closing, door: @first_door(zone, :closing) }
 }
 
 pub spec fn CellMonitor.guards(self, door: Int, zone: Int) -> Bool {
@@ -151,27 +157,23 @@ spec fn urgency(state: State) -> Int {
   }
 }
 
-// Names the lowest-numbered of a zone's doors that's at this stage.
-fn CellMonitor.first_door(self, zone: Size, stage: State) -> ZoneState? {
+// The lowest number among a zone's doors that are at this stage.
+fn CellMonitor.first_door(self, zone: Size, stage: State) -> Int? {
   require zone < @zone_count
-  claim if result is some(found) {
-    found.state == stage
-      and found.door is some(number)
-      and 1 <= number <= @door_count
+  claim if result is some(number) {
+    1 <= number <= @door_count
       and @zones[zone].is_guarded_by[number - 1]
       and @doors[number - 1].stage == stage
   }
 
   claim every door in 0..@door_count {
     if @zones[zone].is_guarded_by[door] and @doors[door].stage == stage {
-      result?.door is some(number) and number <= door + 1
+      result is some(number) and number <= door + 1
     }
   }
 
   for door in 0..@door_count {
-    if @zones[zone].is_guarded_by[door] and @doors[door].stage == stage {
-      return ZoneState { state: stage, door: door + 1 }
-    }
+    if @zones[zone].is_guarded_by[door] and @doors[door].stage == stage { return door + 1 }
   }
 
   none
@@ -267,13 +269,6 @@ fn CellMonitor.door_after(self, door: Size, scan: CellScan) -> DoorMonitor {
   DoorMonitor { stage: if has_discrepancy { :discrepancy_fault } else { next }, timers }
 }
 
-// A door follows an interlock's sequence, up to where that waits for reset. The button and the
-// scan's own readings only matter from there on, so they're left to its zones.
-fn next_door_stage(stage: State, is_fully_open: Bool, position: Position) -> State {
-  next = next_stage(stage, is_fully_open, position, reads_closed: false, press: :up)
-  if next is :awaiting_reset { :door_closed } else { next }
-}
-
 // `doors` have already taken this scan, so that a zone stops in the one in which a door opens.
 fn CellMonitor.zone_after(
   self,
@@ -284,21 +279,42 @@ fn CellMonitor.zone_after(
   require @fits(scan), zone < @zone_count
 
   ZoneMonitor { is_guarded_by, stage, reset } = @zones[zone]
-  reads_closed = every door in 0..@door_count {
-    not is_guarded_by[door]
-      or (doors[door].stage is :door_closed and scan.doors[door].position() is :closed)
-  }
-
-  // In a flicker, the doors count as closed without reading so.
-  is_closed = reads_closed
-    or every door in 0..@door_count { not is_guarded_by[door] or doors[door].stage is :door_closed }
-
   elapsed = @clock.elapsed(scan.at)
   press = reset.press(scan.resets[zone], elapsed)
-  position = if is_closed { Position.closed } else { Position.open }
   ZoneMonitor {
     is_guarded_by,
-    stage: next_stage(stage, is_fully_open: not is_closed, position, reads_closed, press),
+    stage: match @guarding(zone, doors, scan) {
+      :not_closed => none
+      :flickering => next_reset_stage(stage, reads_closed: false, press)
+      :closed => next_reset_stage(stage, reads_closed: true, press)
+    },
     reset: reset.after(scan.resets[zone], elapsed),
   }
+}
+
+// How a zone's doors stand together. In a flicker they're all `door_closed`, but one of them reads
+// a channel open.
+type Guarding = not_closed | flickering | closed
+
+fn CellMonitor.guarding(
+  self,
+  zone: Size,
+  doors: [DoorMonitor; most_doors],
+  scan: CellScan,
+) -> Guarding {
+  require @fits(scan), zone < @zone_count
+  claim (result is :not_closed) == any door in 0..@door_count {
+    @zones[zone].is_guarded_by[door] and doors[door].stage is not :door_closed
+  }
+
+  claim result is :not_closed or (result is :closed) == @shows_closed(scan, zone)
+
+  var guarding = Guarding.closed
+  for door in 0..@door_count {
+    if not @zones[zone].is_guarded_by[door] { continue }
+    if doors[door].stage is not :door_closed { return :not_closed }
+    if scan.doors[door].position() is not :closed { guarding = :flickering }
+  }
+
+  guarding
 }

@@ -1,7 +1,8 @@
 // The state machine that watches an interlock. It's a plain value, and each scan gives a new one.
 
 import ./door_timers { DoorTimers }
-import ./inputs { Button, Channel, Channels, Position }
+import ./inputs { Button, Channel, Channels }
+import ./sequence { next_door_stage, next_reset_stage }
 import ./settings { DiscrepancyTime, Settings }
 import ./states { State }
 import ./timers { Press, PressTimer, ScanTimer }
@@ -44,13 +45,8 @@ pub fn InterlockMonitor.after(self, scan: Scan) -> InterlockMonitor {
   press = @reset.press(scan.reset, elapsed)
   clears = door.is_fully_open() and press is :edge
   InterlockMonitor {
-    stage: @latched_fault(door.is_overdue, timing_fault, clears) else next_stage(
-      @stage,
-      door.is_fully_open(),
-      door.position(),
-      channels.position() is :closed,
-      press,
-    ),
+    stage: @latched_fault(door.is_overdue, timing_fault, clears)
+      else @next_stage(door, channels, press),
     clock: @clock.after(scan.at),
     door,
     reset: @reset.after(scan.reset, elapsed),
@@ -69,24 +65,10 @@ fn InterlockMonitor.latched_fault(
   if @stage.is_latched() and not clears { @stage } else { timing_fault }
 }
 
-// The start sequence, for a scan that leaves no latched fault. The first row that matches wins.
-// It begins only with the door fully open. From there `door` goes by the readings that count, and
-// `reads_closed` by this scan's own. A permit needs both, so that debouncing never delays a stop.
-pub table next_stage(
-  stage: State,
-  is_fully_open: Bool,
-  door: Position,
-  reads_closed: Bool,
-  press: Press,
-) -> State {
-  _                      | true | _               | _    | _         => :door_open
-  :door_open             | _    | :open           | _    | _         => :door_open
-  :door_open or :closing | _    | :split          | _    | _         => :closing
-  _                      | _    | :open or :split | _    | _         => :awaiting_open
-  :awaiting_open         | _    | :closed         | _    | _         => :awaiting_open
-  :permitted             | _    | :closed         | _    | :overlong => :reset_held
-  :permitted             | _    | :closed         | true | _         => :permitted
-  :awaiting_reset        | _    | :closed         | true | :edge     => :permitted
-  _                      | _    | :closed         | _    | :up       => :awaiting_reset
-  _                      | _    | :closed         | _    | _         => :reset_held
+// Where the start sequence stands after a scan that leaves no latched fault. `door` has already
+// taken that scan.
+fn InterlockMonitor.next_stage(self, door: DoorTimers, channels: Channels, press: Press) -> State {
+  door_stage = next_door_stage(@stage, door.is_fully_open(), door.position())
+  if door_stage is not :door_closed { return door_stage }
+  next_reset_stage(@stage, reads_closed: channels.position() is :closed, press)
 }
