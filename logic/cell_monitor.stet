@@ -7,7 +7,7 @@ import ./layout { ValidLayout, most_doors, most_zones }
 import ./sequence { next_door_stage, next_reset_stage }
 import ./settings { Settings }
 import ./states { State }
-import ./timers { PressTimer, ScanTimer }
+import ./timers { PressTimer, ScanTimer, Timing }
 
 // What one control scan read of a cell: every door, and every zone's button, in number order.
 pub data CellScan { at: Duration, doors: [Channels], resets: [Button] }
@@ -193,29 +193,34 @@ pub spec fn CellMonitor.shows_closed(self, scan: CellScan, zone: Int) -> Bool {
 }
 
 pub fn CellMonitor.after(self, scan: CellScan) -> CellMonitor {
+  spec expected_timing = @clock.timing(scan.at)
+
   claim result.door_count == @door_count and result.zone_count == @zone_count
   claim if not @fits(scan) { result == @after_misfit() }
   claim if @fits(scan) {
     result.clock == @clock.after(scan.at)
-      and result.fault == @fault_after(result.doors, scan)
+      and result.fault == @fault_after(result.doors, scan, expected_timing)
       and not result.has_missed_scan
-      and (every door in 0..@door_count { result.doors[door] == @door_after(door, scan) })
+      and (every door in 0..@door_count {
+        result.doors[door] == @door_after(door, scan, expected_timing)
+      })
       and every zone in 0..@zone_count {
-        result.zones[zone] == @zone_after(zone, result.doors, scan)
+        result.zones[zone] == @zone_after(zone, result.doors, scan, expected_timing)
       }
   }
 
   if not @fits(scan) { return @after_misfit() }
 
+  timing = @clock.timing(scan.at)
   var doors = @doors, zones = @zones
-  for door in 0..@door_count { doors[door] = @door_after(door, scan) }
-  for zone in 0..@zone_count { zones[zone] = @zone_after(zone, doors, scan) }
+  for door in 0..@door_count { doors[door] = @door_after(door, scan, timing) }
+  for zone in 0..@zone_count { zones[zone] = @zone_after(zone, doors, scan, timing) }
   CellMonitor {
     ..self,
     doors,
     zones,
     clock: @clock.after(scan.at),
-    fault: @fault_after(doors, scan),
+    fault: @fault_after(doors, scan, timing),
     has_missed_scan: false,
   }
 }
@@ -227,10 +232,15 @@ pub fn CellMonitor.after_misfit(self) -> CellMonitor {
 
 // The cell's first fault stays until it's cleared, even behind a discrepancy. `doors` have already
 // taken this scan.
-fn CellMonitor.fault_after(self, doors: [DoorMonitor; most_doors], scan: CellScan) -> State? {
+fn CellMonitor.fault_after(
+  self,
+  doors: [DoorMonitor; most_doors],
+  scan: CellScan,
+  timing: Timing,
+) -> State? {
   require @fits(scan)
 
-  if @fault is none { return @clock.fault(scan.at) }
+  if @fault is none { return timing.fault }
   is_cleared = any door in 0..@door_count { @clears_fault(door, doors[door].timers, scan) }
   if is_cleared { none } else { @fault }
 }
@@ -243,20 +253,17 @@ pub fn CellMonitor.clears_fault(self, door: Size, timers: DoorTimers, scan: Cell
   // A button that seems to rise may have gone down in any of the scans that didn't fit.
   if @has_missed_scan { return false }
 
-  elapsed = @clock.elapsed(scan.at)
   timers.is_fully_open() and any zone in 0..@zone_count {
-    @zones[zone].is_guarded_by[door]
-      and @zones[zone].reset.press(scan.resets[zone], elapsed) is :edge
+    @zones[zone].is_guarded_by[door] and @zones[zone].reset.is_edge(scan.resets[zone])
   }
 }
 
-fn CellMonitor.door_after(self, door: Size, scan: CellScan) -> DoorMonitor {
+fn CellMonitor.door_after(self, door: Size, scan: CellScan, timing: Timing) -> DoorMonitor {
   require @fits(scan), door < @door_count
 
   DoorMonitor { stage, timers: previous } = @doors[door]
   known = if @has_missed_scan { previous.after_missed_scan() } else { previous }
-  is_well_timed = @clock.fault(scan.at) is none
-  timers = known.after(scan.doors[door], @clock.elapsed(scan.at), is_well_timed)
+  timers = known.after(scan.doors[door], timing)
   has_discrepancy = if stage is :discrepancy_fault {
     not @clears_fault(door, timers, scan)
   } else {
@@ -275,12 +282,12 @@ fn CellMonitor.zone_after(
   zone: Size,
   doors: [DoorMonitor; most_doors],
   scan: CellScan,
+  timing: Timing,
 ) -> ZoneMonitor {
   require @fits(scan), zone < @zone_count
 
   ZoneMonitor { is_guarded_by, stage, reset } = @zones[zone]
-  elapsed = @clock.elapsed(scan.at)
-  press = reset.press(scan.resets[zone], elapsed)
+  press = reset.press(scan.resets[zone], timing.elapsed)
   ZoneMonitor {
     is_guarded_by,
     stage: match @guarding(zone, doors, scan) {
@@ -288,7 +295,7 @@ fn CellMonitor.zone_after(
       :flickering => next_reset_stage(stage, reads_closed: false, press)
       :closed => next_reset_stage(stage, reads_closed: true, press)
     },
-    reset: reset.after(scan.resets[zone], elapsed),
+    reset: reset.after(scan.resets[zone], timing.elapsed),
   }
 }
 

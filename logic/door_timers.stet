@@ -3,7 +3,7 @@
 
 import ./inputs { Channels, Position, door_position }
 import ./settings { DebounceTime, DiscrepancyTime }
-import ./timers { BounceTimer, SpellTimer, StreakTimer }
+import ./timers { BounceTimer, SpellTimer, StreakTimer, Timing }
 
 pub type DoorTimers {
   pub readonly discrepancy_time: DiscrepancyTime,
@@ -28,12 +28,8 @@ pub fn DoorTimers.new(
   DoorTimers { discrepancy_time, debounce_time }
 }
 
-pub fn DoorTimers.after(
-  self,
-  channels: Channels,
-  elapsed: Duration,
-  is_well_timed: Bool,
-) -> DoorTimers {
+pub fn DoorTimers.after(self, channels: Channels, timing: Timing) -> DoorTimers {
+  elapsed = timing.elapsed
   bounce_a = @bounce_a.after(channels.channel_a, elapsed, @debounce_time)
   bounce_b = @bounce_b.after(channels.channel_b, elapsed, @debounce_time)
   spell = @spell.after(channels.position(), elapsed, @debounce_time)
@@ -43,7 +39,7 @@ pub fn DoorTimers.after(
     bounce_b,
     disagreement: @disagreement.after(bounce_a.counted != bounce_b.counted, elapsed),
     spell,
-    opening: @opening.after(channels.position() is :open and is_well_timed, elapsed),
+    opening: @opening.after(channels.position() is :open and timing.fault is none, elapsed),
     // This doesn't ask whether the channels agree by now, since they may have agreed too late.
     is_overdue: @disagreement.length_by_now(elapsed) > @discrepancy_time
       or spell.is_overdue(@discrepancy_time, @debounce_time),

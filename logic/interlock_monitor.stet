@@ -38,18 +38,17 @@ pub fn InterlockMonitor.state(self) -> State {
 }
 
 pub fn InterlockMonitor.after(self, scan: Scan) -> InterlockMonitor {
-  elapsed = @clock.elapsed(scan.at)
-  timing_fault = @clock.fault(scan.at)
+  timing = @clock.timing(scan.at)
   channels = Channels { channel_a: scan.channel_a, channel_b: scan.channel_b }
-  door = @door.after(channels, elapsed, is_well_timed: timing_fault is none)
-  press = @reset.press(scan.reset, elapsed)
+  door = @door.after(channels, timing)
+  press = @reset.press(scan.reset, timing.elapsed)
   clears = door.is_fully_open() and press is :edge
   InterlockMonitor {
-    stage: @latched_fault(door.is_overdue, timing_fault, clears)
+    stage: @latched_fault(door.is_overdue, timing.fault, clears)
       else @next_stage(door, channels, press),
     clock: @clock.after(scan.at),
     door,
-    reset: @reset.after(scan.reset, elapsed),
+    reset: @reset.after(scan.reset, timing.elapsed),
   }
 }
 

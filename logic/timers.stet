@@ -22,14 +22,21 @@ pub fn ScanTimer.after(self, now: Duration) -> ScanTimer {
   ScanTimer { ..self, previous: now, same_time_count: @scans_at(now) }
 }
 
+// What the clock makes of one scan, for all that's timed in it.
+pub data Timing { elapsed: Duration, fault: State? }
+
+pub fn ScanTimer.timing(self, now: Duration) -> Timing {
+  Timing { elapsed: @elapsed(now), fault: @fault(now) }
+}
+
 // The time that's known to have passed since the previous scan. The other timers add this up scan
 // by scan, so that a clock that goes back can't take any time away.
-pub fn ScanTimer.elapsed(self, now: Duration) -> Duration {
+fn ScanTimer.elapsed(self, now: Duration) -> Duration {
   if @previous is some(previous) { max(now - previous, 0s) } else { 0s }
 }
 
 // The state that a scan at this time calls for, if there's anything wrong with the time.
-pub fn ScanTimer.fault(self, now: Duration) -> State? {
+fn ScanTimer.fault(self, now: Duration) -> State? {
   previous = try @previous
   if now < previous { return :clock_fault }
   if @scans_at(now) > @same_time_scans { return :clock_stopped_fault }
@@ -66,9 +73,11 @@ pub fn PressTimer.after(self, button: Button, elapsed: Duration) -> PressTimer {
 
 pub fn PressTimer.press(self, button: Button, elapsed: Duration) -> Press {
   if button is :up { return :up }
-  if @previous is :up { return :edge }
+  if @is_edge(button) { return :edge }
   if @after(button, elapsed).is_overlong() { :overlong } else { :held }
 }
+
+pub fn PressTimer.is_edge(self, button: Button) -> Bool { @previous is :up and button is :down }
 
 pub fn PressTimer.is_overlong(self) -> Bool { @pressed_for > @longest_press }
 
