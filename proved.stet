@@ -920,6 +920,8 @@ proof fn closing_is_no_flicker(
 spec fn remembers(interlock: Interlock, limits: Limits, scans: [Scan], n: Int) -> Bool {
   memory = interlock.memory()
   remembers_time(memory.clock, limits, scans, n)
+    and memory.discrepancy_time == limits.discrepancy_time
+    and memory.debounce_time == limits.debounce_time
     and remembers_readings(memory.door, limits, scans, n)
     and remembers_discrepancy(memory.door, limits, scans, n)
     and memory.door.opening.lasted == open_for(scans, limits, n - 1)
@@ -940,8 +942,7 @@ spec fn remembers_time(clock: ScanTimer, limits: Limits, scans: [Scan], n: Int) 
 }
 
 spec fn remembers_readings(door: DoorTimers, limits: Limits, scans: [Scan], n: Int) -> Bool {
-  door.debounce_time == limits.debounce_time
-    and remembers_bounce(door.bounce_a, limits, scans, :a, n)
+  remembers_bounce(door.bounce_a, limits, scans, :a, n)
     and remembers_bounce(door.bounce_b, limits, scans, :b, n)
 }
 
@@ -963,20 +964,19 @@ spec fn remembers_bounce(
 
 spec fn remembers_discrepancy(door: DoorTimers, limits: Limits, scans: [Scan], n: Int) -> Bool {
   0 <= n <= scans.size
-    and door.discrepancy_time == limits.discrepancy_time
     and (door.disagreement.lasted is not none) == (n > 0 and disagree(scans, limits, n - 1))
     and remembers_spell(door.spell, limits, scans, n)
 }
 
 spec fn remembers_spell(spell: SpellTimer, limits: Limits, scans: [Scan], n: Int) -> Bool {
   0 <= n <= scans.size
-    and (if n > 0 and not reads_apart(scans[n - 1]) {
-      spell.alike.lasted == alike_for(scans, n - 1)
-    } else {
-      spell.alike.lasted is none
-    })
     and if is_in_spell(scans, limits, n - 1) {
       spell.under_way.lasted == spell_length(scans, limits, n - 1)
+        and if reads_apart(scans[n - 1]) {
+          spell.alike.lasted is none
+        } else {
+          spell.alike.lasted == alike_for(scans, n - 1)
+        }
     } else {
       spell.under_way.lasted is none
     }
@@ -1013,6 +1013,8 @@ spec fn are_twins(interlock: Interlock, twin: Interlock) -> Bool {
   one = interlock.memory()
   other = twin.memory()
   one.clock == other.clock
+    and one.discrepancy_time == other.discrepancy_time
+    and one.debounce_time == other.debounce_time
     and one.door == other.door
     and one.reset.longest_press == other.reset.longest_press
     and one.reset.previous is :down

@@ -552,6 +552,8 @@ spec fn cell_remembers(memory: CellMonitor, run: Run, n: Int) -> Bool {
     })
     and not memory.has_missed_scan
     and remembers_time(memory.clock, run.limits, run.scans, n)
+    and memory.debounce_time == run.limits.debounce_time
+    and memory.doors[run.door - 1].discrepancy_time == run.limits.discrepancy_time
     and door_remembers(memory.doors[run.door - 1].timers, run, run.scans, n)
     and remembers_discrepancy(memory.doors[run.door - 1].timers, run.limits, run.scans, n)
     and remembers_reset(memory.zones[run.zone - 1].reset, run.limits, run.scans, n)
@@ -651,6 +653,8 @@ spec fn mirrors(memory: CellMonitor, interlock: Interlock) -> Bool {
     and memory.zone_count == 1
     and zone.is_guarded_by[0]
     and memory.clock == single.clock
+    and memory.debounce_time == single.debounce_time
+    and door.discrepancy_time == single.discrepancy_time
     and door.timers == single.door
     and not memory.has_missed_scan
     and zone.reset == single.reset

@@ -5,7 +5,7 @@ import ./door_timers { DoorTimers }
 import ./inputs { Button, Channels }
 import ./layout { ValidLayout, most_doors, most_zones }
 import ./sequence { next_door_stage, next_reset_stage }
-import ./settings { Settings }
+import ./settings { DebounceTime, DiscrepancyTime, Settings }
 import ./states { State }
 import ./timers { PressTimer, ScanTimer, Timing }
 
@@ -15,7 +15,11 @@ pub data CellScan { at: Duration, doors: [Channels], resets: [Button] }
 // What a zone shows. `door` is the number of the door that the state is about, if there is one.
 pub data ZoneState { state: State, door: Int? = none }
 
-pub type DoorMonitor { pub readonly stage: State = :awaiting_open, pub readonly timers: DoorTimers }
+pub type DoorMonitor {
+  pub readonly stage: State = :awaiting_open,
+  pub readonly discrepancy_time: DiscrepancyTime,
+  pub readonly timers: DoorTimers = DoorTimers(),
+}
   claim @stage is :awaiting_open | :door_open | :closing | :door_closed | :discrepancy_fault
 
 pub type ZoneMonitor {
@@ -35,6 +39,7 @@ pub type CellMonitor {
   pub readonly doors: [DoorMonitor; most_doors],
   pub readonly zones: [ZoneMonitor; most_zones],
   pub readonly clock: ScanTimer,
+  pub readonly debounce_time: DebounceTime,
   // The cell's latched fault. While there is one, it's shown in place of the sequences.
   pub readonly fault: State? = none,
   // Whether the latest scan didn't fit, so that nobody knows what the doors and buttons did in it.
@@ -58,10 +63,12 @@ pub fn CellMonitor.new(layout: ValidLayout, settings: Settings) -> CellMonitor {
   claim result.door_count == layout.discrepancy_times.size
     and result.zone_count == layout.zones.size
   claim result.clock == ScanTimer(settings.same_time_scans, settings.longest_pause)
+  claim result.debounce_time == settings.debounce_time
   claim result.fault is none and not result.has_missed_scan
   claim every door, time in layout.discrepancy_times {
     result.doors[door].stage is :awaiting_open
-      and result.doors[door].timers == DoorTimers(time, settings.debounce_time)
+      and result.doors[door].discrepancy_time == time
+      and result.doors[door].timers == DoorTimers()
   }
 
   claim every zone, numbers in layout.zones {
@@ -72,10 +79,8 @@ pub fn CellMonitor.new(layout: ValidLayout, settings: Settings) -> CellMonitor {
       }
   }
 
-  var doors = [DoorMonitor { timers: DoorTimers(0s, 0s) }; most_doors]
-  for door, time in layout.discrepancy_times {
-    doors[door].timers = DoorTimers(time, settings.debounce_time)
-  }
+  var doors = [DoorMonitor { discrepancy_time: 0s }; most_doors]
+  for door, time in layout.discrepancy_times { doors[door].discrepancy_time = time }
 
   var zones = [ZoneMonitor { reset: PressTimer(settings.longest_press) }; most_zones]
   for zone, numbers in layout.zones { zones[zone].is_guarded_by = door_set(numbers) }
@@ -86,6 +91,7 @@ pub fn CellMonitor.new(layout: ValidLayout, settings: Settings) -> CellMonitor {
     doors,
     zones,
     clock: ScanTimer(settings.same_time_scans, settings.longest_pause),
+    debounce_time: settings.debounce_time,
   }
 }
 
@@ -192,10 +198,12 @@ pub spec fn CellMonitor.shows_closed(self, scan: CellScan, zone: Int) -> Bool {
   }
 }
 
-pub fn CellMonitor.after(self, scan: CellScan) -> CellMonitor {
+// It's inline because a call would make a small cell's scan about a twentieth slower.
+pub inline fn CellMonitor.after(self, scan: CellScan) -> CellMonitor {
   spec expected_timing = @clock.timing(scan.at)
 
   claim result.door_count == @door_count and result.zone_count == @zone_count
+  claim result.debounce_time == @debounce_time
   claim if not @fits(scan) { result == @after_misfit() }
   claim if @fits(scan) {
     result.clock == @clock.after(scan.at)
@@ -253,7 +261,7 @@ pub fn CellMonitor.clears_fault(self, door: Size, timers: DoorTimers, scan: Cell
   // A button that seems to rise may have gone down in any of the scans that didn't fit.
   if @has_missed_scan { return false }
 
-  timers.is_fully_open() and any zone in 0..@zone_count {
+  timers.is_fully_open and any zone in 0..@zone_count {
     @zones[zone].is_guarded_by[door] and @zones[zone].reset.is_edge(scan.resets[zone])
   }
 }
@@ -261,9 +269,9 @@ pub fn CellMonitor.clears_fault(self, door: Size, timers: DoorTimers, scan: Cell
 fn CellMonitor.door_after(self, door: Size, scan: CellScan, timing: Timing) -> DoorMonitor {
   require @fits(scan), door < @door_count
 
-  DoorMonitor { stage, timers: previous } = @doors[door]
+  DoorMonitor { stage, discrepancy_time, timers: previous } = @doors[door]
   known = if @has_missed_scan { previous.after_missed_scan() } else { previous }
-  timers = known.after(scan.doors[door], timing)
+  timers = known.after(scan.doors[door], timing, discrepancy_time, @debounce_time)
   has_discrepancy = if stage is :discrepancy_fault {
     not @clears_fault(door, timers, scan)
   } else {
@@ -272,8 +280,12 @@ fn CellMonitor.door_after(self, door: Size, scan: CellScan, timing: Timing) -> D
 
   // Nothing that a door did before the cell's fault is cleared counts toward a start.
   so_far = if @fault is none { stage } else { State.awaiting_open }
-  next = next_door_stage(so_far, timers.is_fully_open(), timers.position())
-  DoorMonitor { stage: if has_discrepancy { :discrepancy_fault } else { next }, timers }
+  next = next_door_stage(so_far, timers.is_fully_open, timers.position())
+  DoorMonitor {
+    stage: if has_discrepancy { :discrepancy_fault } else { next },
+    discrepancy_time,
+    timers,
+  }
 }
 
 // `doors` have already taken this scan, so that a zone stops in the one in which a door opens.

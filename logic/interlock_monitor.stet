@@ -3,7 +3,7 @@
 import ./door_timers { DoorTimers }
 import ./inputs { Button, Channel, Channels }
 import ./sequence { next_door_stage, next_reset_stage }
-import ./settings { DiscrepancyTime, Settings }
+import ./settings { DebounceTime, DiscrepancyTime, Settings }
 import ./states { State }
 import ./timers { Press, PressTimer, ScanTimer }
 
@@ -14,8 +14,10 @@ pub data Scan { at: Duration, channel_a: Channel, channel_b: Channel, reset: But
 pub type InterlockMonitor {
   // Where the door's sequence stands. It goes on behind an overlong press, which `state` reports.
   pub readonly stage: State = :awaiting_open,
+  pub readonly discrepancy_time: DiscrepancyTime,
+  pub readonly debounce_time: DebounceTime,
   pub readonly clock: ScanTimer,
-  pub readonly door: DoorTimers,
+  pub readonly door: DoorTimers = DoorTimers(),
   pub readonly reset: PressTimer,
 }
   // An overlong press ends a permit for good, and doesn't just hide it until the release.
@@ -27,8 +29,9 @@ pub fn InterlockMonitor.new(
   settings: Settings,
 ) -> InterlockMonitor {
   InterlockMonitor {
+    discrepancy_time,
+    debounce_time: settings.debounce_time,
     clock: ScanTimer(settings.same_time_scans, settings.longest_pause),
-    door: DoorTimers(discrepancy_time, settings.debounce_time),
     reset: PressTimer(settings.longest_press),
   }
 }
@@ -40,10 +43,11 @@ pub fn InterlockMonitor.state(self) -> State {
 pub fn InterlockMonitor.after(self, scan: Scan) -> InterlockMonitor {
   timing = @clock.timing(scan.at)
   channels = Channels { channel_a: scan.channel_a, channel_b: scan.channel_b }
-  door = @door.after(channels, timing)
+  door = @door.after(channels, timing, @discrepancy_time, @debounce_time)
   press = @reset.press(scan.reset, timing.elapsed)
-  clears = door.is_fully_open() and press is :edge
+  clears = door.is_fully_open and press is :edge
   InterlockMonitor {
+    ..self,
     stage: @latched_fault(door.is_overdue, timing.fault, clears)
       else @next_stage(door, channels, press),
     clock: @clock.after(scan.at),
@@ -67,7 +71,7 @@ fn InterlockMonitor.latched_fault(
 // Where the start sequence stands after a scan that leaves no latched fault. `door` has already
 // taken that scan.
 fn InterlockMonitor.next_stage(self, door: DoorTimers, channels: Channels, press: Press) -> State {
-  door_stage = next_door_stage(@stage, door.is_fully_open(), door.position())
+  door_stage = next_door_stage(@stage, door.is_fully_open, door.position())
   if door_stage is not :door_closed { return door_stage }
   next_reset_stage(@stage, reads_closed: channels.position() is :closed, press)
 }

@@ -128,6 +128,7 @@ pub fn BounceTimer.after(
 // never counts as changed.
 pub type SpellTimer {
   pub readonly under_way: StreakTimer = StreakTimer(),
+  // Times the scans in a row that read alike, while a spell is under way.
   pub readonly alike: StreakTimer = StreakTimer(),
 }
 
@@ -139,9 +140,9 @@ pub fn SpellTimer.after(
   elapsed: Duration,
   debounce_time: DebounceTime,
 ) -> SpellTimer {
+  if @under_way.lasted is none and reading is not :split { return SpellTimer() }
   alike = @alike.after(reading is not :split, elapsed)
-  goes_on = @under_way.lasted is not none and not alike.has_lasted(debounce_time)
-  SpellTimer { under_way: @under_way.after(reading is :split or goes_on, elapsed), alike }
+  SpellTimer { under_way: @under_way.after(not alike.has_lasted(debounce_time), elapsed), alike }
 }
 
 // Whether the scan that this timer last took read the channels apart too late in a spell.
