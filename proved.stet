@@ -569,7 +569,7 @@ pub fn debounce_hides_no_stuck_switch(
   scans: [Scan],
   stuck: Int,
   settled: Int,
-) -> Status {
+) -> Status? {
   spec has_settled = 0 <= stuck <= settled < scans.size
     and scans[stuck].channel_a != scans[stuck].channel_b
     and is_unchanged(scans, :a, stuck, scans.size)
@@ -578,19 +578,11 @@ pub fn debounce_hides_no_stuck_switch(
 
   claim if has_settled
       and scans[scans.size - 1].at - scans[settled].at > min(limits.discrepancy_time, most_time) {
-    result.fault == :discrepancy
+    result?.fault == :discrepancy
   }
 
-  prove if has_settled {
-    every i in settled..scans.size { disagree(scans, limits, i) }
-  } by {
-    prove every i in settled..scans.size { disagree(scans, limits, i) } by {
-      steady_while_unchanged(scans, :a, stuck, settled, i)
-      steady_while_unchanged(scans, :b, stuck, settled, i)
-    }
-  }
-
-  stuck_switch_is_reported(limits, capacity, scans, settled)
+  proof time_is_never_lost(scans, stuck, scans.size - 1)
+  chatter_is_reported(limits, capacity, scans, stuck)
 }
 
 spec fn is_unchanged(scans: [Scan], wire: Wire, first: Int, end: Int) -> Bool {
@@ -618,7 +610,7 @@ spec fn chatters_too_long(scans: [Scan], limits: Limits, began: Int) -> Bool {
   is_restless(scans, limits, began, last)
     and reads_apart(scans[last])
     and time_between(scans, began, last)
-      > min(limits.discrepancy_time + limits.debounce_time, most_time + most_debounce_time)
+      > min(limits.discrepancy_time, most_time) + min(limits.debounce_time, most_debounce_time)
 }
 
 // Nor can chatter hide one, whatever its pattern, and whatever the button and the clock do.
@@ -835,13 +827,12 @@ proof fn steady_since_change(scans: [Scan], wire: Wire, last: Int) {
   if last > 0 { steady_since_change(scans, wire, last - 1) }
 }
 
-proof fn steady_while_unchanged(scans: [Scan], wire: Wire, first: Int, middle: Int, last: Int) {
-  require first <= middle <= last and is_unchanged(scans, wire, first, last + 1)
-  claim steady_for(scans, wire, last) >= scans[middle].at - scans[first].at
-
-  if last > first {
-    steady_while_unchanged(scans, wire, first, min(middle, last - 1), last - 1)
+proof fn time_is_never_lost(scans: [Scan], first: Int, last: Int) {
+  claim if 0 <= first <= last < scans.size {
+    time_between(scans, first, last) >= scans[last].at - scans[first].at
   }
+
+  if 0 <= first < last { time_is_never_lost(scans, first, last - 1) }
 }
 
 proof fn open_for_is_longest(scans: [Scan], limits: Limits, last: Int) {
