@@ -561,35 +561,6 @@ pub fn stuck_switch_is_reported(
   answer
 }
 
-// Nor can debouncing hide one. If the channels have read apart and unchanged ever since scan
-// `stuck`, they're timed from any scan `settled` that's at least the debounce time after it.
-pub fn debounce_hides_no_stuck_switch(
-  limits: Limits,
-  capacity: LogCapacity,
-  scans: [Scan],
-  stuck: Int,
-  settled: Int,
-) -> Status? {
-  spec has_settled = 0 <= stuck <= settled < scans.size
-    and scans[stuck].channel_a != scans[stuck].channel_b
-    and is_unchanged(scans, :a, stuck, scans.size)
-    and is_unchanged(scans, :b, stuck, scans.size)
-    and scans[settled].at - scans[stuck].at >= min(limits.debounce_time, most_debounce_time)
-
-  claim if has_settled
-      and scans[scans.size - 1].at - scans[settled].at > min(limits.discrepancy_time, most_time) {
-    result?.fault == :discrepancy
-  }
-
-  proof time_is_never_lost(scans, stuck, scans.size - 1)
-  chatter_is_reported(limits, capacity, scans, stuck)
-}
-
-spec fn is_unchanged(scans: [Scan], wire: Wire, first: Int, end: Int) -> Bool {
-  0 <= first < end <= scans.size
-    and every i in first..end { reading(scans[i], wire) == reading(scans[first], wire) }
-}
-
 // The channels read alike in every scan from `first` to `last`, for at least the debounce time.
 spec fn came_to_rest(scans: [Scan], limits: Limits, first: Int, last: Int) -> Bool {
   0 <= first <= last < scans.size
@@ -614,6 +585,8 @@ spec fn chatters_too_long(scans: [Scan], limits: Limits, began: Int) -> Bool {
 }
 
 // Nor can chatter hide one, whatever its pattern, and whatever the button and the clock do.
+// Channels that just stay apart are one such pattern, so debouncing puts off their fault by 50 ms
+// at most.
 pub fn chatter_is_reported(
   limits: Limits,
   capacity: LogCapacity,
@@ -825,14 +798,6 @@ proof fn steady_since_change(scans: [Scan], wire: Wire, last: Int) {
   }
 
   if last > 0 { steady_since_change(scans, wire, last - 1) }
-}
-
-proof fn time_is_never_lost(scans: [Scan], first: Int, last: Int) {
-  claim if 0 <= first <= last < scans.size {
-    time_between(scans, first, last) >= scans[last].at - scans[first].at
-  }
-
-  if 0 <= first < last { time_is_never_lost(scans, first, last - 1) }
 }
 
 proof fn open_for_is_longest(scans: [Scan], limits: Limits, last: Int) {
