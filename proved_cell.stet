@@ -291,7 +291,9 @@ pub fn closing_in_time_closes(run: Run, opened: Int, closed: Int) -> List<State?
 pub fn zone_start_gives_permit(run: Run, pressed: Int) -> ZoneStart {
   proved require run.is_consistent()
 
-  claim if result.stayed_closed and run.is_pressed(pressed, run.scans.size) { result.has_permit }
+  claim if result.stayed_closed and run.is_proper_press(pressed, run.scans.size) {
+    result.has_permit
+  }
 
   var cell = run.power_up(), stayed_closed = true
   for n in 0..run.turns.size {
@@ -302,7 +304,7 @@ pub fn zone_start_gives_permit(run: Run, pressed: Int) -> ZoneStart {
         and (if n == pressed and run.scans[n - 1].reset is :up {
           stage is some(:awaiting_reset | :permitted)
         })
-        and if run.is_pressed(pressed, n) { stage == :permitted }
+        and if run.is_proper_press(pressed, n) { stage == :permitted }
     }
 
     run.play(edit cell, n)
@@ -324,7 +326,8 @@ const shut = Channels { channel_a: :closed, channel_b: :closed }
 
 pub data ZoneStart { stayed_closed: Bool, has_permit: Bool }
 
-spec fn Run.is_pressed(self, pressed: Int, end: Int) -> Bool {
+// The zone's button rose in turn `pressed`, and no press has been overlong from then until `end`.
+spec fn Run.is_proper_press(self, pressed: Int, end: Int) -> Bool {
   pressed < end
     and is_reset_edge(@scans, pressed)
     and every i in pressed..end { not is_overlong(@scans, @limits, i) }
@@ -362,7 +365,7 @@ fn zone_status(cell: Cell, zone: Int) -> Status {
 
 // In turn i, this door is fully open while the button of a zone that it guards rises. No button is
 // seen to rise across a scan that doesn't fit.
-spec fn Run.is_pressed_at(self, door: Int, i: Int) -> Bool {
+spec fn Run.clears_fault(self, door: Int, i: Int) -> Bool {
   previous = @turns.get(i - 1)?.scan else return false
   scan = @turns.get(i)?.scan else return false
   scans = @door_scans.get(door - 1) else return false
@@ -377,7 +380,7 @@ spec fn Run.is_pressed_at(self, door: Int, i: Int) -> Bool {
 spec fn Run.has_discrepancy(self, n: Int) -> Bool {
   if n <= 0 { return false }
   if is_late_in_spell(@scans, @limits, n - 1) { return true }
-  if @has_discrepancy(n - 1) { return not @is_pressed_at(@door, n - 1) }
+  if @has_discrepancy(n - 1) { return not @clears_fault(@door, n - 1) }
   disagreement_length(@scans, @limits, n - 1) > @limits.discrepancy_time
 }
 
@@ -387,7 +390,7 @@ spec fn Run.cell_fault(self, n: Int) -> Fault? {
   mismatch = if turn.misfits.is_empty() { none } else { Fault.scan_mismatch }
   latched = @cell_fault(n - 1) else mismatch
   if latched is none { return timing_fault(@scans, @limits, n - 1) }
-  is_cleared = any door in 0..@layout.discrepancy_times.size { @is_pressed_at(door + 1, n - 1) }
+  is_cleared = any door in 0..@layout.discrepancy_times.size { @clears_fault(door + 1, n - 1) }
   if is_cleared { none } else { latched }
 }
 
@@ -493,14 +496,15 @@ pub fn stop_is_explained(edit cell: Cell, scan: CellScan, door: Int, zone: Int) 
   had_permit and cell.permit(zone) is none
 }
 
-pub data Reading { state: State, has_permit: Bool }
+// What an interlock or a zone is left with after a run.
+pub data Outcome { state: State, has_permit: Bool }
 
 // One door in one zone has the state, and so the fault and the permit, that an interlock has.
 pub fn one_door_is_an_interlock(
   limits: Limits,
   capacity: LogCapacity,
   scans: [Scan],
-) -> (Reading?, Reading) {
+) -> (Outcome?, Outcome) {
   claim result.0 == result.1
 
   var interlock = power_up(limits, capacity)
@@ -523,8 +527,8 @@ pub fn one_door_is_an_interlock(
 
   (
     cell.zone_state(1)
-      .map(zone => Reading { state: zone.state, has_permit: cell.permit(1) is not none }),
-    Reading { state: interlock.state(), has_permit: interlock.permit() is not none },
+      .map(zone => Outcome { state: zone.state, has_permit: cell.permit(1) is not none }),
+    Outcome { state: interlock.state(), has_permit: interlock.permit() is not none },
   )
 }
 
@@ -623,12 +627,12 @@ proof fn turn_reaches_every_door(start: CellMonitor, run: Run, n: Int) {
   claim all_doors_remember(memory.after(scan), run, n + 1)
   claim every door in 0..memory.door_count {
     memory.clears_fault(door, memory.after(scan).doors[door].timers, scan)
-      == run.is_pressed_at(door + 1, n)
+      == run.clears_fault(door + 1, n)
   }
 
   claim if memory.fault is not none {
     (memory.after(scan).fault is none)
-      == any door in 0..run.layout.discrepancy_times.size { run.is_pressed_at(door + 1, n) }
+      == any door in 0..run.layout.discrepancy_times.size { run.clears_fault(door + 1, n) }
   }
 
   prove every door in 0..memory.door_count {
@@ -639,7 +643,7 @@ proof fn turn_reaches_every_door(start: CellMonitor, run: Run, n: Int) {
 
   prove every door in 0..memory.door_count {
     memory.clears_fault(door, memory.after(scan).doors[door].timers, scan)
-      == run.is_pressed_at(door + 1, n)
+      == run.clears_fault(door + 1, n)
   }
 }
 
