@@ -155,7 +155,7 @@ A door shows its discrepancy, else the cell's fault, else its sequence. A zone s
 These hold for all settings and every run of scans from power-up. A *timing fault* is fault 3, 4 or 5. A *latched* fault is any but fault 2. An *overlong press* is one that a scan shows still down after more than the longest press. Channels are open, closed or disagree by the readings that [count](#debouncing), except where it says *read*, *spell* or *fully open*. With a debounce time, that leaves [two gaps](#where-the-proofs-stop).
 
 ### For an interlock
-The claims are in proved.stet, guard_door.stet and logic/.
+The claims are in laws/interlock.stet, guard_door.stet and logic/.
 - There's a permit only after a proper start:
   - The door was fully open. Its channels then closed within the discrepancy time of each other, and have stayed closed.
   - Reset rose in a later scan. From that scan on, both channels have read closed, and no press has been overlong.

@@ -21,7 +21,7 @@ import ./logic/layout
 import ./logic/settings { Settings }
 import ./logic/states
 
-// The laws in proved.stet are about `new` and then `scan`, so nothing else may start or step a
+// The laws in laws/ are about `new` and then `scan`, so nothing else may start or step a
 // monitor.
 claim never uses InterlockMonitor.new except [Interlock.new]
 claim never uses InterlockMonitor.after except [Interlock.scan]
@@ -68,7 +68,8 @@ unique type Permitting { interlock: read Interlock }
 
 // It's unique so that nobody can keep a copy that still permits motion after the door has opened.
 pub unique type Interlock { monitor: InterlockMonitor, log: ChangeLog<Change> }
-  // The laws in proved.stet are about runs of scans, so no other call may affect a decision.
+  // The laws in laws/interlock.stet are about runs of scans, so no other call may affect a
+  // decision.
   claim every pub method except [scan] { @monitor == old @monitor }
 
 // A new interlock permits nothing until its door has been opened, even if it's closed now.
@@ -154,5 +155,5 @@ pub fn Interlock.take_log_entry(edit self) -> LogEntry? {
   @log.take_entry()
 }
 
-// For the invariants in proved.stet.
+// For the invariants in laws/interlock_lemmas.stet.
 internal spec fn Interlock.memory(self) -> InterlockMonitor { @monitor }
