@@ -179,7 +179,7 @@ The claims are in laws/interlock.stet, guard_door.stet and logic/.
 - A scan always ends and never panics.
 
 ### For a cell
-These hold for every layout. The claims are in proved_cell.stet, cell.stet and logic/.
+These hold for every layout. The claims are in laws/cell.stet, cell.stet and logic/.
 - A zone has a permit only after a proper start, as above, at each of its doors. That goes by the door's own discrepancy time and the zone's own button, and every scan since the door was last fully open has to have fit the cell. No flicker stands in for an opening or a closing.
 - A door with no fault becomes `door_open` exactly when it's fully open, even in the scan that clears the cell's fault, and stays so just while both channels are open. Any other whose channels are both open is `awaiting_open`.
 - A door that shows `door_open` and then closes in time is `door_closed`, so long as the scans fit, have no timing fault and aren't too late in a spell.

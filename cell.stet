@@ -30,7 +30,7 @@ pub fn ZonePermit.zone(self) -> Int {
 
 // It's unique so that nobody can keep a copy that still permits motion after a door has opened.
 pub unique type Cell { monitor: CellMonitor, log: ChangeLog<CellChange> }
-  // The laws in proved.stet are about runs of scans, so no other call may affect a decision.
+  // The laws in laws/cell.stet are about runs of scans, so no other call may affect a decision.
   claim every pub method except [scan] { @monitor == old @monitor }
 
 // A new cell permits nothing until its doors have been opened, even if they're closed now.
@@ -143,5 +143,5 @@ pub fn Cell.take_log_entry(edit self) -> Entry<CellChange>? {
   @log.take_entry()
 }
 
-// For the invariants in proved.stet.
+// For the invariants in laws/cell_lemmas.stet.
 internal spec fn Cell.memory(self) -> CellMonitor { @monitor }

@@ -4,7 +4,7 @@
 // defines the words that its claims use, and a `_lemmas` file has what only its proofs need.
 
 part laws/interlock, laws/interlock_terms, laws/interlock_lemmas
-part proved_cell
+part laws/cell, laws/cell_terms, laws/cell_lemmas
 
 import ./guard_door {
   Cell, CellScan, Channel, Channels, DebounceTime, DiscrepancyTime, Fault, Interlock, Layout,
