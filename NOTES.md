@@ -16,33 +16,44 @@ A *machine* is an interlock, or one zone of a cell with all its doors and its ow
 11. A scan never touches the heap, and never crashes or hangs.
 
 ## Other rules
-- An interlock that starts with the door open has seen it fully open once the debounce time has passed. One that starts with it closed needs it opened first.
-- A flicker doesn't take a door out of `door_open`. A `closing` door whose channels both count as open again is `awaiting_open` until it's fully open.
-- Once the door has closed, a channel that counts as open even for one scan means that the whole door has to be opened again. That alone isn't a fault.
-- A press in a scan that reads a channel open starts nothing, then or later, even if the channel still counts as closed. With a debounce time, a running machine whose door opens passes through `awaiting_reset`, or `reset_held` if the button is down, and the log shows that.
-- A disagreement is timed from the first scan in which it counts to the first in which it doesn't, whether the door is opening or closing. So channels that agree again too late are a fault, even if no scan fell in between. Exactly the discrepancy time is still in time.
-- A step back in time counts as no time, and a disagreement's timer runs on from there. So one wrong time in the middle of a disagreement can give a discrepancy after the clock fault.
-- A spell is timed as a disagreement is: a step back counts as no time, a pause counts in full, and it goes on behind every fault. In a cell, a scan that doesn't fit neither ends a spell nor breaks a run of alike readings. Only a scan that reads the channels apart can be too late in one.
-- Channels that trade places without agreeing are one disagreement, and the timer runs on.
-- A reset that's down in the very first scan is no edge. One that goes down in the scan in which the door closes is too early, and counts as held.
-- A press is timed from the first scan that shows the button down, even at power-up, and a step back counts as no time. Only a scan that shows it still down after more than the longest press makes it overlong.
-- An overlong press is fault 2 wherever the door stands, and takes a running machine's permit. The door is followed all the while, so on release the interlock stands where it would have anyway, except that a machine that was running waits for a new press. The log has none of the steps in between, so a release can show `door_open` for a door that was fully open only earlier.
-- A held reset isn't latched. That fault ends when the button is released, or when a channel counts as open if the press isn't overlong yet.
-- One fault is reported at a time. Of faults 3, 4 and 5, the first raised stays until it's cleared. A discrepancy replaces any of them, and any latched fault comes before a held reset.
-- Exactly the longest pause is still in time, and the first scan is never late.
-- The press that clears a latched fault has to begin in a scan in which the door is fully open. One that begins sooner, or in a flicker, clears nothing however long it lasts. It only clears the fault, and motion takes a second one after the door has closed.
-- Debouncing goes on behind every fault, and a pause counts toward the debounce time like any other time. So a door that was shut during a pause still counts as open for the debounce time after it, though it isn't fully open.
-- Time that goes backward withdraws the permit, since the discrepancy time can't be measured exactly then.
-- Nothing is saved, so a restart forgets a latched fault. The door still has to be opened, closed in time and reset.
-- An interlock's permit doesn't say which door it's for. A drive accepts the permit of another door's interlock, or of a spare one that was fed made-up scans.
+### Timing
+- A reading, an opening, a disagreement, a spell and a press are each timed from the first scan that shows them, even at power-up. They go on behind every fault, except that a bad scan ends an opening. A pause counts in full. A step back counts as no time and takes none away, so one wrong time can give a discrepancy after the clock fault.
+- Exactly the discrepancy time, the longest pause or the longest press is still in time, and exactly the debounce time is long enough. The first scan is never late.
+- A disagreement goes by the readings that count, and is timed up to the first scan in which they agree, whether the door is opening or closing. So channels that agree again too late are a fault, even if no scan fell in between. Channels that trade places without agreeing are one disagreement.
+- A press is overlong only once a scan shows it still down after more than the longest press.
 
-A cell follows those too, except as README.md or these lines say:
-- A zone may list its doors in any order. The door that it names is still the lowest-numbered.
-- A flicker at a closed door stops every zone that it guards. The door's state doesn't change, so those zones don't name it, and only the log does. With a debounce time, a door that really opens gets the same `still door_closed` entry first, since nothing tells the two apart yet. A flicker while its zones are already stopped isn't logged.
-- A door that a zone shares stops that zone too, but a button starts, and fault 2 stops, only its own zone. A stuck button doesn't keep another zone's from clearing a fault.
-- A discrepancy hides the cell's fault only at its own door and that door's zones, and doesn't replace it. Disagreements and presses are still timed behind the cell's fault.
-- A press in the scan that ends too long a disagreement clears the cell's fault, and leaves that door's new discrepancy for a second press.
-- After a scan that doesn't fit, the next is compared with the last that did, for its time and for how long a press has lasted. So one that comes more than the longest pause after that is a bad scan too. A button that's down in it is no fresh press, whatever it read before.
-- The log's entries for a scan that doesn't fit have that scan's own time, whatever it is.
-- Each door's or zone's entry counts as one change toward the log's capacity, so a gap can fall within a scan's entries.
-- A zone's permit doesn't say which cell it's for.
+### The door
+- Each channel is debounced by itself, and counts as closed at power-up. From `door_open` on, the start sequence goes by the readings that count. A stop, a spell and a full opening go by what each scan reads.
+- A bad scan is no part of a full opening, whose time starts afresh with the next scan. So a door that was shut during a pause still counts as open for the debounce time after it, but isn't fully open.
+- A door becomes `door_open` only when it's fully open, and a flicker doesn't take it out of that state. Any other door whose channels both count as open is `awaiting_open`, even one that was `closing`.
+- Once the door has closed, a channel that counts as open even for one scan means that the whole door has to be opened again. That alone isn't a fault.
+- While a properly closed door reads open but doesn't yet count as open, its machine is `awaiting_reset`, or `reset_held` if the button is down. So with a debounce time, a running machine whose door opens passes through one of those, and the log shows that.
+
+### The button
+- A button that's down in the very first scan is no press. One that goes down in the scan in which the last door closes, or in one that reads a channel open, is too early, and starts nothing then or later.
+- A button that's held too early is fault 2 only until a channel counts as open. An overlong press is fault 2 wherever the door stands.
+- The door is followed behind an overlong press. On release the machine stands where it would have anyway, except that one that was running waits for a new press. The log has none of the steps in between, so a release can show `door_open` for a door that was fully open only earlier.
+- The press that clears a latched fault has to begin in a scan in which the door is fully open. One that begins sooner, or in a flicker, clears nothing however long it lasts.
+
+### Faults
+- One fault is reported at a time. A discrepancy comes first, and any latched fault comes before a held reset. Of faults 3 to 6, the first raised stays until it's cleared.
+- In an interlock, a discrepancy replaces fault 3, 4 or 5, even in the scan that would have cleared it. One of those that falls behind a discrepancy leaves no trace.
+- In a cell, a discrepancy hides the cell's fault only at its own door and that door's zones, and doesn't replace it.
+- In a cell, one press clears all that it can, and a stuck button doesn't keep another zone's from clearing a fault. A press in the scan that ends too long a disagreement clears the cell's fault, and leaves that door's new discrepancy for a second press.
+- A door that's fully open at the press that clears the cell's fault counts as opened.
+
+### A cell
+- A scan has its doors and its buttons in number order. A zone may list its doors in any order. An unknown door or zone has no state and no permit.
+- A door shows its discrepancy, else the cell's fault, else its sequence. A flicker leaves a door `door_closed`, so its zones don't name it. An interlock never shows `door_closed` or fault 6.
+- A zone shows the first of these that applies. For 1 and 4 it names the door, the lowest-numbered in a tie.
+  1. A discrepancy at one of its doors.
+  2. The cell's fault.
+  3. An overlong press.
+  4. `awaiting_open`, else `door_open`, else `closing`, at one of its doors.
+  5. `reset_held`, `awaiting_reset` or `permitted`.
+- Nothing is read from a scan that doesn't fit. It ends no reading, disagreement, spell or press, and the next scan is timed from the last that did fit, so it can be too late as well. A button that's down in that next scan is no fresh press, whatever it read before.
+
+### The log
+- An entry has the time of the scan in which the state changed, and the channels or the button as that scan read them. For a scan that doesn't fit, it has just that scan's own time, whatever it is.
+- A cell's scan logs each door whose state changed or that stopped a zone, and then each zone whose state or named door changed, in number order. Each entry counts as one change toward the capacity, so a gap can fall within a scan's entries.
+- In a scan that takes a zone's permit, each of its doors that reads a channel open and stays `door_closed` gets one `still door_closed` entry. With a debounce time, a door that really opens gets one first too, since nothing tells it from a flicker yet. A flicker while its zones are already stopped isn't logged.

@@ -1,7 +1,14 @@
 #!/bin/sh
 # Tries each end of each setting's range, from a project of its own.
 set -e
-. test/new_project.inc
+package=$PWD
+project=$(mktemp -d)
+trap 'rm -rf "$project"' EXIT
+cd "$project"
+stet new . tool empty
+stet add "$package" acme/guard_door
+
+build() { stet build src/main.stet -o tmp/main; }
 
 # A bad setting that the compiler can't see panics, and gives no interlock.
 cat > src/main.stet <<END

@@ -1,37 +1,26 @@
 #!/bin/sh
-# Uses the package from a project of its own, as README.md says to.
+# Follows README.md: runs its commands and its examples, and expects what it says that they print.
 set -e
-. test/new_project.inc
+package=$PWD
+folder=$(mktemp -d)
+trap 'rm -rf "$folder"' EXIT
 
-run_example() {
-  awk -v wanted="$1" '/^```/ { fences++; next } fences == 2 * wanted - 1' "$package/README.md" > src/main.stet
-  build
-  tmp/main > printed
+# Prints README.md's nth fenced block in this language.
+block() {
+  awk -v fence="\`\`\`$1" -v wanted="$2" '
+    /^```/ { is_inside = ($0 == fence && ++seen == wanted); next }
+    is_inside' "$package/README.md"
 }
 
-# Each example builds, and prints what it should.
-run_example 1
-diff - printed <<END
-stopped: door open
-stopped: waiting for reset
-moving
-0s: awaiting_open -> door_open (A open, B open, reset up)
-10ms: door_open -> awaiting_reset (A closed, B closed, reset up)
-20ms: awaiting_reset -> permitted (A closed, B closed, reset down)
-END
+cd "$folder"
+ln -s "$package" guard_door
+eval "$(block sh 1)"
 
-run_example 2
-diff - printed <<END
-stopped: door open
-stopped: waiting for reset
-conveyor moving
-0s: door 1: awaiting_open -> door_open (A open, B open)
-0s: door 2: awaiting_open -> door_open (A open, B open)
-0s: zone 1: awaiting_open -> door_open at door 1 (reset up)
-0s: zone 2: awaiting_open -> door_open at door 1 (reset up)
-10ms: door 1: door_open -> door_closed (A closed, B closed)
-10ms: door 2: door_open -> door_closed (A closed, B closed)
-10ms: zone 1: door_open -> awaiting_reset (reset up)
-10ms: zone 2: door_open -> awaiting_reset (reset up)
-20ms: zone 2: awaiting_reset -> permitted (reset down)
-END
+for example in 1 2; do
+  block stet $example > src/main.stet
+  stet run > printed
+  block text $example | diff - printed
+done
+
+cd "$package"
+stet run demo/main.stet | grep -q "drive runs"
