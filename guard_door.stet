@@ -21,8 +21,7 @@ import ./logic/layout
 import ./logic/settings { Settings }
 import ./logic/states
 
-// The laws in laws/ are about `new` and then `scan`, so nothing else may start or step a
-// monitor.
+// The laws in laws/ are about `new` and then `scan`, so nothing else may start or step a monitor.
 claim never uses InterlockMonitor.new except [Interlock.new]
 claim never uses InterlockMonitor.after except [Interlock.scan]
 claim never uses CellMonitor.new except [Cell.new]
